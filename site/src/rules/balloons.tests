@@ -1,6 +1,4 @@
-fn morning(wind: Knots, is_wet: Bool = false) -> Morning {
-  Morning { week: 12, day: :saturday, wind, temperature: 10, is_wet }
-}
+import ./samples { morning }
 
 test "a balloon may fly at its own wind limit, but not a knot above it" {
   expect permit(:cow, morning(7)) is not none

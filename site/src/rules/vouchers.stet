@@ -1,0 +1,32 @@
+import ./balloons { Launch }
+import ./dates { Week, Weekend, weekend_of }
+
+pub type Weight = Int where 40 <= it <= 130
+
+// A voucher has a single status, so it can't be two of these at once.
+pub type Status = waiting | flown(Launch) | refunded(Week)
+
+// `free` has the weekends of each month on which the passenger can come. `expires_on` is the last
+// week in which they can fly.
+pub data Voucher {
+  weight: Weight,
+  free: List<Weekend>,
+  price: Int,
+  sold_on: Week,
+  expires_on: Week,
+  status: Status = :waiting,
+}
+
+pub fn Voucher.is_waiting(self) -> Bool { @status is :waiting }
+
+pub fn Voucher.is_flown(self) -> Bool { @status is :flown(_) }
+
+pub fn Voucher.is_refunded(self) -> Bool { @status is :refunded(_) }
+
+pub fn Voucher.is_available(self, week: Week) -> Bool {
+  claim result
+    == (@status is :waiting and @sold_on <= week <= @expires_on and @free.has(weekend_of(week)))
+
+  if not @is_waiting() or week < @sold_on or week > @expires_on { return false }
+  @free.has(weekend_of(week))
+}
