@@ -1,0 +1,86 @@
+// Every voucher that has been sold. Only the methods here can change one.
+import ./balloons { Launch }
+import ./dates { Week }
+import ./seating { choose_seats, deserves_seat }
+import ./vouchers { Voucher }
+
+pub type Ledger { pub readonly vouchers: List<Voucher> }
+  // The vouchers are in order of sale, so whoever is ahead has waited at least as long.
+  claim every later in 0..@vouchers.size {
+    every earlier in 0..later { @vouchers[earlier].sold_on <= @vouchers[later].sold_on }
+  }
+  claim every method { keeps_its_word((old self).vouchers, @vouchers) }
+
+// No voucher is lost or has its terms changed, and one that's been flown or refunded stays so.
+pub spec fn keeps_its_word(before: [Voucher], after: [Voucher]) -> Bool {
+  before.size <= after.size and every i in 0..before.size {
+    after[i] == Voucher { ..before[i], status: after[i].status }
+      and (before[i].status is :waiting or after[i].status == before[i].status)
+  }
+}
+
+pub fn Ledger.new() -> Ledger { Ledger { vouchers: [] } }
+
+pub fn Ledger.sell(edit self, voucher: Voucher) {
+  require voucher.is_waiting()
+  require @vouchers.is_empty() or @vouchers[@vouchers.size - 1].sold_on <= voucher.sold_on
+  claim @vouchers == old @vouchers + [voucher]
+
+  @vouchers.push(voucher)
+}
+
+// Fills the basket, and returns the places of those who flew.
+pub fn Ledger.board(edit self, launch: Launch) -> List<Size> {
+  spec queue = old @vouchers
+  spec room = launch.balloon.lift(launch.morning.temperature)
+  claim @vouchers.size == queue.size
+  claim every i in 0..queue.size {
+    result.has(i) == deserves_seat(queue, result, launch.morning.week, room, i)
+  }
+
+  claim every i in 0..queue.size {
+    @vouchers[i].status == if result.has(i) { :flown(launch) } else { queue[i].status }
+  }
+
+  claim result.sum(place => queue[place].weight) <= room
+
+  lift = launch.balloon.lift(launch.morning.temperature)
+  seated = choose_seats(@vouchers, launch.morning.week, lift)
+  for place in seated { @vouchers[place].status = :flown(launch) }
+  seated
+}
+
+// Refunds each waiting voucher that expires by `deadline`, and returns their places.
+pub fn Ledger.refund_expiring(edit self, deadline: Week, today: Week) -> List<Size> {
+  spec before = old @vouchers
+  claim @vouchers.size == before.size
+  claim every i in 0..before.size {
+    result.has(i) == (before[i].status is :waiting and before[i].expires_on <= deadline)
+  }
+
+  claim every i in 0..before.size {
+    @vouchers[i].status == if result.has(i) { :refunded(today) } else { before[i].status }
+  }
+
+  var due = List<Size>()
+  for place, voucher in @vouchers {
+    if voucher.is_waiting() and voucher.expires_on <= deadline { due.push(place) }
+  }
+
+  for place in due { @vouchers[place].status = :refunded(today) }
+  due
+}
+
+pub fn Ledger.waiting(self) -> List<Voucher> { @vouchers.filter(it => it.is_waiting()) }
+
+pub data Tally { waiting: Int, flown: Int, refunded: Int }
+
+pub fn Ledger.tally(self) -> Tally {
+  claim result.waiting + result.flown + result.refunded == @vouchers.size
+
+  Tally {
+    waiting: @vouchers.count(it => it.is_waiting()),
+    flown: @vouchers.count(it => it.is_flown()),
+    refunded: @vouchers.count(it => it.is_refunded()),
+  }
+}
