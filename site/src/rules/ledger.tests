@@ -1,10 +1,4 @@
-import ./samples { launch, voucher }
-
-fn ledger_of(sold: [Voucher]) -> Ledger {
-  var ledger = Ledger()
-  for one in sold { ledger.sell(one) }
-  ledger
-}
+import ./samples { launch, ledger_of, voucher }
 
 test "the cow takes eight passengers in the cool, and five in the heat" {
   var ledger = ledger_of(List.filled(20, voucher(80)))

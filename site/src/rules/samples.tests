@@ -1,6 +1,7 @@
 // Values for the tests of the rules.
 import ./balloons { Balloon, Launch, permit }
 import ./dates { Week, Weekend }
+import ./ledger { Ledger }
 import ./vouchers { Voucher, Weight }
 import ./weather { Celsius, Knots, Morning }
 
@@ -19,4 +20,10 @@ pub fn morning(wind: Knots = 3, temperature: Celsius = 10, is_wet: Bool = false)
 
 pub fn launch(balloon: Balloon, temperature: Celsius = 10) -> Launch {
   permit(balloon, morning(temperature: temperature)) else panic("the morning is calm")
+}
+
+pub fn ledger_of(sold: [Voucher]) -> Ledger {
+  var ledger = Ledger()
+  for one in sold { ledger.sell(one) }
+  ledger
 }

@@ -1,0 +1,58 @@
+// One morning at the launch field.
+import ./balloons { Balloon, permit }
+import ./ledger { Ledger }
+import ./weather { Morning }
+
+pub table Outcome | title: Str {
+  flew            | "Flew"
+  rain            | "Rained off"
+  wind            | "Too windy"
+  no_pilot        | "No pilot"
+  no_passengers   | "Nobody free to fly"
+}
+
+// `passengers` are places in the ledger.
+pub data Outing { key balloon: Balloon, outcome: Outcome, passengers: List<Size> = [] }
+
+pub type FlightLog { pub readonly morning: Morning, pub readonly outings: List<Outing> }
+  claim every outing in @outings {
+    if outing.outcome is :flew or outing.passengers.size > 0 {
+      @morning.wind <= outing.balloon.wind_limit and not @morning.is_wet
+    }
+  }
+
+pub fn FlightLog.flights(self) -> List<Outing> { @outings.filter(it => it.outcome is :flew) }
+
+pub fn FlightLog.passenger_count(self) -> Int { @outings.sum(it => it.passengers.size) }
+
+// The balloons take their turns in the herd's order, for as long as there are pilots.
+pub fn fly_morning(
+  edit book: Ledger,
+  herd: [Balloon],
+  pilots: Size,
+  morning: Morning,
+) -> FlightLog {
+  claim result.morning == morning
+  claim result.outings.count(it => it.outcome is :flew) <= pilots
+
+  var outings = List<Outing>()
+  for balloon in herd {
+    has_pilot = outings.count(it => it.outcome is :flew) < pilots
+    outings.push(attempt(edit book, balloon, morning, has_pilot))
+  }
+
+  FlightLog { morning, outings }
+}
+
+fn attempt(edit book: Ledger, balloon: Balloon, morning: Morning, has_pilot: Bool) -> Outing {
+  launch = permit(balloon, morning)
+    else return Outing { balloon, outcome: if morning.is_wet { :rain } else { :wind } }
+  if not has_pilot { return Outing { balloon, outcome: :no_pilot } }
+
+  passengers = book.board(launch)
+  Outing {
+    balloon,
+    outcome: if passengers.is_empty() { :no_passengers } else { :flew },
+    passengers,
+  }
+}
