@@ -50,12 +50,12 @@ pub fn Ledger.board(edit self, launch: Launch) -> List<Size> {
   seated
 }
 
-// Refunds each waiting voucher that expires by `deadline`, and returns their places.
-pub fn Ledger.refund_expiring(edit self, deadline: Week, today: Week) -> List<Size> {
+// Refunds each waiting voucher that has had its last weekend, and returns their places.
+pub fn Ledger.refund_expiring(edit self, today: Week) -> List<Size> {
   spec before = old @vouchers
   claim @vouchers.size == before.size
   claim every i in 0..before.size {
-    result.has(i) == (before[i].status is :waiting and before[i].expires_on <= deadline)
+    result.has(i) == (before[i].status is :waiting and before[i].expires_on <= today)
   }
 
   claim every i in 0..before.size {
@@ -64,7 +64,7 @@ pub fn Ledger.refund_expiring(edit self, deadline: Week, today: Week) -> List<Si
 
   var due = List<Size>()
   for place, voucher in @vouchers {
-    if voucher.is_waiting() and voucher.expires_on <= deadline { due.push(place) }
+    if voucher.is_waiting() and voucher.expires_on <= today { due.push(place) }
   }
 
   for place in due { @vouchers[place].status = :refunded(today) }

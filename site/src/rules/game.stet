@@ -1,0 +1,164 @@
+// The company, and the moves that the player can make with it.
+import random
+import ./balloons { Balloon }
+import ./dates { Week, closing_week, opening_week }
+import ./flights { FlightLog, fly_morning }
+import ./ledger { Ledger, keeps_its_word }
+import ./reports { Report }
+import ./reviews { opening_rating, rating_after, review }
+import ./shop { Offer }
+import ./weather { Weather }
+
+pub const opening_cash = 12_000
+pub const hiring_fee = 1500
+pub const weekly_wage = 260
+
+// What an apology costs, on top of the refund.
+pub const hamper_cost = 50
+
+// Four vouchers a week were sold in the month before opening.
+const advance_weeks = 4
+const advance_sales = 4
+
+pub type Move = set_offer(Offer) | buy(Balloon) | sell(Balloon) | hire | dismiss | fly
+
+pub type Stage = trading | retired | bust
+
+// `week` is the one that's about to be played.
+pub type Game {
+  pub readonly seed: Int,
+  pub readonly almanac: List<Weather>,
+  pub readonly week: Week = opening_week,
+  pub readonly stage: Stage = :trading,
+  pub readonly cash: Int = opening_cash,
+  pub readonly rating: F64 = opening_rating,
+  pub readonly offer: Offer = Offer {},
+  pub readonly herd: List<Balloon> = [:cow],
+  pub readonly pilots: Size = 1,
+  pub readonly book: Ledger = Ledger(),
+  pub readonly history: List<Report> = [],
+}
+  claim every method { keeps_its_word((old self).book.vouchers, @book.vouchers) }
+
+pub fn Game.new(seed: Int) -> Game {
+  var game = Game { seed, almanac: weather.almanac(seed) }, rng = random.stream(seed, 1)
+  for week in opening_week - advance_weeks..opening_week {
+    for _ in 0..advance_sales {
+      game.book.sell(shop.draw_voucher(edit rng, game.offer, week))
+    }
+  }
+
+  game
+}
+
+// What it would cost to refund everyone who's waiting, before any hampers.
+pub fn Game.owed(self) -> Int { @book.waiting().sum(it => it.price) }
+
+pub fn Game.herd_value(self) -> Int { @herd.sum(it => it.resale()) }
+
+pub fn Game.worth(self) -> Int { @cash + @herd_value() - @owed() }
+
+pub fn Game.weekly_overhead(self) -> Int { @pilots * weekly_wage + @herd.sum(it => it.upkeep) }
+
+// The shop is shut in the last week, since nothing sold then could be flown.
+pub fn Game.demand(self, week: Week) -> F64 {
+  if week >= closing_week { 0.0 } else { shop.demand(@offer, @herd, @rating, week) }
+}
+
+pub fn Game.report(self, week: Int) -> read Report? { @history.get(week - opening_week) }
+
+pub fn Game.allows(self, move: Move) -> Bool {
+  @stage is :trading and match move {
+    :set_offer(_) | :fly => true
+    :buy(balloon) => not @herd.has(balloon) and balloon.price <= @cash
+    :sell(balloon) => @herd.has(balloon) and balloon != :cow
+    :hire => @pilots < @herd.size and hiring_fee <= @cash
+    :dismiss => @pilots > 0
+  }
+}
+
+pub fn Game.play(edit self, move: Move) {
+  claim if not old @allows(move) { identical(self, old self) }
+
+  // Only a weekend can take the company into the red.
+  claim if move is not :fly and old @cash >= 0 { @cash >= 0 }
+
+  if not @allows(move) { return }
+  match move {
+    :set_offer(offer) => @offer = offer
+    :buy(balloon) => @buy(balloon)
+    :sell(balloon) => {
+      @cash += balloon.resale()
+      @herd.retain(it => it != balloon)
+    }
+    :hire => {
+      @cash -= hiring_fee
+      @pilots += 1
+    }
+    :dismiss => @pilots -= 1
+    :fly => @run_week()
+  }
+}
+
+fn Game.buy(edit self, balloon: Balloon) {
+  @cash -= balloon.price
+  @herd.push(balloon)
+  @herd.sort_by(it => Int(it))
+}
+
+// Flying comes before refunds, so that a voucher is still good on its last weekend.
+fn Game.run_week(edit self) {
+  week = @week
+  logs = @fly_weekend()
+  sold = @sell_vouchers()
+  refunded = @book.refund_expiring(week)
+  written = @book.vouchers.filter_map(it => review(it, week))
+  @rating = rating_after(@rating, written)
+
+  takings = sold * @offer.price
+  refund_costs = refunded.sum(place => @book.vouchers[place].price + hamper_cost)
+  running_costs =
+    @weekly_overhead() + logs.sum(log => log.flights().sum(it => it.balloon.flight_cost()))
+  @cash += takings - refund_costs - running_costs
+  @history.push(Report {
+    week,
+    herd: @herd,
+    logs,
+    reviews: written,
+    sold,
+    refunded: refunded.size,
+    waiting: @book.tally().waiting,
+    takings,
+    refund_costs,
+    running_costs,
+    cash: @cash,
+  })
+
+  @week += 1
+  @stage = @stage_now()
+}
+
+fn Game.fly_weekend(edit self) -> List<FlightLog> {
+  var logs = List<FlightLog>()
+  for morning in @almanac[@week].mornings {
+    logs.push(fly_morning(edit @book, @herd, @pilots, morning))
+  }
+
+  logs
+}
+
+fn Game.sell_vouchers(edit self) -> Int {
+  var rng = random.stream(@seed, @week)
+  sold = shop.draw_sales(edit rng, @demand(@week))
+  for _ in 0..sold { @book.sell(shop.draw_voucher(edit rng, @offer, @week)) }
+  sold
+}
+
+// At closing the herd goes to auction, so it can pay for the last refunds.
+fn Game.stage_now(self) -> Stage {
+  if @week > closing_week {
+    return if @worth() < 0 { :bust } else { :retired }
+  }
+
+  if @cash < 0 { :bust } else { :trading }
+}
