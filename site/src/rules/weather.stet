@@ -20,6 +20,14 @@ pub data Weather { spell: Spell, rumor: Spell, mornings: List<Morning> }
 
 pub data Climate { temperature: Celsius, settled_percent: Int, wet_percent: Int, extra_wind: Int }
 
+pub fn Climate.percent_of(self, spell: Spell) -> Int {
+  match spell {
+    :settled => @settled_percent
+    :breezy => 100 - @settled_percent - @wet_percent
+    :wet => @wet_percent
+  }
+}
+
 pub fn climate(month: Month) -> Climate {
   (temperature, settled_percent, wet_percent, extra_wind) = match month {
     :january => (1, 15, 50, 3)
