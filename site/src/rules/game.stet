@@ -13,9 +13,6 @@ pub const opening_cash = 12_000
 pub const hiring_fee = 1500
 pub const weekly_wage = 260
 
-// What an apology costs, on top of the refund.
-pub const hamper_cost = 50
-
 // Four vouchers a week were sold in the month before opening.
 const advance_weeks = 4
 const advance_sales = 4
@@ -51,7 +48,7 @@ pub fn Game.new(seed: Int) -> Game {
   game
 }
 
-// What it would cost to refund everyone who's waiting, before any hampers.
+// What it would cost to refund everyone who's waiting, before any apologies.
 pub fn Game.owed(self) -> Int { @book.waiting().sum(it => it.price) }
 
 pub fn Game.herd_value(self) -> Int { @herd.sum(it => it.resale()) }
@@ -116,7 +113,7 @@ fn Game.run_week(edit self) {
   @rating = rating_after(@rating, written)
 
   takings = sold * @offer.price
-  refund_costs = refunded.sum(place => @book.vouchers[place].price + hamper_cost)
+  refund_costs = refunded.sum(place => @book.vouchers[place].refund())
   running_costs =
     @weekly_overhead() + logs.sum(log => log.flights().sum(it => it.balloon.flight_cost()))
   @cash += takings - refund_costs - running_costs

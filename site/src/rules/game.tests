@@ -29,11 +29,11 @@ test "a pilot is only hired for a balloon that has none" {
   expect after([:dismiss, :dismiss]).pilots == 0
 }
 
-test "an expired voucher costs what was paid for it, and a hamper" {
+test "an expired voucher costs what was paid for it, and an apology" {
   closed: List<Move> = [:dismiss, :set_offer(Offer { price: 300, is_on_sale: false })]
   game = after(closed + List.filled(45, Move.fly))
   expect game.report(55)?.refunded == 0
-  expect game.report(56)?.refund_costs == 4 * (200 + 50)
+  expect game.report(56)?.refund_costs == 4 * (200 + 48 * 3)
 }
 
 test "a company that runs out of cash is bust, and can do no more" {
@@ -54,7 +54,7 @@ test "the reports agree with the ledger, whatever the player does" (seed: Int, m
   expect game.history.sum(it => it.flown()) == sold.count(it => it.is_flown())
   expect game.history.sum(it => it.takings) == sold.sum(it => it.price) - 16 * 200
   expect game.history.sum(it => it.refund_costs)
-    == sold.filter(it => it.is_refunded()).sum(it => it.price + 50)
+    == sold.filter(it => it.is_refunded()).sum(it => it.price + 3 * (it.expires_on - it.sold_on))
   expect game.book.waiting().all(it => it.expires_on >= game.week)
   expect Set.of(game.herd).size == game.herd.size
 }

@@ -16,7 +16,7 @@ pub table Review | stars: Int | quote: Str {
   plain          | 4          | "Lovely views, but the brochure had a cow on it."
   late_and_plain | 3          | "All that waiting, and it didn't even have a face."
   still_waiting  | 2          | "My voucher has been on the fridge so long that it's faded."
-  refunded       | 1          | "I got my money back and a hamper. I wanted a flying cow."
+  refunded       | 1          | "I got my money back and an apology. I wanted a flying cow."
 }
 
 // What a voucher's holder has to say in this week, if anything.

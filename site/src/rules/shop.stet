@@ -14,10 +14,10 @@ pub type Price = Int where lowest_price <= it <= highest_price
 
 // A long date sells better, but its holder is in no hurry and keeps fewer weekends free.
 pub table Validity | months: Size | draw: F64 | free_weekends: Size {
-  season           | 3            | 0.55      | 4
-  half_year        | 6            | 0.8       | 3
+  season           | 3            | 0.75      | 4
+  half_year        | 6            | 0.9       | 3
   year             | 12           | 1.0       | 2
-  year_and_half    | 18           | 1.15      | 1
+  year_and_half    | 18           | 1.1       | 1
 }
 
 pub data Offer { price: Price = 200, validity: Validity = :year, is_on_sale: Bool = true }
@@ -37,9 +37,9 @@ pub table season(month: Month) -> Season {
 // The number of vouchers that a week sells on average.
 pub fn demand(offer: Offer, herd: [Balloon], rating: F64, week: Week) -> F64 {
   if not offer.is_on_sale { return 0.0 }
-  fame = 3.0 + 0.7 * F64(herd.sum(it => it.appeal))
+  fame = 1.5 + F64(herd.sum(it => it.appeal))
   value = (absurd_price - F64(offer.price)) / 180.0
-  trust = rating * rating / 18.0
+  trust = (rating + 1.0) / 5.0
   fame * value * trust * offer.validity.draw * season(month_of(week)).draw
 }
 

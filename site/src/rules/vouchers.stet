@@ -1,6 +1,8 @@
 import ./balloons { Launch }
 import ./dates { Week, Weekend, weekend_of }
 
+pub const apology_per_week = 3
+
 pub type Weight = Int where 40 <= it <= 130
 
 // A voucher has a single status, so it can't be two of these at once.
@@ -22,6 +24,9 @@ pub fn Voucher.is_waiting(self) -> Bool { @status is :waiting }
 pub fn Voucher.is_flown(self) -> Bool { @status is :flown(_) }
 
 pub fn Voucher.is_refunded(self) -> Bool { @status is :refunded(_) }
+
+// An expired voucher is paid back in full, with an apology for each week of waiting.
+pub fn Voucher.refund(self) -> Int { @price + apology_per_week * (@expires_on - @sold_on) }
 
 pub fn Voucher.is_available(self, week: Week) -> Bool {
   claim result
