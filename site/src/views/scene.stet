@@ -1,0 +1,58 @@
+// One morning at the launch field, with each balloon aloft or asleep on the grass.
+import ../art/animals { Envelope }
+import ../art/craft { Basket }
+import ../art/landscape { Gusts, Hills, Rain, Sky, Windsock }
+import ../rules/dates { Month, month_of }
+import ../rules/flights { Outing }
+import ../rules/weather { Morning }
+
+pub view Scene(morning: Morning, outings: [Outing], caption: Str) {
+  <figure class="scene {season_class(month_of(morning.week))}" class.wet={morning.is_wet}>
+    <svg viewBox="0 0 480 300" role="img" aria-label="The launch field on {morning.day.title}">
+      <Sky morning={morning}/>
+      <Hills/>
+      <Windsock wind={morning.wind}/>
+      for index, outing in outings {
+        <Craft outing={outing} index={index} herd_size={outings.size}/>
+      }
+      if morning.wind > 7 { <Gusts/> }
+      if morning.is_wet { <Rain/> }
+    </svg>
+    <figcaption>
+      <span class="conditions">
+        <b>{morning.day.title}</b>
+        " {morning.wind} kn · {morning.temperature}°C"
+      </span>
+      <b class="result">{caption}</b>
+    </figcaption>
+  </figure>
+}
+
+// A larger herd is drawn smaller, and at two heights, so that neighbors don't hide each other.
+view Craft(outing: Outing, index: Size, herd_size: Size) {
+  is_aloft = outing.outcome is :flew
+  row = F64(index % 2)
+  full_size = 3.6 / (F64(herd_size) * 0.6 + 2.9)
+  size = if is_aloft { full_size } else { full_size * 0.66 }
+  x = 30.0 + 420.0 * (F64(index) + 0.5) / F64(herd_size)
+  y = if is_aloft {
+    22.0 + 76.0 * size + row * (140.0 - 110.0 * size)
+  } else {
+    290.0 - 72.0 * size - row * 26.0
+  }
+
+  <g class="craft" class.aloft={is_aloft} style.translate="{x}px {y}px" style.scale={size}>
+    <title>"{outing.balloon.title}: {outing.outcome.title}"</title>
+    <g class="sway" style.animation-delay="{-700 * index}ms">
+      if is_aloft { <Basket passengers={outing.passengers.size}/> }
+      <Envelope balloon={outing.balloon} is_asleep={not is_aloft}/>
+    </g>
+  </g>
+}
+
+table season_class(month: Month) -> Literal {
+  :march or :april or :may            => "spring"
+  :june or :july or :august           => "summer"
+  :september or :october or :november => "autumn"
+  :december or :january or :february  => "winter"
+}
