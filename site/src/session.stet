@@ -1,6 +1,27 @@
 // The game that's being played on this page.
-import ./rules/game { Game, Move }
+import storage
+import ./rules/game { Move }
+import ./rules/journal { Journal }
 
-pub var company = Game(1)
+// Everyone's first game has the same weather, which is on the kind side.
+const first_seed = 1
 
-pub fn play(move: Move) { @company.play(move) }
+live saved =
+  storage.slot("weather-permitting", Journal { seed: first_seed }, on.outside_change: load())
+
+var journal = @saved.value
+
+// This always equals the journal's replay, which would be too slow to work out after every move.
+pub var company = @saved.value.replay()
+
+pub fn play(move: Move) {
+  if not @company.allows(move) { return }
+  @company.play(move)
+  @journal.record(move)
+  @saved.set(@journal)
+}
+
+fn load() {
+  @journal = @saved.value
+  @company = @journal.replay()
+}
