@@ -15,14 +15,39 @@
   --paper: #faf4e6;
 }
 
-body { background: var(--paper); }
+html, body, .page { background: var(--paper); }
 h1, h2, h3, p, dl, dd { margin: 0; }
 h1 { font-size: 1.75rem; line-height: 1.1; }
-h2 { font-size: 1.2rem; }
+h2, h3 { font: 700 1.2rem / 1.25 var(--font-heading); }
 
 .page { max-width: 1360px; margin-inline: auto; padding: 0.75rem 1.25rem 2rem; }
 .masthead { display: flex; flex-wrap: wrap; align-items: center; gap: 0.75rem; }
 .masthead > .emblem { width: 4rem; padding: 0.4rem; border-radius: 14px; background: #8fcbec; }
+
+main {
+  display: grid;
+  grid-template: auto 1fr / minmax(0, 1fr) 21rem;
+  gap: 0.75rem 1.25rem;
+  margin-top: 0.75rem;
+}
+
+.office { display: grid; grid-area: 1 / 2 / 3; align-content: start; gap: 0.75rem; }
+
+.panel {
+  display: grid;
+  align-content: start;
+  gap: 0.5rem;
+  padding: 0.85rem 1.1rem;
+  border: 1px solid var(--border);
+  border-radius: 14px;
+  background: var(--card);
+}
+
+@media (width < 1040px) {
+  .page { padding-inline: 0.75rem; }
+  main { grid-template: none / minmax(0, 1fr); }
+  .office { grid-area: auto; grid-template-columns: repeat(auto-fit, minmax(18rem, 1fr)); }
+}
 
 @media (prefers-reduced-motion: reduce) {
   * { animation: none !important; transition: none !important; }

@@ -1,5 +1,9 @@
+import widgets/tooltips
 import ./art/craft { Emblem }
 import ./session
+import ./views/figures { Figures }
+import ./views/gift_shop { GiftShop }
+import ./views/promises { Promises }
 import ./views/weekend { Weekend }
 
 view Page() {
@@ -10,10 +14,16 @@ view Page() {
         <h1>"Weather Permitting"</h1>
         <p>"Every voucher is a flight you owe."</p>
       </hgroup>
+      <Figures/>
     </header>
     <main>
       <Weekend/>
-      <button class="primary" on.click={session.play(:fly)}>"Fly the weekend"</button>
+      <div class="office">
+        <button class="primary" on.click={session.play(:fly)}>"Fly the weekend"</button>
+        <GiftShop/>
+        if session.is_trading { <Promises/> }
+      </div>
     </main>
+    <tooltips.Tooltips/>
   </div>
 }

@@ -2,6 +2,7 @@
 import storage
 import ./rules/game { Move }
 import ./rules/journal { Journal }
+import ./rules/outlook { look_ahead }
 
 // Everyone's first game has the same weather, which is on the kind side.
 const first_seed = 1
@@ -13,6 +14,9 @@ var journal = @saved.value
 
 // This always equals the journal's replay, which would be too slow to work out after every move.
 pub var company = @saved.value.replay()
+
+pub live is_trading = @company.stage is :trading
+pub live ahead = look_ahead(@company)
 
 pub fn play(move: Move) {
   if not @company.allows(move) { return }

@@ -2,6 +2,7 @@
 import ../rules/dates { long_date, opening_week }
 import ../rules/flights { FlightLog, Outing }
 import ../session
+import ../words
 import ./scene { Scene }
 
 pub view Weekend() {
@@ -29,5 +30,5 @@ fn tethered() -> List<Outing> {
 fn summary(log: FlightLog) -> Text {
   flown = log.passenger_count()
   if flown == 0 and log.outings.last() is some(hardiest) { return hardiest.outcome.title }
-  "{flown.with_noun("passenger", "passengers")} flown"
+  "{words.passengers(flown)} flown"
 }

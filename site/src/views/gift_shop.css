@@ -1,0 +1,18 @@
+.voucher {
+  display: grid;
+  gap: 0.5rem;
+  min-width: 0;
+  margin: 0;
+  padding: 0.9rem 1.1rem;
+  border: 0;
+  border-radius: 14px;
+  outline: 1.5px dashed #c9922f;
+  outline-offset: -6px;
+  background: #fdebbd;
+}
+
+header, .price, .validity { display: flex; align-items: center; justify-content: space-between; gap: 0.75rem; }
+.price b { font: 700 1.9rem / 1 var(--font-heading); }
+.price input { flex: 1; min-width: 0; }
+.segmented [aria-pressed="true"] { background: var(--foreground); color: var(--background); }
+.demand { font-weight: 600; }

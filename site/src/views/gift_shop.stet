@@ -1,0 +1,64 @@
+// The terms on which vouchers are sold, laid out as a voucher.
+import ../rules/dates { month_of }
+import ../rules/shop { Offer, Validity, highest_price, lowest_price, season }
+import ../session
+import ../words { money }
+
+pub view GiftShop() {
+  live offer = session.company.offer
+
+  <fieldset class="voucher" aria-label="Gift vouchers" disabled={not session.is_trading}>
+    <header>
+      <h2>"Gift vouchers"</h2>
+      <label>
+        <input
+          type="checkbox"
+          role="switch"
+          checked={@offer.is_on_sale}
+          on.change={set_offer(Offer { ..@offer, is_on_sale: checked })}
+        />
+        "On sale"
+      </label>
+    </header>
+    <div class="price">
+      <b>{money(@offer.price)}</b>
+      <input
+        type="range"
+        aria-label="Price"
+        min={lowest_price}
+        max={highest_price}
+        step="10"
+        value={@offer.price}
+        on.input={set_offer(Offer { ..@offer, price: value })}
+      />
+    </div>
+    <div class="validity">
+      "Months to expiry"
+      <div class="segmented" role="group" aria-label="Months to expiry">
+        for validity in Validity.all {
+          <button
+            aria-label="{validity.months} months"
+            aria-pressed={validity == @offer.validity}
+            on.click={set_offer(Offer { ..@offer, validity })}
+          >
+            "{validity.months}"
+          </button>
+        }
+      </div>
+    </div>
+    <small>
+      "Longer dates sell better. These buyers keep {@offer.validity.free_weekends.with_noun("weekend", "weekends")} a month free."
+    </small>
+    <p class="demand">{demand_note()}</p>
+  </fieldset>
+}
+
+fn set_offer(offer: Offer) { session.play(:set_offer(offer)) }
+
+fn demand_note() -> Text {
+  week = session.company.week
+  expected = session.company.demand(week)
+  if expected == 0.0 or not session.is_trading { return "The shop is shut." }
+  occasion = season(month_of(week)).occasion.map(name => " for {name}") else ""
+  "Selling about {expected.to_fixed(1)} a week{occasion}."
+}

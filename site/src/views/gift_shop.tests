@@ -1,0 +1,34 @@
+import test_tabs { css, open_tab }
+import ../games { open_game }
+
+with test_tabs
+
+test "the figures start from sixteen vouchers at £200" {
+  expect open_tab("/").texts(css(".figures dd")) == ["£12,000", "16", "4.2 ★", "£19,600"]
+}
+
+test "the price and the date change what will sell, and are remembered" {
+  tab = open_tab("/")
+  expect tab.is_visible("Selling about 8.9 a week.")
+  tab.type("Price", "290")
+  expect tab.is_visible("£290") and tab.is_visible("Selling about 4.4 a week.")
+  tab.click("3 months")
+  tab.reload()
+  expect tab.value("Price") == "290" and tab.is_visible("Selling about 3.3 a week.")
+}
+
+test "with the shop shut, a weekend costs £870 and flies nine of the sixteen" {
+  tab = open_tab("/")
+  tab.click("On sale")
+  expect tab.is_visible("The shop is shut.")
+  tab.click("Fly the weekend")
+  expect tab.texts(css(".figures dd")) == ["£11,130", "7", "4.2 ★", "£20,530"]
+}
+
+test "the promises can be kept with a pilot, and not without one" {
+  expect open_tab("/").is_visible("Average weather has room for them all.")
+  expect open_game([:dismiss]).texts(css(".promises p")) == [
+    "16 waiting for about 0 seats by April, year 2.",
+    "In average weather, 16 passengers would run out of time.",
+  ]
+}
