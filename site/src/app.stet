@@ -1,6 +1,7 @@
 import widgets/tooltips
 import ./art/craft { Emblem }
 import ./session
+import ./views/controls { Controls }
 import ./views/figures { Figures }
 import ./views/gift_shop { GiftShop }
 import ./views/promises { Promises }
@@ -19,7 +20,7 @@ view Page() {
     <main>
       <Weekend/>
       <div class="office">
-        <button class="primary" on.click={session.play(:fly)}>"Fly the weekend"</button>
+        if session.is_trading { <Controls/> }
         <GiftShop/>
         if session.is_trading { <Promises/> }
       </div>

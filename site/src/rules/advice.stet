@@ -1,0 +1,38 @@
+// The one thing that most needs the player's attention.
+import ./balloons { Balloon }
+import ./dates { closing_week, month_of, weeks_per_month }
+import ./game { Game }
+import ./outlook { Outlook }
+
+pub table Advice  | is_warning: Bool | text: Str {
+  welcome         | false            | "Sell vouchers, spend the cash on more balloons, and be worth all you can by October of year 3. Anyone you don't fly in time gets a refund."
+  low_cash        | true             | "Cash won't cover the next month's bills and refunds without new sales. If it drops below zero, you're bust."
+  short_of_pilots | true             | "A balloon without a pilot stays on the grass. Hire one under Herd."
+  oversold        | true             | "You've promised more than the mornings can deliver. Raise the price, stop selling, or add a hardy balloon."
+  spare_pilots    | false            | "You're paying more pilots than you have balloons."
+  closing         | false            | "Every voucher expires when you close at the end of October. Stop selling in time to fly them."
+  christmas       | false            | "Christmas sells three times the vouchers, just as the calm mornings run out."
+  shop_shut       | false            | "The shop is shut, and there are seats to spare."
+  can_grow        | false            | "You can afford another balloon. Animals sell vouchers, and plain ones clear the queue on breezy days."
+  steady          | false            | "Passengers start to grumble after six months, and cool mornings lift more of them."
+}
+
+pub fn is_short_of_cash(company: Game) -> Bool {
+  expiring = company.book.waiting().filter(it => it.expires_on < company.week + weeks_per_month)
+  company.cash < weeks_per_month * company.weekly_overhead() + expiring.sum(it => it.refund())
+}
+
+pub fn advise(company: Game, ahead: Outlook) -> Advice {
+  if is_short_of_cash(company) { return :low_cash }
+  if company.pilots < company.herd.size { return :short_of_pilots }
+  if ahead.at_risk > 0 { return :oversold }
+  if company.pilots > company.herd.size { return :spare_pilots }
+  if company.history.is_empty() { return :welcome }
+  if closing_week - company.week < 6 * weeks_per_month { return :closing }
+  if month_of(company.week) is :october | :november { return :christmas }
+  if not company.offer.is_on_sale and 3 * company.book.tally().waiting < ahead.seats {
+    return :shop_shut
+  }
+
+  if Balloon.all.any(it => company.allows(:buy(it))) { :can_grow } else { :steady }
+}

@@ -1,0 +1,43 @@
+// The forecast, and the buttons that move time on.
+import icons { Icon }
+import ../rules/advice { advise }
+import ../rules/dates { month_of, weekend_of }
+import ../rules/weather { Spell, forecast }
+import ../session
+
+pub view Controls() {
+  live hint = advise(session.company, session.ahead)
+
+  <section class="panel" aria-label="The coming weekends">
+    <ol class="forecast" aria-label="Forecast">
+      for coming in forecast(session.company.almanac, session.company.week) {
+        <li class.certain={coming.is_certain}>
+          <small>"{weekend_of(coming.week).title} {month_of(coming.week).short_title()}"</small>
+          <SpellIcon spell={coming.spell}/>
+          <span>
+            if coming.is_certain { "{coming.spell.title}" } else { "{coming.spell.title}?" }
+          </span>
+        </li>
+      }
+    </ol>
+    <div class="buttons">
+      <button class="primary" on.click={session.play(:fly)}>"Fly the weekend"</button>
+      <button on.click={session.set_running(not session.is_running)}>
+        if session.is_running {
+          <Icon name={icons.pause}/>"Pause"
+        } else {
+          <Icon name={icons.fast_forward}/>"Run"
+        }
+      </button>
+    </div>
+    <p class="advice" class.danger={@hint.is_warning} role="status">{@hint.text}</p>
+  </section>
+}
+
+view SpellIcon(spell: Spell) {
+  match spell {
+    :settled => <Icon name={icons.sun} class="spell settled"/>
+    :breezy => <Icon name={icons.wind} class="spell breezy"/>
+    :wet => <Icon name={icons.cloud_rain} class="spell wet"/>
+  }
+}

@@ -1,0 +1,28 @@
+import test_tabs { css, open_tab, wait }
+import ../games { open_game, weekends }
+import ../rules/shop { Offer }
+
+with test_tabs
+
+test "the forecast moves on with the weekends, and is only sure of the first" {
+  tab = open_game(weekends(2))
+  expect tab.texts(css(".forecast small")) == ["3rd Apr", "4th Apr", "1st May", "2nd May"]
+  expect tab.texts(css(".forecast span")).map(it => it.ends_with("?")) == [false, true, true, true]
+}
+
+test "Run flies one weekend after another, until Pause" {
+  tab = open_tab("/")
+  tab.click("Run")
+  wait(3s)
+  tab.click("Pause")
+  wait(10s)
+  expect tab.is_visible("3rd weekend of April, year 1")
+}
+
+test "Run stops by itself before the cash is gone" {
+  tab = open_game([:dismiss, :buy(:duck), :hire, :set_offer(Offer { is_on_sale: false })])
+  tab.click("Run")
+  wait(1m)
+  expect tab.is_visible("Run") and tab.has_text(css(".advice"), "Cash won't cover")
+  expect tab.texts(css(".figures dd"))[0].starts_with("£")
+}
