@@ -1,6 +1,7 @@
 import widgets/tooltips
 import ./art/craft { Emblem }
 import ./session
+import ./views/calendar { Calendar }
 import ./views/controls { Controls }
 import ./views/figures { Figures }
 import ./views/gift_shop { GiftShop }
@@ -24,6 +25,7 @@ view Page() {
         <GiftShop/>
         if session.is_trading { <Promises/> }
       </div>
+      <Calendar/>
     </main>
     <tooltips.Tooltips/>
   </div>

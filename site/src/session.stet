@@ -1,6 +1,7 @@
 // The game that's being played on this page.
 import storage
 import ./rules/advice { is_short_of_cash }
+import ./rules/dates { Week }
 import ./rules/game { Move }
 import ./rules/journal { Journal }
 import ./rules/outlook { look_ahead }
@@ -18,34 +19,46 @@ var journal = @saved.value
 // This always equals the journal's replay, which would be too slow to work out after every move.
 pub var company = @saved.value.replay()
 
-pub var is_running = false
+// The weekend that the player has gone back to look at, if any.
+var chosen_week: Week? = none
 
+pub live shown_week = @chosen_week else (@company.week - 1)
+pub live is_running = keep_flying.running
 pub live is_trading = @company.stage is :trading
 pub live ahead = look_ahead(@company)
 
 pub fn play(move: Move) {
   if not @company.allows(move) { return }
+  if move is :fly { @chosen_week = none }
   @company.play(move)
   @journal.record(move)
   @saved.set(@journal)
 }
 
 fn load() {
-  @is_running = false
+  @chosen_week = none
+  pause()
   @journal = @saved.value
   @company = @journal.replay()
 }
 
-pub fn set_running(is_on: Bool) { @is_running = is_on }
+pub fn show_week(week: Week) {
+  @chosen_week = week
+  pause()
+}
 
 // Time stops when cash first runs short, so that the player has a chance to act.
-task keep_flying {
-  run while @is_running and @is_trading
+action keep_flying() {
+  skip if running
 
-  loop {
+  while @is_trading {
     was_short = is_short_of_cash(@company)
     play(:fly)
-    if is_short_of_cash(@company) and not was_short { @is_running = false }
+    if is_short_of_cash(@company) and not was_short { return }
     await sleep(time_per_weekend)
   }
 }
+
+pub fn run() { keep_flying() }
+
+pub fn pause() { keep_flying.stop() }

@@ -22,7 +22,7 @@ pub view Controls() {
     </ol>
     <div class="buttons">
       <button class="primary" on.click={session.play(:fly)}>"Fly the weekend"</button>
-      <button on.click={session.set_running(not session.is_running)}>
+      <button on.click={if session.is_running { session.pause() } else { session.run() }}>
         if session.is_running {
           <Icon name={icons.pause}/>"Pause"
         } else {

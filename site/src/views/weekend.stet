@@ -1,14 +1,16 @@
-// The two mornings of the weekend that was last flown.
+// The two mornings of the weekend that was last flown, or of an earlier one.
+import icons { Icon }
 import ../rules/dates { long_date, opening_week }
 import ../rules/flights { FlightLog, Outing }
+import ../rules/reports { Report }
 import ../session
 import ../words
 import ./scene { Scene }
 
 pub view Weekend() {
   <section class="weekend" aria-label="The launch field">
-    if session.company.history.last() is some(report) {
-      <header><h2>{long_date(report.week)}</h2></header>
+    if session.company.report(session.shown_week) is some(report) {
+      <Heading report={report}/>
       for log in report.logs key log.morning.day {
         <Scene morning={log.morning} outings={log.outings} caption={summary(log)}/>
       }
@@ -19,6 +21,32 @@ pub view Weekend() {
       }
     }
   </section>
+}
+
+view Heading(report: Report) {
+  <header>
+    <button
+      class="ghost icon small"
+      aria-label="Earlier weekend"
+      disabled={report.week == opening_week}
+      on.click={session.show_week(report.week - 1)}
+    >
+      <Icon name={icons.chevron_left}/>
+    </button>
+    <button
+      class="ghost icon small"
+      aria-label="Later weekend"
+      disabled={report.week == session.company.week - 1}
+      on.click={session.show_week(report.week + 1)}
+    >
+      <Icon name={icons.chevron_right}/>
+    </button>
+    <h2>{long_date(report.week)}</h2>
+    <p class.danger={report.refunded > 0}>
+      "{report.sold} sold · {report.flown()} flown · {report.refunded} refunded · "
+      {words.gain(report.cash_flow())}
+    </p>
+  </header>
 }
 
 // Before the first flight, the herd is on show with its baskets empty.

@@ -1,0 +1,43 @@
+.calendar { display: grid; gap: 0.4rem; }
+.year { display: grid; grid-template-columns: 1.2rem repeat(12, minmax(0, 1fr)); gap: 2px; }
+h3 { rotate: 180deg; font-size: 0.9rem; text-align: center; writing-mode: vertical-rl; }
+
+.month {
+  position: relative;
+  display: grid;
+  grid-template: auto 70px / repeat(4, minmax(0, 1fr));
+  overflow: hidden;
+  border: 1px solid var(--border);
+  border-radius: 6px;
+  background: var(--card);
+}
+
+.month.shut { background: none; opacity: 0.6; }
+header { display: flex; grid-column: 1 / -1; justify-content: space-between; padding: 1px 4px 0; font-size: 0.72rem; }
+header b { color: #8f5400; }
+
+.arrivals { position: absolute; inset: 1.1rem 2px auto; display: flex; pointer-events: none; }
+.arrivals :global(.emblem) { width: 2rem; min-width: 0; filter: drop-shadow(0 0 0.6px #000); }
+
+.week { display: flex; flex-direction: column; align-items: stretch; justify-content: end; gap: 0; min-width: 0; border-radius: 0; }
+.week.wet { background: var(--rain); }
+button.week { cursor: pointer; }
+button.week:hover, .week.chosen { outline: 1.5px solid var(--foreground); outline-offset: -1.5px; border-radius: 3px; }
+.mornings { display: flex; align-items: center; justify-content: center; gap: 1px; height: 12px; background: var(--card); }
+
+.waiting { background: var(--waiting); }
+.expected { background: #f8e7c8; }
+.refunded { min-height: 2px; background: var(--refunded); }
+.dot { width: 6px; height: 6px; border-radius: 50%; }
+.flew { background: var(--flown); }
+.rain { border-radius: 0 50% 50%; rotate: 45deg; background: #4670a8; }
+.grounded { border: 1px solid #8c857b; }
+
+.legend { display: flex; flex-wrap: wrap; gap: 0.2rem 1rem; margin: 0; padding-inline-start: 1.4rem; font-size: 0.78rem; }
+.legend li { display: flex; align-items: center; gap: 0.35rem; margin: 0; }
+.legend i { width: 10px; height: 10px; }
+
+@media (width < 760px) {
+  .year { grid-template-columns: 1.2rem repeat(6, minmax(0, 1fr)); }
+  h3 { grid-row: span 2; }
+}

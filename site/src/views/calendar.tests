@@ -1,0 +1,42 @@
+import test_tabs { css }
+import ../games { open_game, weekends }
+import ../rules/shop { Offer }
+import ../rules/weather { almanac }
+
+with test_tabs
+
+test "the calendar shows a queue that nobody flies, until it's refunded" {
+  tab = open_game([:dismiss, :set_offer(Offer { is_on_sale: false })] + weekends(46))
+  expect tab.texts(css(".month b")) == List<Text>.filled(11, "16") + ["8"]
+  expect tab.count(css(".week .refunded")) == 2
+
+  // The full height of 56 pixels stands for 60 passengers.
+  expect tab.bounding_box(css(".chosen .waiting")).height == 8.0
+  expect tab.bounding_box(css(".chosen .refunded")).height == 4.0
+}
+
+test "every wet morning is marked, and the rest of the game is sketched in" {
+  tab = open_game(weekends(40))
+  past = almanac(1)[12..52]
+  expect tab.count(css(".week .rain")) == past.sum(week => week.mornings.count(it => it.is_wet))
+  expect tab.count(css(".week.wet")) == past.count(week => week.mornings.any(it => it.is_wet))
+  expect tab.count(css(".week .expected")) == 124 - 40
+}
+
+test "a balloon appears once, in the month that it joins the herd" {
+  tab = open_game(weekends(5) + [:buy(:duck)] + weekends(5))
+  expect tab.count(css(".arrivals .emblem")) == 2
+  expect tab.attribute(css(".month:nth-of-type(5) .emblem"), "aria-label") == "Puddle"
+}
+
+test "an earlier weekend can be looked at, and flying comes back to the present" {
+  tab = open_game([:set_offer(Offer { is_on_sale: false })] + weekends(6))
+  expect tab.is_disabled("Later weekend")
+  tab.click("1st weekend of April, year 1: 7 waiting")
+  expect tab.is_visible("0 sold · 9 flown · 0 refunded · −£870")
+  expect tab.is_disabled("Earlier weekend")
+  tab.click("Later weekend")
+  expect tab.is_visible("2nd weekend of April, year 1")
+  tab.click("Fly the weekend")
+  expect tab.is_visible("3rd weekend of May, year 1")
+}
