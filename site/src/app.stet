@@ -1,8 +1,9 @@
+import widgets/dialog
 import widgets/tooltips
 import ./art/craft { Emblem }
 import ./session
-import ./views/calendar { Calendar }
 import ./views/controls { Controls }
+import ./views/desk { Desk }
 import ./views/figures { Figures }
 import ./views/gift_shop { GiftShop }
 import ./views/promises { Promises }
@@ -25,8 +26,9 @@ view Page() {
         <GiftShop/>
         if session.is_trading { <Promises/> }
       </div>
-      <Calendar/>
+      <Desk/>
     </main>
+    <dialog.ConfirmDialog/>
     <tooltips.Tooltips/>
   </div>
 }
