@@ -1,10 +1,12 @@
 import widgets/tabs
 import ./calendar { Calendar }
 import ./herd { Herd }
+import ./manifest { Manifest }
 
 table Paper | title: Str {
   calendar  | "Calendar"
   herd      | "Herd"
+  flights   | "Flights"
 }
 
 pub view Desk() {
@@ -24,6 +26,7 @@ pub view Desk() {
       match @open {
         :calendar => <Calendar/>
         :herd => <Herd/>
+        :flights => <Manifest/>
       }
     </tabs.Panel>
   </div>

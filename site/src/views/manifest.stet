@@ -1,0 +1,75 @@
+// Who flew on the weekend that's showing, how full their baskets were, and what people said.
+import ../art/craft { Emblem }
+import ../names { passenger_name }
+import ../rules/flights { Outing }
+import ../rules/reviews { Review }
+import ../rules/weather { Morning }
+import ../session
+
+pub view Manifest() {
+  if session.company.report(session.shown_week) is some(report) {
+    <div class="manifest">
+      for log in report.logs key log.morning.day {
+        <section class="panel {log.morning.day.name}">
+          <h3>"{log.morning.day.title}, {log.morning.temperature}°C"</h3>
+          for outing in log.outings { <Flight outing={outing} morning={log.morning}/> }
+        </section>
+      }
+      if not report.reviews.is_empty() { <Reviews written={report.reviews}/> }
+    </div>
+  } else {
+    <p class="empty">"Fly a weekend, and you'll see here who got a seat."</p>
+  }
+}
+
+view Flight(outing: Outing, morning: Morning) {
+  vouchers = session.company.book.vouchers
+  lift = outing.balloon.lift(morning.temperature)
+
+  <article>
+    <header>
+      <Emblem balloon={outing.balloon}/>
+      <b>{outing.balloon.title}</b>
+      <span class="verdict">
+        match outing.outcome {
+          :flew => "{outing.passengers.sum(place => vouchers[place].weight)} of {lift} kg"
+          :wind => "{morning.wind} kn is over its limit of {outing.balloon.wind_limit}"
+          :rain | :no_pilot | :no_passengers => "{outing.outcome.title}"
+        }
+      </span>
+    </header>
+    if outing.outcome is :flew {
+      <div class="load" aria-hidden="true">
+        for place in outing.passengers {
+          <i style.width="{100.0 * F64(vouchers[place].weight) / F64(lift)}%"></i>
+        }
+      </div>
+      <ol>
+        for place in outing.passengers {
+          waited = (morning.week - vouchers[place].sold_on).with_noun("week", "weeks")
+          <li>
+            <span>{passenger_name(place)}</span>
+            <small>"{vouchers[place].weight} kg, waited {waited}"</small>
+          </li>
+        }
+      </ol>
+    }
+  </article>
+}
+
+view Reviews(written: [Review]) {
+  <section class="panel reviews">
+    <h3>"The visitors' book"</h3>
+    for review in Review.all {
+      count = written.count(it => it == review)
+      if count == 0 { continue }
+      <p>
+        <span class="stars" role="img" aria-label="{review.stars} of 5 stars">
+          {"★".repeat(review.stars)}
+        </span>
+        <q>{review.quote}</q>
+        <small>" {count.with_noun("review", "reviews")} like this"</small>
+      </p>
+    }
+  </section>
+}
