@@ -51,11 +51,13 @@ pub fn long_date(week: Week) -> Text {
   "{weekend_of(week).title} weekend of {month_and_year(week)}"
 }
 
-pub fn short_date(week: Week) -> Text {
-  "{weekend_of(week).title} {month_of(week).short_title()} Y{year_of(week)}"
+pub fn month_and_week(week: Week) -> Text {
+  "{month_of(week).short_title()} wk {week % weeks_per_month + 1}"
 }
+
+pub fn short_date(week: Week) -> Text { "{month_and_week(week)}, Y{year_of(week)}" }
 
 expect long_date(opening_week) == "1st weekend of April, year 1"
 expect long_date(closing_week) == "4th weekend of October, year 3"
-expect short_date(47) == "4th Dec Y1"
-expect short_date(48) == "1st Jan Y2"
+expect short_date(47) == "Dec wk 4, Y1"
+expect short_date(48) == "Jan wk 1, Y2"

@@ -1,7 +1,7 @@
 // The forecast, and the buttons that move time on.
 import icons { Icon }
 import ../rules/advice { advise }
-import ../rules/dates { month_of, weekend_of }
+import ../rules/dates { month_and_week }
 import ../rules/weather { Spell, forecast }
 import ../session
 
@@ -12,7 +12,7 @@ pub view Controls() {
     <ol class="forecast" aria-label="Forecast">
       for coming in forecast(session.company.almanac, session.company.week) {
         <li class.certain={coming.is_certain}>
-          <small>"{weekend_of(coming.week).title} {month_of(coming.week).short_title()}"</small>
+          <small>{month_and_week(coming.week)}</small>
           <SpellIcon spell={coming.spell}/>
           <span>
             if coming.is_certain { "{coming.spell.title}" } else { "{coming.spell.title}?" }

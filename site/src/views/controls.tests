@@ -6,7 +6,7 @@ with test_tabs
 
 test "the forecast moves on with the weekends, and is only sure of the first" {
   tab = open_game(weekends(2))
-  expect tab.texts(css(".forecast small")) == ["3rd Apr", "4th Apr", "1st May", "2nd May"]
+  expect tab.texts(css(".forecast small")) == ["Apr wk 3", "Apr wk 4", "May wk 1", "May wk 2"]
   expect tab.texts(css(".forecast span")).map(it => it.ends_with("?")) == [false, true, true, true]
 }
 

@@ -1,12 +1,16 @@
 import widgets/tabs
+import ./accounts { Accounts }
 import ./calendar { Calendar }
 import ./herd { Herd }
 import ./manifest { Manifest }
+import ./voucher_book { VoucherBook }
 
 table Paper | title: Str {
   calendar  | "Calendar"
   herd      | "Herd"
   flights   | "Flights"
+  vouchers  | "Vouchers"
+  accounts  | "Accounts"
 }
 
 pub view Desk() {
@@ -27,6 +31,8 @@ pub view Desk() {
         :calendar => <Calendar/>
         :herd => <Herd/>
         :flights => <Manifest/>
+        :vouchers => <VoucherBook/>
+        :accounts => <Accounts/>
       }
     </tabs.Panel>
   </div>

@@ -1,0 +1,23 @@
+import test_tabs { css }
+import ../games { open_game, weekends }
+import ../rules/shop { Offer }
+
+with test_tabs
+
+test "a week's line accounts for all of the change in cash" {
+  tab = open_game([:buy(:duck), :hire, :set_offer(Offer { is_on_sale: false })])
+  tab.click("Accounts")
+  expect tab.is_visible("The books open after your first weekend.")
+  tab.click("Fly the weekend")
+
+  // That's two wages, £150 of upkeep, and one flight each for the cow and the duck.
+  expect tab.texts(css("tbody tr > *"))
+    == ["Apr wk 1, Y1", "£0", "−£1,130", "£0", "−£9,500", "£1,370"]
+}
+
+test "the latest week comes first, with its refunds" {
+  tab = open_game([:dismiss, :set_offer(Offer { is_on_sale: false })] + weekends(45))
+  tab.click("Accounts")
+  expect tab.texts(css("tbody tr > *"))[..6]
+    == ["Mar wk 1, Y2", "£0", "−£90", "−£1,376", "£0", "£6,574"]
+}

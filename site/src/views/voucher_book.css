@@ -1,0 +1,5 @@
+.tally { font-weight: 600; }
+.shares { display: flex; height: 0.75rem; margin-block: 0.25rem 0.75rem; overflow: hidden; border-radius: 1rem; }
+.flown { background: var(--flown); }
+.waiting { background: var(--waiting); }
+.refunded { background: var(--refunded); }

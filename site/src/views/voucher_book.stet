@@ -1,0 +1,89 @@
+// Every voucher that has been sold, in the order of the queue.
+import fields
+import extra/data_table { DataTable, column }
+import ../names { passenger_name }
+import ../rules/dates { Week, short_date }
+import ../rules/vouchers { Voucher }
+import ../session
+import ../words { money }
+
+pub data Row {
+  number: Int,
+  name: Text,
+  weight: Int,
+  free: Text,
+  price: Int,
+  sold_on: Week,
+  expires_on: Week,
+  status: Text,
+  detail: Text,
+}
+
+pub Row is fields.Fields
+
+pub view VoucherBook() {
+  live columns = [
+    column("number", "No."),
+    column("name", "Passenger"),
+    column("weight", "Weight"),
+    column("free", "Free weekends"),
+    column("price", "Paid"),
+    column("sold_on", "Sold", searchable: false),
+    column("expires_on", "Expires", searchable: false),
+    column("status", "Status", filter: true, also_shows: ["detail"]),
+  ]
+  live table =
+    data_table.table(rows(session.company.book.vouchers), row => "{row.number}", @columns)
+
+  <Shares/>
+  <DataTable table={@table} label="Vouchers">
+    view cell(row, field) {
+      match field {
+        "weight" => "{row.weight} kg"
+        "price" => "{money(row.price)}"
+        "sold_on" => "{short_date(row.sold_on)}"
+        "expires_on" => "{short_date(row.expires_on)}"
+        "status" => "{row.status}{row.detail}"
+        else => "{@table.cell_text(row, field)}"
+      }
+    }
+  </DataTable>
+}
+
+pub view Shares() {
+  tally = session.company.book.tally()
+
+  <p class="tally">
+    "{session.company.book.vouchers.size.with_commas()} sold: {tally.flown.with_commas()} flown, "
+    "{tally.waiting.with_commas()} waiting, {tally.refunded.with_commas()} refunded"
+  </p>
+  <div class="shares" aria-hidden="true">
+    <i class="flown" style.flex-grow={tally.flown}></i>
+    <i class="waiting" style.flex-grow={tally.waiting}></i>
+    <i class="refunded" style.flex-grow={tally.refunded}></i>
+  </div>
+}
+
+fn rows(vouchers: [Voucher]) -> List<Row> {
+  List.filled_by(vouchers.size, place => row_for(place, vouchers[place]))
+}
+
+fn row_for(place: Size, voucher: Voucher) -> Row {
+  (status, detail): (Text, Text) = match voucher.status {
+    :waiting => ("Waiting", "")
+    :flown(launch) => ("Flown", " in {launch.balloon.title}")
+    :refunded(_) => ("Refunded", " {money(voucher.refund())}")
+  }
+
+  Row {
+    number: place + 1,
+    name: passenger_name(place),
+    weight: voucher.weight,
+    free: voucher.free.map(it => it.title).join(", "),
+    price: voucher.price,
+    sold_on: voucher.sold_on,
+    expires_on: voucher.expires_on,
+    status,
+    detail,
+  }
+}

@@ -1,0 +1,23 @@
+import test_tabs { css }
+import ../games { open_game, weekends }
+import ../rules/shop { Offer }
+
+with test_tabs
+
+test "a voucher is listed as waiting, and then as flown" {
+  tab = open_game([:set_offer(Offer { is_on_sale: false })])
+  tab.click("Vouchers")
+  third = css("tbody tr:nth-of-type(3) > *")
+  expect tab.texts(third)
+    == ["3", "Cleo Okafor", "83 kg", "1st, 2nd", "£200", "Mar wk 1, Y1", "Mar wk 1, Y2", "Waiting"]
+  tab.click("Fly the weekend")
+  expect tab.texts(third)[7] == "Flown in Buttercup"
+  expect tab.texts(css(".tally")) == ["16 sold: 9 flown, 7 waiting, 0 refunded"]
+}
+
+test "an expired voucher shows its refund, with the apology" {
+  tab = open_game([:dismiss, :set_offer(Offer { is_on_sale: false })] + weekends(45))
+  tab.click("Vouchers")
+  expect tab.count(css("td", text: "Refunded £344")) == 4
+  expect tab.texts(css(".tally")) == ["16 sold: 0 flown, 12 waiting, 4 refunded"]
+}
