@@ -24,6 +24,8 @@ h2, h3 { font: 700 1.2rem / 1.25 var(--font-heading); }
 .masthead { display: flex; flex-wrap: wrap; align-items: center; gap: 0.75rem; }
 .masthead > .emblem { width: 4rem; padding: 0.4rem; border-radius: 14px; background: #8fcbec; }
 
+.tools { display: grid; margin-inline-start: auto; }
+
 main {
   display: grid;
   grid-template: auto 1fr / minmax(0, 1fr) 21rem;

@@ -35,10 +35,19 @@ pub fn play(move: Move) {
   @saved.set(@journal)
 }
 
-fn load() {
+pub fn start(seed: Int) {
+  switch_to(Journal { seed })
+  @saved.set(@journal)
+}
+
+pub fn start_afresh() { start(Random.below(1_000_000_000)) }
+
+fn load() { switch_to(@saved.value) }
+
+fn switch_to(other: Journal) {
   @chosen_week = none
   pause()
-  @journal = @saved.value
+  @journal = other
   @company = @journal.replay()
 }
 

@@ -1,10 +1,7 @@
 .voucher {
   display: grid;
   gap: 0.5rem;
-  min-width: 0;
-  margin: 0;
   padding: 0.9rem 1.1rem;
-  border: 0;
   border-radius: 14px;
   outline: 1.5px dashed #c9922f;
   outline-offset: -6px;

@@ -7,7 +7,7 @@ import ../words { money }
 pub view GiftShop() {
   live offer = session.company.offer
 
-  <fieldset class="voucher" aria-label="Gift vouchers" disabled={not session.is_trading}>
+  <section class="voucher" aria-label="Gift vouchers">
     <header>
       <h2>"Gift vouchers"</h2>
       <label>
@@ -50,7 +50,7 @@ pub view GiftShop() {
       "Longer dates sell better. These buyers keep {@offer.validity.free_weekends.with_noun("weekend", "weekends")} a month free."
     </small>
     <p class="demand">{demand_note()}</p>
-  </fieldset>
+  </section>
 }
 
 fn set_offer(offer: Offer) { session.play(:set_offer(offer)) }
@@ -58,7 +58,7 @@ fn set_offer(offer: Offer) { session.play(:set_offer(offer)) }
 fn demand_note() -> Text {
   week = session.company.week
   expected = session.company.demand(week)
-  if expected == 0.0 or not session.is_trading { return "The shop is shut." }
+  if expected == 0.0 { return "The shop is shut." }
   occasion = season(month_of(week)).occasion.map(name => " for {name}") else ""
   "Selling about {expected.to_fixed(1)} a week{occasion}."
 }

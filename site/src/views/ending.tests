@@ -1,0 +1,41 @@
+import test_tabs { css, wait }
+import ../games { open_game, weekends }
+import ../rules/shop { Offer }
+
+with test_tabs
+
+test "Run stops at closing, where nobody is owed a flight and nothing can be changed" {
+  tab = open_game([:set_offer(Offer { price: 290 })] + weekends(122))
+  tab.click("Run")
+  wait(10s)
+  [_, owed, _, worth] = tab.texts(css(".figures dd")) else panic("there are four figures")
+  expect owed == "0" and tab.is_visible("4th weekend of October, year 3")
+  expect tab.is_visible("Talk of the village")
+  expect tab.is_visible("You retire worth {worth}. It takes £200,000 to be “Best in show”.")
+  expect not tab.is_visible("Fly the weekend") and not tab.is_visible("Gift vouchers")
+  tab.click("Herd")
+  expect tab.is_disabled("Buy Puddle, £8,000")
+}
+
+// £4,000 pays £150 of upkeep for 26 weeks, so the 27th is one too many.
+test "a company that sells nothing goes bust, and can start again" {
+  tab = open_game([:dismiss, :buy(:duck), :set_offer(Offer { is_on_sale: false })] + weekends(26))
+  tab.click("Fly the weekend")
+  expect tab.has_text(css(".ending"), "The cash ran out in October, year 1")
+  expect tab.texts(css(".figures dd"))[0] == "−£50"
+  tab.click(each("Try the same weather again", "Play again in new weather"))
+  tab.reload()
+  expect tab.texts(css(".figures dd")) == ["£12,000", "16", "4.2 ★", "£19,600"]
+}
+
+test "a game in progress is only given up once that's confirmed" {
+  tab = open_game(weekends(1))
+  tab.click("Run")
+  tab.click("New game")
+  wait(10s)
+  tab.click("Cancel")
+  expect tab.is_visible("2nd weekend of April, year 1")
+  tab.click("New game")
+  tab.click("Start again")
+  expect tab.is_visible("Opening weekend: the forecast is perfect")
+}
