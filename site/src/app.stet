@@ -1,4 +1,5 @@
 import widgets/dialog
+import widgets/shortcuts { Command }
 import widgets/tooltips
 import ./art/craft { Emblem }
 import ./session
@@ -7,11 +8,27 @@ import ./views/desk { Desk }
 import ./views/ending { Ending }
 import ./views/figures { Figures }
 import ./views/gift_shop { GiftShop }
+import ./views/help { Help }
 import ./views/promises { Promises }
 import ./views/weekend { Weekend }
 
+type Shortcut = fly | run_or_pause | help
+
+const commands: List<Command<Shortcut>> = [
+  Command { id: :fly, label: "Fly one weekend", keys: "f" },
+  Command { id: :run_or_pause, label: "Run or pause", keys: "r" },
+  Command { id: :help, label: "Show this help", keys: "?" },
+]
+
+var shows_help = false
+
 view Page() {
-  <div class="page light">
+  var listener = shortcuts.Listener()
+
+  <div
+    class="page light"
+    on.keydown={if @listener.press(event, commands) is some(pressed) { obey(pressed) }}
+  >
     <header class="masthead">
       <Emblem balloon={:cow}/>
       <hgroup>
@@ -20,6 +37,7 @@ view Page() {
       </hgroup>
       <Figures/>
       <div class="tools">
+        <button class="ghost small" on.click={open_help()}>"How to play"</button>
         <button class="ghost small" on.click={give_up()}>"New game"</button>
       </div>
     </header>
@@ -36,9 +54,25 @@ view Page() {
       </div>
       <Desk/>
     </main>
+    if @shows_help {
+      <Help on.close={@shows_help = false}><shortcuts.Sheet commands={commands}/></Help>
+    }
     <dialog.ConfirmDialog/>
     <tooltips.Tooltips/>
   </div>
+}
+
+fn obey(shortcut: Shortcut) {
+  match shortcut {
+    :fly => session.play(:fly)
+    :run_or_pause => session.run_or_pause()
+    :help => open_help()
+  }
+}
+
+fn open_help() {
+  session.pause()
+  @shows_help = true
 }
 
 action give_up() {

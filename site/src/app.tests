@@ -1,4 +1,4 @@
-import test_tabs { css, open_tab }
+import test_tabs { css, open_tab, wait }
 
 with test_tabs
 
@@ -8,4 +8,15 @@ test "the cow flies on opening weekend, with a head in the basket for each passe
   expect tab.is_visible("1st weekend of April, year 1")
   expect tab.texts(css(".result")) == ["8 passengers flown", "1 passenger flown"]
   expect tab.count(css(".passenger")) == 9
+}
+
+test "the keys fly and run, and the help stops the clock" {
+  tab = open_tab("/")
+  tab.press("f")
+  tab.press("r")
+  tab.press("?")
+  wait(10s)
+  tab.press("f")
+  tab.click("Back to the field")
+  expect tab.is_visible("2nd weekend of April, year 1") and tab.is_visible("Run")
 }

@@ -68,6 +68,8 @@ action keep_flying() {
   }
 }
 
-pub fn run() { keep_flying() }
+pub fn run_or_pause() {
+  if @is_running { pause() } else { keep_flying() }
+}
 
 pub fn pause() { keep_flying.stop() }

@@ -22,7 +22,7 @@ pub view Controls() {
     </ol>
     <div class="buttons">
       <button class="primary" on.click={session.play(:fly)}>"Fly the weekend"</button>
-      <button on.click={if session.is_running { session.pause() } else { session.run() }}>
+      <button on.click={session.run_or_pause()}>
         if session.is_running {
           <Icon name={icons.pause}/>"Pause"
         } else {
