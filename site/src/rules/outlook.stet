@@ -50,6 +50,8 @@ pub data Outlook {
   seats: Int,
   // How many of those who are waiting now would be refunded.
   at_risk: Int,
+  // How many of those who are yet to buy would be refunded.
+  at_risk_later: Int,
 }
 
 // Averages come in fractions, so a part of a batch may fly.
@@ -59,7 +61,7 @@ pub fn look_ahead(company: Game) -> Outlook {
   monthly_seats = Month.all.map(month => seats_a_weekend(company.herd, company.pilots, month))
   var queue =
     company.book.waiting().map(it => Batch { count: 1.0, expires_on: it.expires_on, is_sold: true })
-  var backlog = List<Int>(), seats = 0.0, at_risk = 0.0
+  var backlog = List<Int>(), seats = 0.0, at_risk = 0.0, at_risk_later = 0.0
   for week in company.week..=closing_week {
     weekend_seats = monthly_seats[Int(month_of(week))]
     if week <= company.offer.expiry(company.week) { seats += weekend_seats }
@@ -70,12 +72,20 @@ pub fn look_ahead(company: Game) -> Outlook {
       is_sold: false,
     })
 
-    at_risk += queue.sum(it => if it.is_sold and it.expires_on <= week { it.count } else { 0.0 })
+    for batch in queue.filter(it => it.expires_on <= week) {
+      if batch.is_sold { at_risk += batch.count } else { at_risk_later += batch.count }
+    }
+
     queue.retain(it => it.count > 0.0 and it.expires_on > week)
     backlog.push(rounded(queue.sum(it => it.count)))
   }
 
-  Outlook { backlog, seats: rounded(seats), at_risk: rounded(at_risk) }
+  Outlook {
+    backlog,
+    seats: rounded(seats),
+    at_risk: rounded(at_risk),
+    at_risk_later: rounded(at_risk_later),
+  }
 }
 
 fn serve(edit queue: [Batch], seats: F64) {

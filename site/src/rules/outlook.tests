@@ -33,3 +33,10 @@ test "over many years, a busy cow flies about as many as the outlook said" {
 
   expect 0.9 < F64(flown) / F64(20 * look_ahead(Game(0)).seats) < 1.1
 }
+
+test "one cow can't keep up with sales at £200, but can at £340" {
+  var company = Game(1)
+  expect look_ahead(company).at_risk_later > 500
+  company.play(:set_offer(Offer { price: 340 }))
+  expect look_ahead(company).at_risk_later == 0
+}

@@ -11,11 +11,10 @@ import ../session
 // A short queue shouldn't fill the height, and look like a long one.
 const least_scale = 60
 
-live scale = max(
-  least_scale,
-  (session.company.history.map(it => it.waiting + it.refunded) + session.ahead.backlog).max()
-    else 0,
-)
+// Looking further ahead would dwarf the bars of what has really happened.
+live coming_year = copy session.ahead.backlog[..min(weeks_per_year, session.ahead.backlog.size)]
+live counts = session.company.history.map(it => it.waiting + it.refunded) + @coming_year
+live scale = max(least_scale, @counts.max() else 0)
 
 pub view Calendar() {
   <div class="calendar">
@@ -29,7 +28,7 @@ pub view Calendar() {
     }
     <ul class="legend">
       <li><i class="waiting"></i>"Passengers waiting"</li>
-      <li><i class="expected"></i>"If you change nothing"</li>
+      <li><i class="expected"></i>"The year ahead, if you change nothing"</li>
       <li><i class="refunded"></i>"Refunded"</li>
       <li><i class="dot flew"></i>"Flew"</li>
       <li><i class="dot rain"></i>"Rain"</li>
@@ -84,8 +83,7 @@ view PastWeek(report: Report) {
 
 view OtherWeek(week: Week) {
   <div class="week">
-    if session.is_trading
-        and session.ahead.backlog.get(week - session.company.week) is some(count) {
+    if session.is_trading and @coming_year.get(week - session.company.week) is some(count) {
       <i class="expected" style.height="{bar_height(count)}px"></i>
     }
     <span class="mornings"></span>

@@ -15,12 +15,12 @@ test "the calendar shows a queue that nobody flies, until it's refunded" {
   expect tab.bounding_box(css(".chosen .refunded")).height == 4.0
 }
 
-test "every wet morning is marked, and the rest of the game is sketched in" {
+test "every wet morning is marked, and the coming year is sketched in" {
   tab = open_game(weekends(40))
   past = almanac(1)[12..52]
   expect tab.count(css(".week .rain")) == past.sum(week => week.mornings.count(it => it.is_wet))
   expect tab.count(css(".week.wet")) == past.count(week => week.mornings.any(it => it.is_wet))
-  expect tab.count(css(".week .expected")) == 124 - 40
+  expect tab.count(css(".week .expected")) == 48
 }
 
 test "a balloon appears once, in the month that it joins the herd" {

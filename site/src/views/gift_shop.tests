@@ -26,7 +26,10 @@ test "with the shop shut, a weekend costs £870 and flies nine of the sixteen" {
 }
 
 test "the promises can be kept with a pilot, and not without one" {
-  expect open_tab("/").is_visible("Average weather has room for them all.")
+  tab = open_tab("/")
+  expect tab.has_text(css(".promises"), "But keep selling like this")
+  tab.type("Price", "340")
+  expect tab.is_visible("Average weather has room for them all.")
   expect open_game([:dismiss]).texts(css(".promises p")) == [
     "16 waiting for about 0 seats by April, year 2.",
     "In average weather, 16 passengers would run out of time.",

@@ -32,6 +32,11 @@ pub view Promises() {
       <p class="danger">
         "In average weather, {words.passengers(session.ahead.at_risk)} would run out of time."
       </p>
+    } else if session.ahead.at_risk_later > 0 {
+      <p class="muted">
+        "Average weather has room for them. But keep selling like this to the end, and you'd refund "
+        "about {session.ahead.at_risk_later.with_commas()}."
+      </p>
     } else {
       <p class="muted">"Average weather has room for them all."</p>
     }
