@@ -51,6 +51,13 @@ main {
   .office { grid-area: auto; grid-template-columns: repeat(auto-fit, minmax(18rem, 1fr)); }
 }
 
+@media (width < 520px) {
+  .masthead { gap: 0.5rem; }
+  .masthead > .emblem { width: 2.9rem; padding: 0.25rem; }
+  .masthead h1 { font-size: 1.25rem; }
+  .masthead p { font-size: 0.72rem; }
+}
+
 @media (prefers-reduced-motion: reduce) {
   * { animation: none !important; transition: none !important; }
 }

@@ -1,4 +1,5 @@
 import test_tabs { css, open_tab, wait }
+import ./games { open_game, weekends }
 
 with test_tabs
 
@@ -19,4 +20,18 @@ test "the keys fly and run, and the help stops the clock" {
   tab.press("f")
   tab.click("Back to the field")
   expect tab.is_visible("2nd weekend of April, year 1") and tab.is_visible("Run")
+}
+
+test "every tab fits a phone" {
+  tab = open_game(weekends(40))
+  tab.resize(375, 800)
+  for title in ["Calendar", "Herd", "Flights", "Vouchers", "Accounts"] {
+    tab.click(title)
+    expect not tab.overflows_horizontally(css("html"))
+  }
+}
+
+test "clicking about at random breaks nothing" {
+  set_time_limit(180s)
+  open_game(weekends(each(0, 50, 123))).run_random_steps(60)
 }

@@ -31,8 +31,8 @@ pub view Desk() {
         :calendar => <Calendar/>
         :herd => <Herd/>
         :flights => <Manifest/>
-        :vouchers => <VoucherBook/>
-        :accounts => <Accounts/>
+        :vouchers => <div class="books"><VoucherBook/></div>
+        :accounts => <div class="books"><Accounts/></div>
       }
     </tabs.Panel>
   </div>

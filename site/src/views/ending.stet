@@ -9,7 +9,7 @@ table Rank | title: Str              | least_worth: Int {
   village  | "Talk of the village"   | 75_000
   county   | "Best in show"          | 200_000
   herd     | "Head of the herd"      | 400_000
-  moon     | "Over the moon"         | 600_000
+  moon     | "Over the moon"         | 700_000
 }
 
 pub view Ending() {

@@ -54,7 +54,8 @@ view Card(balloon: Balloon) {
       <dt>"Wind limit"</dt><dd>"{balloon.wind_limit} kn"</dd>
       <dt>"Flyable mornings"</dt><dd>"{flyable_percent(balloon)}%"</dd>
       <dt>"Lift"</dt><dd>"{balloon.basket.with_commas()} kg"</dd>
-      <dt>"Week + flight"</dt><dd>"{money(balloon.upkeep)} + {money(balloon.flight_cost())}"</dd>
+      <dt>"Upkeep a week"</dt><dd>{money(balloon.upkeep)}</dd>
+      <dt>"Gas a flight"</dt><dd>{money(balloon.flight_cost())}</dd>
     </dl>
     if balloon is :cow {
       <button class="ghost" disabled>"Not for sale"</button>

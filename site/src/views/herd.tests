@@ -19,7 +19,7 @@ test "buying a balloon and a pilot spends the cash, and sells more vouchers" {
 test "a card gives its balloon's limits and costs" {
   tab = open_game([])
   tab.click("Herd")
-  expect tab.texts(css(".balloon-cow dd")) == ["8", "7 kn", "39%", "640 kg", "£90 + £260"]
+  expect tab.texts(css(".balloon-cow dd")) == ["8", "7 kn", "39%", "640 kg", "£90", "£260"]
 }
 
 test "a balloon is only sold once that's confirmed" {

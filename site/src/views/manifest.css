@@ -6,7 +6,7 @@ header :global(.emblem) { width: 2.6rem; padding: 0.2rem; border-radius: 8px; ba
 .load { display: flex; height: 0.7rem; margin-block: 0.4rem; overflow: hidden; border-radius: 4px; background: var(--rain); }
 .load i { border-inline-end: 2px solid var(--card); background: var(--flown); }
 ol { margin: 0; padding: 0; }
-li { display: flex; justify-content: space-between; margin: 0; }
+li { display: flex; align-items: baseline; justify-content: space-between; margin: 0; }
 
 .reviews { grid-column: 1 / -1; }
 .stars { display: inline-block; width: 5rem; color: #b87407; }

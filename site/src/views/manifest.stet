@@ -9,13 +9,13 @@ import ../session
 pub view Manifest() {
   if session.company.report(session.shown_week) is some(report) {
     <div class="manifest">
+      if not report.reviews.is_empty() { <Reviews written={report.reviews}/> }
       for log in report.logs key log.morning.day {
         <section class="panel {log.morning.day.name}">
           <h3>"{log.morning.day.title}, {log.morning.temperature}°C"</h3>
           for outing in log.outings { <Flight outing={outing} morning={log.morning}/> }
         </section>
       }
-      if not report.reviews.is_empty() { <Reviews written={report.reviews}/> }
     </div>
   } else {
     <p class="empty">"Fly a weekend, and you'll see here who got a seat."</p>

@@ -2,18 +2,21 @@
 import ../art/animals { Envelope }
 import ../art/craft { Basket }
 import ../art/landscape { Gusts, Hills, Rain, Sky, Windsock }
-import ../rules/dates { Month, month_of }
+import ../rules/dates { Day, Month, month_of }
 import ../rules/flights { Outing }
 import ../rules/weather { Morning }
 
 pub view Scene(morning: Morning, outings: [Outing], caption: Str) {
   <figure class="scene {season_class(month_of(morning.week))}" class.wet={morning.is_wet}>
     <svg viewBox="0 0 480 300" role="img" aria-label="The launch field on {morning.day.title}">
-      <Sky morning={morning}/>
-      <Hills/>
+      // Sunday's valley is mirrored, so that two fine mornings don't look the same.
+      <g transform={if morning.day is :sunday { "matrix(-1 0 0 1 480 0)" } else { "scale(1)" }}>
+        <Sky morning={morning}/>
+        <Hills/>
+      </g>
       <Windsock wind={morning.wind}/>
       for index, outing in outings {
-        <Craft outing={outing} index={index} herd_size={outings.size}/>
+        <Craft outing={outing} index={index} herd_size={outings.size} day={morning.day}/>
       }
       if morning.wind > 7 { <Gusts/> }
       if morning.is_wet { <Rain/> }
@@ -29,16 +32,16 @@ pub view Scene(morning: Morning, outings: [Outing], caption: Str) {
 }
 
 // A larger herd is drawn smaller, and at two heights, so that neighbors don't hide each other.
-view Craft(outing: Outing, index: Size, herd_size: Size) {
+view Craft(outing: Outing, index: Size, herd_size: Size, day: Day) {
   is_aloft = outing.outcome is :flew
-  row = F64(index % 2)
+  row = F64((index + Int(day)) % 2)
   full_size = 3.6 / (F64(herd_size) * 0.6 + 2.9)
   size = if is_aloft { full_size } else { full_size * 0.66 }
-  x = 30.0 + 420.0 * (F64(index) + 0.5) / F64(herd_size)
+  x = 40.0 + 412.0 * (F64(index) + 0.5) / F64(herd_size)
   y = if is_aloft {
     22.0 + 76.0 * size + row * (140.0 - 110.0 * size)
   } else {
-    290.0 - 72.0 * size - row * 26.0
+    290.0 - 72.0 * size - row * 22.0
   }
 
   <g class="craft" class.aloft={is_aloft} style.translate="{x}px {y}px" style.scale={size}>
