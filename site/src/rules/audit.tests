@@ -1,0 +1,64 @@
+// Plays whole games, and then checks every flight against the brief, from the records alone.
+import ./balloons { Balloon }
+import ./game { Game }
+import ./shop { Offer, Validity }
+import ./vouchers { Voucher }
+import ./weather { Morning, almanac }
+
+// The dates keep changing, so that vouchers expire out of the order in which they were sold.
+fn busy_game(seed: Int) -> Game {
+  var company = Game(seed)
+  while company.stage is :trading {
+    company.play(:set_offer(Offer { validity: Validity.all[company.week % 4] }))
+    for balloon in Balloon.all {
+      if company.cash > balloon.price + 9000 { company.play(:buy(balloon)) }
+    }
+
+    if company.week % 5 == 0 { company.play(:hire) }
+    company.play(:fly)
+  }
+
+  company
+}
+
+fn could_come(voucher: Voucher, week: Int) -> Bool {
+  voucher.sold_on < week <= voucher.expires_on and voucher.free.any(it => Int(it) == week % 4)
+}
+
+// Seats one passenger at a time, by searching all the unflown for the longest wait that fits.
+fn fill_slowly(
+  edit unflown: List<Size>,
+  sold: [Voucher],
+  balloon: Balloon,
+  morning: Morning,
+) -> List<Size> {
+  var room: Int = balloon.lift(morning.temperature), seated = List<Size>()
+  loop {
+    fitting = unflown.filter(it => could_come(sold[it], morning.week) and sold[it].weight <= room)
+    next = fitting.min_by(it => (sold[it].sold_on, it)) else return seated
+    room -= sold[next].weight
+    seated.push(next)
+    unflown.retain(it => it != next)
+  }
+}
+
+test "every flight of a whole game had the right weather and the right passengers" {
+  set_time_limit(120s)
+  seed = each(2, 3)
+  company = busy_game(seed)
+  (sold, weeks) = (company.book.vouchers, almanac(seed))
+  expect company.book.tally().flown > 1000 and company.book.tally().refunded > 0
+
+  var unflown: List<Size> = List.filled_by(sold.size, it => it)
+  for report in company.history {
+    expect report.logs.map(it => it.morning) == weeks[report.week].mornings
+    for log in report.logs {
+      for outing in log.outings.filter(it => it.outcome is :flew | :no_passengers) {
+        expect log.morning.wind <= outing.balloon.wind_limit
+        expect outing.passengers == fill_slowly(edit unflown, sold, outing.balloon, log.morning)
+      }
+    }
+  }
+
+  expect unflown.all(it => sold[it].status == :refunded(sold[it].expires_on))
+}
