@@ -1,7 +1,7 @@
 .desk { display: grid; grid-template-columns: minmax(0, 1fr); align-content: start; gap: 0.6rem; }
+.desk :global([role="tab"]) { padding-inline: 0.25rem; }
 
 .books {
-  --background: var(--card);
   padding: 0.85rem 1.1rem;
   border: 1px solid var(--border);
   border-radius: 14px;

@@ -1,5 +1,5 @@
 import test_tabs { css, open_tab }
-import ../games { open_game }
+import ../games { open_game, weekends }
 
 with test_tabs
 
@@ -34,4 +34,15 @@ test "the promises can be kept with a pilot, and not without one" {
     "16 waiting for about 0 seats by April, year 2.",
     "In average weather, 16 passengers would run out of time.",
   ]
+}
+
+test "the gauge shows the share of the likely seats that's promised" {
+  tab = open_game([])
+  expect tab.has_text(css(".promises"), "16 waiting for about 272 seats")
+  share = tab.bounding_box(css(".gauge div")).width / tab.bounding_box(css(".gauge")).width
+  expect 0.045 < share < 0.06 and tab.count(css(".gauge.over")) == 0
+}
+
+test "the gauge turns red when Christmas oversells the herd" {
+  expect open_game([:buy(:duck)] + weekends(39)).count(css(".gauge.over")) == 1
 }

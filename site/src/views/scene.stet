@@ -14,11 +14,11 @@ pub view Scene(morning: Morning, outings: [Outing], caption: Str) {
         <Sky morning={morning}/>
         <Hills/>
       </g>
+      if morning.wind > 7 { <Gusts/> }
       <Windsock wind={morning.wind}/>
       for index, outing in outings {
         <Craft outing={outing} index={index} herd_size={outings.size} day={morning.day}/>
       }
-      if morning.wind > 7 { <Gusts/> }
       if morning.is_wet { <Rain/> }
     </svg>
     <figcaption>
