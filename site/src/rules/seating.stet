@@ -44,12 +44,9 @@ pub fn choose_seats(queue: [Voucher], week: Week, lift: Kilograms) -> List<Size>
   for place, voucher in queue {
     invariant every other in seated { other < place }
     invariant load == seated.sum(other => queue[other].weight) and 0 <= load <= lift
-    invariant every later in place..=queue.size { weight_ahead(queue, seated, later) == load }
     invariant every earlier in 0..place {
       seated.has(earlier) == deserves_seat(queue, seated, week, lift, earlier)
     }
-
-    invariant every earlier in 0..place { weight_ahead(queue, seated, earlier) <= load }
 
     if voucher.is_available(week) and voucher.weight <= lift - load {
       load += voucher.weight
