@@ -58,3 +58,8 @@ test "the reports agree with the ledger, whatever the player does" (seed: Int, m
   expect game.book.waiting().all(it => it.expires_on >= game.week)
   expect Set.of(game.herd).size == game.herd.size
 }
+
+test "a lone pilot takes the most appealing balloon" {
+  saturday = after([:buy(:humbug), :fly]).history[0].logs[0]
+  expect saturday.flights().map(it => it.balloon) == [:cow]
+}

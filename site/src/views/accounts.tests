@@ -21,3 +21,11 @@ test "the latest week comes first, with its refunds" {
   expect tab.texts(css("tbody tr > *"))[..6]
     == ["Mar wk 1, Y2", "£0", "−£90", "−£1,376", "£0", "£6,574"]
 }
+
+test "a week's sales are its new vouchers, at the price that was set" {
+  tab = open_game([:set_offer(Offer { price: 250 }), :fly])
+  tab.click("Vouchers")
+  sold = tab.count(css("tbody tr")) - 16
+  tab.click("Accounts")
+  expect tab.texts(css("tbody tr > *"))[1] == "+£{(sold * 250).with_commas()}"
+}

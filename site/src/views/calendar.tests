@@ -40,3 +40,8 @@ test "an earlier weekend can be looked at, and flying comes back to the present"
   tab.click("Fly the weekend")
   expect tab.is_visible("3rd weekend of May, year 1")
 }
+
+test "a morning is marked as flown even with one passenger, and not with none" {
+  expect open_game(weekends(1)).count(css(".week .flew")) == 2
+  expect open_game([:dismiss, :fly]).count(css(".week .grounded")) == 2
+}
