@@ -1,7 +1,10 @@
 import test_tabs { BrowserTab, css }
 import ../games { open_game, weekends }
-import ../rules/game { Move }
-import ../rules/shop { Offer, Validity }
+import ../rules/dates { Month, month_and_year, month_of }
+import ../rules/game { Game, Move }
+import ../rules/journal { Journal }
+import ../rules/outlook { rounded, seats_a_weekend }
+import ../rules/shop { Offer, Price, Validity }
 
 with test_tabs
 
@@ -16,7 +19,7 @@ fn read_gauge(tab: BrowserTab) -> Reading {
   Reading {
     sentence: tab.texts(css(".promises p"))[0],
     color: read_color(tab),
-    percent: width.round().to_int() else panic("it's a number"),
+    percent: rounded(width),
   }
 }
 
@@ -117,4 +120,79 @@ test "with nobody waiting the gauge is empty, and only future sales get a warnin
   expect read_gauge(tab) == empty
   expect lines_beneath(tab)
     == ["But keep selling like this to the end, and you'd refund about 603."]
+}
+
+// The player sets the terms, makes one other move, and then flies for a while.
+type Weeks = Int where 0 <= it <= 30
+data Stretch { offer: Offer, move: Move, weeks: Weeks }
+type Stretches = List<Stretch> where it.size <= 6
+
+// Stops short of the weekend that would end the game, since the panel goes with it.
+fn moves_of(stretches: Stretches) -> List<Move> {
+  moves = stretches.flat_map(it => [Move.set_offer(it.offer), it.move] + weekends(it.weeks))
+  var company = Game(1)
+  for played, move in moves {
+    company.play(move)
+    if company.stage is not :trading { return moves[..played] }
+  }
+
+  moves
+}
+
+// Works out the gauge from the vouchers, one at a time, adding up each one's seats afresh.
+fn slow_reading(company: Game, is_anyone_out_of_time: Bool) -> Reading {
+  queue = company.book.vouchers.filter(it => it.status is :waiting)
+  usual = Month.all.map(month => seats_a_weekend(company.herd, company.pilots, month))
+  var highest = 0.0, sentence = "Nobody is waiting."
+  for ahead, voucher in queue {
+    count = ahead + 1
+    var seats = 0.0
+    for week in company.week..=voucher.expires_on { seats += usual[Int(month_of(week))] }
+
+    // With no seats the share is infinite. Shares that differ only by a float's error are tied.
+    share = F64(count) / seats
+    if share < highest * (1.0 - 1e-13) { continue }
+    highest = share
+    who = if count == queue.size {
+      "{count.with_commas()} waiting"
+    } else {
+      "The first {count.with_commas()} of {queue.size.with_commas()} waiting,"
+    }
+
+    about = rounded(seats).with_noun("seat", "seats")
+    sentence = "{who} for about {about} by {month_and_year(voucher.expires_on)}."
+  }
+
+  color: Color = if is_anyone_out_of_time { :red } else if highest > 0.6 { :amber } else { :green }
+  Reading { sentence, color, percent: rounded(100.0 * min(highest, 1.0)) }
+}
+
+fn warns_of_running_out(tab: BrowserTab) -> Bool {
+  tab.has_text(css(".promises"), "would run out of time")
+}
+
+test "in any game the gauge shows the tightest promise, and is red just when the panel warns" (
+  stretches: Stretches,
+) {
+  set_time_limit(120s)
+  moves = moves_of(stretches)
+  tab = open_game(moves)
+  expect read_gauge(tab)
+    == slow_reading(Journal { seed: 1, moves }.replay(), warns_of_running_out(tab))
+}
+
+test "in any game the shop's controls move neither the gauge nor the warning" (
+  stretches: Stretches,
+  price: Price,
+  validity: Validity,
+) {
+  set_time_limit(120s)
+  tab = open_game(moves_of(stretches))
+  before = (read_gauge(tab), warns_of_running_out(tab))
+  tab.click("{validity.months} months")
+  expect (read_gauge(tab), warns_of_running_out(tab)) == before
+  tab.type("Price", "{price}")
+  expect (read_gauge(tab), warns_of_running_out(tab)) == before
+  tab.click("On sale")
+  expect (read_gauge(tab), warns_of_running_out(tab)) == before
 }
