@@ -43,6 +43,11 @@ pub fn seats_a_weekend(herd: [Balloon], pilots: Size, month: Month) -> F64 {
   2.0 * seats
 }
 
+// The seats on a weekend of each month, with today's herd and pilots.
+pub fn seats_by_month(company: Game) -> List<F64> {
+  Month.all.map(month => seats_a_weekend(company.herd, company.pilots, month))
+}
+
 pub data Outlook {
   // The passengers who'd be waiting after each week that's still to come.
   backlog: List<Int>,
@@ -58,7 +63,7 @@ pub data Outlook {
 type Batch { count: F64, expires_on: Week, is_sold: Bool }
 
 pub fn look_ahead(company: Game) -> Outlook {
-  monthly_seats = Month.all.map(month => seats_a_weekend(company.herd, company.pilots, month))
+  monthly_seats = seats_by_month(company)
   var queue =
     company.book.waiting().map(it => Batch { count: 1.0, expires_on: it.expires_on, is_sold: true })
   var backlog = List<Int>(), seats = 0.0, at_risk = 0.0, at_risk_later = 0.0

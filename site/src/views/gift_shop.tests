@@ -31,16 +31,16 @@ test "the promises can be kept with a pilot, and not without one" {
   tab.type("Price", "340")
   expect tab.is_visible("Average weather has room for them all.")
   expect open_game([:dismiss]).texts(css(".promises p")) == [
-    "16 waiting for about 0 seats by April, year 2.",
+    "16 waiting for about 0 seats by March, year 2.",
     "In average weather, 16 passengers would run out of time.",
   ]
 }
 
 test "the gauge shows the share of the likely seats that's promised" {
   tab = open_game([])
-  expect tab.has_text(css(".promises"), "16 waiting for about 272 seats")
+  expect tab.has_text(css(".promises"), "16 waiting for about 265 seats")
   share = tab.bounding_box(css(".gauge div")).width / tab.bounding_box(css(".gauge")).width
-  expect 0.045 < share < 0.06 and tab.count(css(".gauge.over")) == 0
+  expect 0.055 < share < 0.065 and tab.count(css(".gauge.over")) == 0
 }
 
 test "the gauge turns red when Christmas oversells the herd" {

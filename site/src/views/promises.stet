@@ -1,44 +1,55 @@
 // The flights that are owed, against the seats that the weather is likely to allow.
 import ../rules/dates { month_and_year }
+import ../rules/gauge { Promise, level_of, tightest_promise }
+import ../rules/outlook { rounded }
 import ../session
 import ../words
 
-// Past this share of the likely seats, one bad season means refunds.
-const comfortable_percent = 60
-
 pub view Promises() {
-  waiting = session.company.book.tally().waiting
-  seats = session.ahead.seats
-  percent = min(100, 100 * waiting / max(1, seats))
-  last_date = month_and_year(session.company.offer.expiry(session.company.week))
+  live tightest = tightest_promise(session.company)
+  live level = level_of(@tightest, session.ahead)
 
   <section class="panel promises">
     <h2>"Can you keep your promises?"</h2>
     <div
       class="gauge"
-      class.tight={percent > comfortable_percent}
-      class.over={waiting > seats}
+      class.tight={@level is :tight}
+      class.over={@level is :over}
       aria-hidden="true"
     >
-      <div style.width="{percent}%"></div>
+      <div style.width="{@tightest?.percent_full() else 0.0}%"></div>
     </div>
-    <p>
-      <b>"{waiting.with_commas()} waiting"</b>
-      " for about "
-      <b>{seats.with_noun("seat", "seats")}</b>
-      " by {last_date}."
-    </p>
+    if @tightest is some(promise) {
+      <Sentence promise={promise} waiting={session.company.book.tally().waiting}/>
+    } else {
+      <p>"Nobody is waiting."</p>
+    }
     if session.ahead.at_risk > 0 {
       <p class="danger">
         "In average weather, {words.passengers(session.ahead.at_risk)} would run out of time."
       </p>
     } else if session.ahead.at_risk_later > 0 {
       <p class="muted">
-        "Average weather has room for them. But keep selling like this to the end, and you'd refund "
+        if @tightest is not none { "Average weather has room for them. " }
+        "But keep selling like this to the end, and you'd refund "
         "about {session.ahead.at_risk_later.with_commas()}."
       </p>
-    } else {
+    } else if @tightest is not none {
       <p class="muted">"Average weather has room for them all."</p>
     }
   </section>
+}
+
+view Sentence(promise: Promise, waiting: Int) {
+  <p>
+    if promise.count == waiting {
+      <b>"{waiting.with_commas()} waiting"</b>
+    } else {
+      <b>"The first {promise.count.with_commas()}"</b>
+      " of {waiting.with_commas()} waiting,"
+    }
+    " for about "
+    <b>{rounded(promise.seats()).with_noun("seat", "seats")}</b>
+    " by {month_and_year(promise.expires_on)}."
+  </p>
 }

@@ -1,0 +1,69 @@
+// How hard it will be to keep the promises that have already been made.
+import ./dates { Week, closing_week, month_of }
+import ./game { Game }
+import ./outlook { Outlook, rounded, seats_by_month }
+import ./vouchers { Voucher }
+
+// Past this share of the likely seats, one bad season means refunds.
+const comfortable_percent = 60
+
+// A weekend's likely seats are always a whole number of these parts. So they add up without a
+// float's error, and equal shares really tie.
+const parts_per_seat = 56_000_000
+
+// A waiting voucher. `count` is it and all those waiting ahead of it, and `seat_parts` is the
+// likely seats from the coming weekend to its last.
+pub data Promise { count: Int, seat_parts: Int, expires_on: Week }
+  where count > 0 and seat_parts >= 0
+
+pub fn Promise.seats(self) -> F64 { F64(@seat_parts) / F64(parts_per_seat) }
+
+pub fn Promise.percent_full(self) -> F64 { 100.0 * F64(@count) / max(F64(@count), @seats()) }
+
+// Compares the shares without dividing, so that no seats at all is the highest.
+fn Promise.is_tighter_than(self, other: Promise) -> Bool {
+  @count * other.seat_parts > other.count * @seat_parts
+}
+
+// For each week, the likely seats from the coming weekend up to and including that one.
+fn seat_parts_by_week(company: Game) -> List<Int> {
+  monthly = seats_by_month(company).map(seats => rounded(seats * F64(parts_per_seat)))
+  var totals = List<Int>(), total = 0
+  for week in 0..=closing_week {
+    if week >= company.week { total += monthly[Int(month_of(week))] }
+    totals.push(total)
+  }
+
+  totals
+}
+
+fn promises(waiting: [Voucher], seat_parts: [Int]) -> List<Promise> {
+  List.filled_by(waiting.size, ahead => {
+    expires_on = waiting[ahead].expires_on
+    Promise { count: ahead + 1, seat_parts: seat_parts[expires_on], expires_on }
+  })
+}
+
+fn tightest_of(queue: [Promise]) -> Promise? {
+  var tightest = try queue.first()
+  for promise in queue {
+    if not tightest.is_tighter_than(promise) { tightest = promise }
+  }
+
+  tightest
+}
+
+pub fn tightest_promise(company: Game) -> Promise? {
+  tightest_of(promises(company.book.waiting(), seat_parts_by_week(company)))
+}
+
+pub type Level = comfortable | tight | over
+
+// A share just above 100% may leave less than half a passenger behind. The outlook rounds that to
+// nobody, so it's the outlook that decides what's over.
+pub fn level_of(tightest: Promise?, ahead: Outlook) -> Level {
+  if ahead.at_risk > 0 { return :over }
+  promise = tightest else return :comfortable
+  is_tight = 100 * promise.count * parts_per_seat > comfortable_percent * promise.seat_parts
+  if is_tight { :tight } else { :comfortable }
+}
