@@ -2,6 +2,7 @@
 import ./dates { Week, closing_week, month_of }
 import ./game { Game }
 import ./outlook { Outlook, rounded, seats_by_month }
+import ./shop { Offer }
 import ./vouchers { Voucher }
 
 // Past this share of the likely seats, one bad season means refunds.
@@ -45,6 +46,17 @@ fn promises(waiting: [Voucher], seat_parts: [Int]) -> List<Promise> {
 }
 
 fn tightest_of(queue: [Promise]) -> Promise? {
+  proved require every i in 0..queue.size { queue[i].count == i + 1 }
+  claim (result is none) == queue.is_empty()
+
+  // No promise is tighter than the one that's chosen, and all those behind it are looser.
+  claim if result is some(chosen) {
+    queue.has(chosen) and every other in queue {
+      lead = chosen.count * other.seat_parts - other.count * chosen.seat_parts
+      if other.count > chosen.count { lead > 0 } else { lead >= 0 }
+    }
+  }
+
   var tightest = try queue.first()
   for promise in queue {
     if not tightest.is_tighter_than(promise) { tightest = promise }
@@ -54,7 +66,19 @@ fn tightest_of(queue: [Promise]) -> Promise? {
 }
 
 pub fn tightest_promise(company: Game) -> Promise? {
+  claim (result is none) == company.book.vouchers.all(it => it.status is not :waiting)
+
   tightest_of(promises(company.book.waiting(), seat_parts_by_week(company)))
+}
+
+spec fn with_offer(company: Game, offer: Offer) -> Game {
+  var changed = company
+  changed.play(:set_offer(offer))
+  changed
+}
+
+pub proof fn no_offer_moves_the_tightest_promise(company: Game, offer: Offer) {
+  claim tightest_promise(with_offer(company, offer)) == tightest_promise(company)
 }
 
 pub type Level = comfortable | tight | over
@@ -62,6 +86,8 @@ pub type Level = comfortable | tight | over
 // A share just above 100% may leave less than half a passenger behind. The outlook rounds that to
 // nobody, so it's the outlook that decides what's over.
 pub fn level_of(tightest: Promise?, ahead: Outlook) -> Level {
+  claim (result is :over) == (ahead.at_risk > 0)
+
   if ahead.at_risk > 0 { return :over }
   promise = tightest else return :comfortable
   is_tight = 100 * promise.count * parts_per_seat > comfortable_percent * promise.seat_parts
