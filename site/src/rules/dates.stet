@@ -41,7 +41,11 @@ pub fn year_of(week: Week) -> Int { week / weeks_per_year + 1 }
 
 pub fn month_of(week: Week) -> Month { Month.all[week % weeks_per_year / weeks_per_month] }
 
-pub fn weekend_of(week: Week) -> Weekend { Weekend.all[week % weeks_per_month] }
+pub fn weekend_of(week: Week) -> Weekend {
+  claim Int(result) == week % 4
+
+  Weekend.all[week % weeks_per_month]
+}
 
 pub fn Month.short_title(self) -> Text { @title.first_bytes(3) }
 

@@ -16,10 +16,10 @@ test "a passenger only flies on a weekend that they have free" {
   expect choose_seats(queue, 13, 100) == [0]
 }
 
-test "a voucher is good from the week of its sale to the week that it expires" {
+test "a voucher is good from the weekend after its sale to the week that it expires" {
   queue = [voucher(80, sold_on: 10, expires_on: 12)]
-  expect [9, 10, 12, 13].map(week => choose_seats(queue, week, 100).has(0))
-    == [false, true, true, false]
+  expect [9, 10, 11, 12, 13].map(week => choose_seats(queue, week, 100).has(0))
+    == [false, false, true, true, false]
 }
 
 test "a flown or refunded voucher gets no seat" {

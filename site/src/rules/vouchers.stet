@@ -28,10 +28,14 @@ pub fn Voucher.is_refunded(self) -> Bool { @status is :refunded(_) }
 // An expired voucher is paid back in full, with an apology for each week of waiting.
 pub fn Voucher.refund(self) -> Int { @price + apology_per_week * (@expires_on - @sold_on) }
 
-pub fn Voucher.is_available(self, week: Week) -> Bool {
-  claim result
-    == (@status is :waiting and @sold_on <= week <= @expires_on and @free.has(weekend_of(week)))
+// A voucher is good from the weekend after its sale, on the weekends that its holder has free.
+pub spec fn Voucher.is_good_in(self, week: Week) -> Bool {
+  @sold_on < week <= @expires_on and @free.has(weekend_of(week))
+}
 
-  if not @is_waiting() or week < @sold_on or week > @expires_on { return false }
+pub fn Voucher.is_available(self, week: Week) -> Bool {
+  claim result == (@status is :waiting and @is_good_in(week))
+
+  if not @is_waiting() or week <= @sold_on or week > @expires_on { return false }
   @free.has(weekend_of(week))
 }
