@@ -30,3 +30,10 @@ test "the second basket takes up the queue where the first left off" {
   expect log.outings[1].passengers == [8, 9, 10, 11, 12]
   expect log.passenger_count() == 13 and log.flights().size == 2
 }
+
+test "every pilot flies, up to a whole herd of eight" {
+  pilots = each(0..=9)
+  var book = ledger_of(List.filled(100, voucher(80)))
+  log = fly_morning(edit book, Balloon.all, pilots, morning())
+  expect log.flights().map(it => it.balloon) == Balloon.all[..min(pilots, 8)]
+}

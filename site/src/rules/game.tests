@@ -1,3 +1,5 @@
+import ./samples
+
 fn after(moves: [Move], seed: Int = 1) -> Game {
   var game = Game(seed)
   for move in moves { game.play(move) }
@@ -13,6 +15,28 @@ test "the company opens with a cow, a pilot and sixteen promises" {
 test "a weekend pays wages, upkeep and gas" {
   game = after([:set_offer(Offer { is_on_sale: false }), :fly])
   expect game.cash == 12_000 - 260 - 90 - 2 * 260
+}
+
+// All eight balloons with a pilot each, and 300 more passengers, before the fine opening weekend.
+fn whole_herd() -> Game {
+  var game = Game { ..Game(1), cash: 200_000 }
+  for balloon in Balloon.all {
+    game.play(:buy(balloon))
+    game.play(:hire)
+  }
+
+  for _ in 0..300 { game.book.sell(samples.voucher(80, sold_on: 11)) }
+  game
+}
+
+test "each flight pays for its own balloon's gas, and a grounded balloon pays for none" {
+  var game = whole_herd()
+  game.play(:fly)
+
+  // Sunday's six knots are too much for Morag, whose gas is the £400.
+  gas = 400 + 350 + 260 + 260 + 240 + 200 + 300 + 220
+  expect game.history[0].logs.map(it => it.flights().size) == [8, 7]
+  expect game.history[0].running_costs == 8 * 260 + 800 + gas + (gas - 400)
 }
 
 test "a balloon is bought once, if there's the cash, and sells at a loss" {
@@ -41,6 +65,32 @@ test "a company that runs out of cash is bust, and can do no more" {
   game = after(idle + List.filled(30, Move.fly))
   expect game.stage == :bust and game.history.count(it => it.cash < 0) == 1
   expect not game.allows(:sell(:duck))
+}
+
+// Humbug's £7,000, 12 weeks at £90 and 28 at £140 come to the opening £12,000.
+test "a weekend that leaves exactly £0 isn't ruin" {
+  idle: List<Move> = [:dismiss, :set_offer(Offer { is_on_sale: false })]
+  var game = after(idle + List.filled(12, Move.fly) + [:buy(:humbug)] + List.filled(28, Move.fly))
+  expect (game.cash, game.stage) == (0, :trading)
+  game.play(:fly)
+  expect (game.cash, game.stage) == (-140, :bust)
+}
+
+// An idle company pays £90 for each of 124 weeks, and refunds sixteen vouchers at £344. Here it
+// also has to refund one at closing, which leaves it with `cash`.
+fn closing_with(cash: Int) -> Game {
+  var game = after([:dismiss, :set_offer(Offer { is_on_sale: false })])
+  price = 20_000 - 124 * 90 - 16 * 344 - 124 * 3 - cash
+  game.cash = 20_000
+  game.book.sell(samples.voucher(80, sold_on: 11, expires_on: closing_week, price: price))
+  for _ in 0..124 { game.play(:fly) }
+  game
+}
+
+test "at closing, the herd can cover an overdraft to the last pound" {
+  (cash, stage) = each((-10_800, Stage.retired), (-10_801, Stage.bust))
+  game = closing_with(cash)
+  expect (game.history.size, game.cash, game.stage) == (124, cash, stage)
 }
 
 test "nobody is left waiting when the company retires" {
