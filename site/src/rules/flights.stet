@@ -1,6 +1,6 @@
 // One morning at the launch field.
 import ./balloons { Balloon, permit }
-import ./ledger { Ledger }
+import ./ledger { Ledger, keeps_its_word }
 import ./weather { Morning }
 
 pub table Outcome | title: Str {
@@ -24,6 +24,20 @@ pub type FlightLog { pub readonly morning: Morning, pub readonly outings: List<O
 pub fn FlightLog.flights(self) -> List<Outing> { @outings.filter(it => it.outcome is :flew) }
 
 pub fn FlightLog.passenger_count(self) -> Int { @outings.sum(it => it.passengers.size) }
+
+pub fn fly_weekend(
+  edit book: Ledger,
+  herd: [Balloon],
+  pilots: Size,
+  mornings: [Morning],
+) -> List<FlightLog> {
+  claim result.map(log => log.morning) == mornings
+  claim keeps_its_word(old book.vouchers, book.vouchers)
+
+  var logs = List<FlightLog>()
+  for morning in mornings { logs.push(fly_morning(edit book, herd, pilots, morning)) }
+  logs
+}
 
 // The balloons take their turns in the herd's order, for as long as there are pilots.
 pub fn fly_morning(

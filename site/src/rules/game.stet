@@ -2,7 +2,7 @@
 import random
 import ./balloons { Balloon }
 import ./dates { Week, closing_week, opening_week }
-import ./flights { FlightLog, fly_morning }
+import ./flights { fly_weekend }
 import ./ledger { Ledger, keeps_its_word }
 import ./reports { Report }
 import ./reviews { opening_rating, rating_after, review }
@@ -36,6 +36,15 @@ pub type Game {
   pub readonly history: List<Report> = [],
 }
   claim every method { keeps_its_word((old self).book.vouchers, @book.vouchers) }
+  // The seed alone decides the weather.
+  claim @almanac == weather.almanac(@seed)
+  claim every method { @seed == (old self).seed }
+  // Every week so far has its report, which logs that week's two mornings in the almanac.
+  claim @week == opening_week + @history.size and @week <= @almanac.size
+  claim every i in 0..@history.size {
+    @history[i].week == opening_week + i
+      and @history[i].logs.map(log => log.morning) == @almanac[opening_week + i].mornings
+  }
 
 pub fn Game.new(seed: Int) -> Game {
   var game = Game { seed, almanac: weather.almanac(seed) }, rng = random.stream(seed, 1)
@@ -106,7 +115,7 @@ fn Game.buy(edit self, balloon: Balloon) {
 // Flying comes before refunds, so that a voucher is still good on its last weekend.
 fn Game.run_week(edit self) {
   week = @week
-  logs = @fly_weekend()
+  logs = fly_weekend(edit @book, @herd, @pilots, @almanac[week].mornings)
   sold = @sell_vouchers()
   refunded = @book.refund_expiring(week)
   written = @book.vouchers.filter_map(it => review(it, week))
@@ -133,15 +142,6 @@ fn Game.run_week(edit self) {
 
   @week += 1
   @stage = @stage_now()
-}
-
-fn Game.fly_weekend(edit self) -> List<FlightLog> {
-  var logs = List<FlightLog>()
-  for morning in @almanac[@week].mornings {
-    logs.push(fly_morning(edit @book, @herd, @pilots, morning))
-  }
-
-  logs
 }
 
 fn Game.sell_vouchers(edit self) -> Int {

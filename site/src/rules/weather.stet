@@ -51,14 +51,28 @@ pub fn climate(month: Month) -> Climate {
 const lingering_chance = 0.35
 const informed_chance = 0.6
 
+// These are that week's Saturday and Sunday, in that order.
+pub spec fn is_weekend(mornings: [Morning], week: Int) -> Bool {
+  mornings.size == 2
+    and (mornings[0].week == week and mornings[0].day is :saturday)
+    and (mornings[1].week == week and mornings[1].day is :sunday)
+}
+
 // Returns the weather of every week up to closing, indexed by week.
 pub fn almanac(seed: Int) -> List<Weather> {
+  claim result.size == closing_week + 1
+  claim every week in 0..result.size { is_weekend(result[week].mornings, week) }
+
   var rng = random.new(seed), spell = Spell.settled, weeks = List<Weather>()
   for week in 0..=closing_week {
+    invariant weeks.size == week
+    invariant every earlier in 0..week { is_weekend(weeks[earlier].mornings, earlier) }
+
     usual = climate(month_of(week))
     if not rng.chance(lingering_chance) { spell = draw_spell(edit rng, usual) }
     rumor = if rng.chance(informed_chance) { spell } else { draw_spell(edit rng, usual) }
     mornings = Day.all.map(day => draw_morning(edit rng, week, day, spell))
+    prove is_weekend(mornings, week)
     weeks.push(Weather { spell, rumor, mornings })
   }
 
@@ -81,6 +95,8 @@ fn draw_spell(edit rng: Rng, usual: Climate) -> Spell {
 }
 
 fn draw_morning(edit rng: Rng, week: Week, day: Day, spell: Spell) -> Morning {
+  claim result.week == week and result.day == day
+
   usual = climate(month_of(week))
   Morning {
     week,
