@@ -1,7 +1,7 @@
 // One morning at the launch field.
 import ./balloons { Balloon, permit }
-import ./ledger { Ledger, keeps_its_word }
-import ./weather { Morning }
+import ./ledger { Ledger, keeps_its_word, only_flew }
+import ./weather { Morning, is_weekend }
 
 pub table Outcome | title: Str {
   flew            | "Flew"
@@ -31,12 +31,14 @@ pub fn fly_weekend(
   pilots: Size,
   mornings: [Morning],
 ) -> List<FlightLog> {
+  proved require mornings.size == 2 and is_weekend(mornings, mornings[0].week)
   claim result.map(log => log.morning) == mornings
+  claim only_flew(old book.vouchers, book.vouchers, mornings[0].week)
   claim keeps_its_word(old book.vouchers, book.vouchers)
 
-  var logs = List<FlightLog>()
-  for morning in mornings { logs.push(fly_morning(edit book, herd, pilots, morning)) }
-  logs
+  saturday = fly_morning(edit book, herd, pilots, mornings[0])
+  sunday = fly_morning(edit book, herd, pilots, mornings[1])
+  [saturday, sunday]
 }
 
 // The balloons take their turns in the herd's order, for as long as there are pilots.
@@ -47,6 +49,7 @@ pub fn fly_morning(
   morning: Morning,
 ) -> FlightLog {
   claim result.morning == morning
+  claim only_flew(old book.vouchers, book.vouchers, morning.week)
   claim result.outings.count(it => it.outcome is :flew) <= pilots
 
   var outings = List<Outing>()

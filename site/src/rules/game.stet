@@ -45,6 +45,8 @@ pub type Game {
     @history[i].week == opening_week + i
       and @history[i].logs.map(log => log.morning) == @almanac[opening_week + i].mornings
   }
+  // No week misses its round of refunds, so nobody is left waiting past their date or past closing.
+  claim every voucher in @book.vouchers { voucher.is_up_to_date(@week) }
 
 pub fn Game.new(seed: Int) -> Game {
   var game = Game { seed, almanac: weather.almanac(seed) }, rng = random.stream(seed, 1)
@@ -114,17 +116,17 @@ fn Game.buy(edit self, balloon: Balloon) {
 
 // Flying comes before refunds, so that a voucher is still good on its last weekend.
 fn Game.run_week(edit self) {
-  week = @week
+  (week, expected_sales, overhead, auction_value) =
+    (@week, @demand(@week), @weekly_overhead(), @herd_value())
   logs = fly_weekend(edit @book, @herd, @pilots, @almanac[week].mornings)
-  sold = @sell_vouchers()
+  sold = sell_vouchers(edit @book, @seed, week, @offer, expected_sales)
   refunded = @book.refund_expiring(week)
   written = @book.vouchers.filter_map(it => review(it, week))
   @rating = rating_after(@rating, written)
 
   takings = sold * @offer.price
   refund_costs = refunded.sum(place => @book.vouchers[place].refund())
-  running_costs =
-    @weekly_overhead() + logs.sum(log => log.flights().sum(it => it.balloon.flight_cost()))
+  running_costs = overhead + logs.sum(log => log.flights().sum(it => it.balloon.flight_cost()))
   @cash += takings - refund_costs - running_costs
   @history.push(Report {
     week,
@@ -141,21 +143,26 @@ fn Game.run_week(edit self) {
   })
 
   @week += 1
-  @stage = @stage_now()
+  @stage = stage_after(week, @cash, auction_value)
 }
 
-fn Game.sell_vouchers(edit self) -> Int {
-  var rng = random.stream(@seed, @week)
-  sold = shop.draw_sales(edit rng, @demand(@week))
-  for _ in 0..sold { @book.sell(shop.draw_voucher(edit rng, @offer, @week)) }
+fn sell_vouchers(edit book: Ledger, seed: Int, week: Week, offer: Offer, expected: F64) -> Size {
+  spec before = old book.vouchers
+  claim book.vouchers.size == before.size + result
+  claim every i in 0..before.size { book.vouchers[i] == before[i] }
+  claim every i in before.size..book.vouchers.size { offer.is_source_of(book.vouchers[i], week) }
+
+  var rng = random.stream(seed, week)
+  sold = shop.draw_sales(edit rng, expected)
+  for _ in 0..sold { book.sell(shop.draw_voucher(edit rng, offer, week)) }
   sold
 }
 
 // At closing the herd goes to auction, so it can pay for the last refunds.
-fn Game.stage_now(self) -> Stage {
-  if @week > closing_week {
-    return if @worth() < 0 { :bust } else { :retired }
+fn stage_after(week: Week, cash: Int, auction_value: Int) -> Stage {
+  if week >= closing_week {
+    return if cash + auction_value < 0 { :bust } else { :retired }
   }
 
-  if @cash < 0 { :bust } else { :trading }
+  if cash < 0 { :bust } else { :trading }
 }

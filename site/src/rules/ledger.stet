@@ -19,6 +19,18 @@ pub spec fn keeps_its_word(before: [Voucher], after: [Voucher]) -> Bool {
   }
 }
 
+// Nothing has changed, except that some who were available in this week have flown in it.
+pub spec fn only_flew(before: [Voucher], after: [Voucher], week: Week) -> Bool {
+  after.size == before.size and every i in 0..before.size {
+    after[i] == Voucher { ..before[i], status: after[i].status }
+      and if after[i].status != before[i].status {
+        before[i].is_available(week)
+          and after[i].status is :flown(launch)
+          and launch.morning.week == week
+      }
+  }
+}
+
 pub fn Ledger.new() -> Ledger { Ledger { vouchers: [] } }
 
 pub fn Ledger.sell(edit self, voucher: Voucher) {

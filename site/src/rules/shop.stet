@@ -54,7 +54,17 @@ pub fn Offer.expiry(self, sold_on: Week) -> Week {
   min(sold_on + @validity.months * weeks_per_month, closing_week)
 }
 
+// The voucher was sold in this week, on this offer's terms.
+pub spec fn Offer.is_source_of(self, voucher: Voucher, week: Week) -> Bool {
+  voucher.status is :waiting
+    and voucher.price == @price
+    and voucher.sold_on == week
+    and voucher.expires_on == min(week + 4 * @validity.months, closing_week)
+}
+
 pub fn draw_voucher(edit rng: Rng, offer: Offer, week: Week) -> Voucher {
+  claim offer.is_source_of(result, week)
+
   free = rng.sample(Weekend.all, offer.validity.free_weekends)
   Voucher {
     weight: 45 + rng.between(0, 30) + rng.between(0, 40),

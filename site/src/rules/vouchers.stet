@@ -1,5 +1,5 @@
 import ./balloons { Launch }
-import ./dates { Week, Weekend, weekend_of }
+import ./dates { Week, Weekend, closing_week, weekend_of }
 
 pub const apology_per_week = 3
 
@@ -31,6 +31,16 @@ pub fn Voucher.refund(self) -> Int { @price + apology_per_week * (@expires_on - 
 // A voucher is good from the weekend after its sale, on the weekends that its holder has free.
 pub spec fn Voucher.is_good_in(self, week: Week) -> Bool {
   @sold_on < week <= @expires_on and @free.has(weekend_of(week))
+}
+
+// How a voucher may stand as `week` begins: waiting and still in date, flown when it was good, or
+// refunded in the very week that it expired.
+pub spec fn Voucher.is_up_to_date(self, week: Int) -> Bool {
+  @sold_on < week and @expires_on <= closing_week and match @status {
+    :waiting => week <= @expires_on
+    :flown(launch) => launch.morning.week < week and @is_good_in(launch.morning.week)
+    :refunded(when) => when < week and when == @expires_on
+  }
 }
 
 pub fn Voucher.is_available(self, week: Week) -> Bool {
