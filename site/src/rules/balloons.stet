@@ -26,6 +26,12 @@ claim every a: Balloon {
   }
 }
 
+pub spec fn is_in_launch_order(herd: [Balloon]) -> Bool {
+  every later in 0..herd.size {
+    every earlier in 0..later { herd[earlier].appeal > herd[later].appeal }
+  }
+}
+
 // A balloon loses 2% of its rated lift for each degree above 10°C, and gains as much below it.
 pub fn Balloon.lift(self, temperature: Celsius) -> Kilograms {
   @basket * (120 - 2 * temperature) / 100

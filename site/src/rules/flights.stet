@@ -20,10 +20,28 @@ pub type FlightLog { pub readonly morning: Morning, pub readonly outings: List<O
       @morning.wind <= outing.balloon.wind_limit and not @morning.is_wet
     }
   }
+  claim every outing in @outings { (outing.outcome is :flew) == (outing.passengers.size > 0) }
 
 pub fn FlightLog.flights(self) -> List<Outing> { @outings.filter(it => it.outcome is :flew) }
 
 pub fn FlightLog.passenger_count(self) -> Int { @outings.sum(it => it.passengers.size) }
+
+// What has to become of a balloon, when `aloft` others have gone up before it.
+spec fn due_outcome(outing: Outing, morning: Morning, aloft: Int, pilots: Int) -> Outcome {
+  if morning.is_wet { return :rain }
+  if morning.wind > outing.balloon.wind_limit { return :wind }
+  if aloft >= pilots { return :no_pilot }
+  if outing.passengers.is_empty() { :no_passengers } else { :flew }
+}
+
+// Every balloon had its turn, and flew unless it lacked the weather, a pilot or a passenger.
+pub spec fn FlightLog.flew_all_it_could(self, herd: [Balloon], pilots: Int) -> Bool {
+  @outings.size == herd.size and every turn in 0..herd.size {
+    aloft = @outings[..turn].count(it => it.outcome is :flew)
+    @outings[turn].balloon == herd[turn]
+      and @outings[turn].outcome == due_outcome(@outings[turn], @morning, aloft, pilots)
+  }
+}
 
 pub fn fly_weekend(
   edit book: Ledger,
@@ -33,6 +51,7 @@ pub fn fly_weekend(
 ) -> List<FlightLog> {
   proved require mornings.size == 2 and is_weekend(mornings, mornings[0].week)
   claim result.map(log => log.morning) == mornings
+  claim every log in result { log.flew_all_it_could(herd, pilots) }
   claim only_flew(old book.vouchers, book.vouchers, mornings[0].week)
   claim keeps_its_word(old book.vouchers, book.vouchers)
 
@@ -49,6 +68,7 @@ pub fn fly_morning(
   morning: Morning,
 ) -> FlightLog {
   claim result.morning == morning
+  claim result.flew_all_it_could(herd, pilots)
   claim only_flew(old book.vouchers, book.vouchers, morning.week)
   claim result.outings.count(it => it.outcome is :flew) <= pilots
 

@@ -1,6 +1,6 @@
 // The company, and the moves that the player can make with it.
 import random
-import ./balloons { Balloon }
+import ./balloons { Balloon, is_in_launch_order }
 import ./dates { Week, closing_week, opening_week }
 import ./flights { fly_weekend }
 import ./ledger { Ledger, keeps_its_word }
@@ -36,6 +36,8 @@ pub type Game {
   pub readonly history: List<Report> = [],
 }
   claim every method { keeps_its_word((old self).book.vouchers, @book.vouchers) }
+  // There's one of each balloon at most, with the most appealing first, and always Buttercup.
+  claim @herd.has(:cow) and is_in_launch_order(@herd)
   // The seed alone decides the weather.
   claim @almanac == weather.almanac(@seed)
   claim every method { @seed == (old self).seed }
@@ -91,10 +93,21 @@ pub fn Game.play(edit self, move: Move) {
   // Only a weekend can take the company into the red.
   claim if move is not :fly and old @cash >= 0 { @cash >= 0 }
 
+  // A weekend adds one report, in which the whole herd and every pilot were put to work.
+  spec is_weekend = move is :fly and old @stage is :trading
+  claim @history.size == old @history.size + if is_weekend { 1 } else { 0 }
+  claim every i in 0..old @history.size { identical(@history[i], old @history[i]) }
+  claim if is_weekend {
+    every log in @history[old @history.size].logs { log.flew_all_it_could(old @herd, old @pilots) }
+  }
+
   if not @allows(move) { return }
   match move {
     :set_offer(offer) => @offer = offer
-    :buy(balloon) => @buy(balloon)
+    :buy(balloon) => {
+      @cash -= balloon.price
+      join_herd(edit @herd, balloon)
+    }
     :sell(balloon) => {
       @cash += balloon.resale()
       @herd.retain(it => it != balloon)
@@ -108,10 +121,15 @@ pub fn Game.play(edit self, move: Move) {
   }
 }
 
-fn Game.buy(edit self, balloon: Balloon) {
-  @cash -= balloon.price
-  @herd.push(balloon)
-  @herd.sort_by(it => Int(it))
+fn join_herd(edit herd: List<Balloon>, balloon: Balloon) {
+  proved require is_in_launch_order(herd) and not herd.has(balloon)
+  claim is_in_launch_order(herd)
+  claim every other: Balloon {
+    herd.has(other) == (other == balloon or (old herd).has(other))
+  }
+
+  behind = herd.find_where(it => it.appeal < balloon.appeal) else herd.size
+  herd.insert(behind, balloon)
 }
 
 // Flying comes before refunds, so that a voucher is still good on its last weekend.
