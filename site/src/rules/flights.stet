@@ -1,6 +1,10 @@
 // One morning at the launch field.
-import ./balloons { Balloon, permit }
+import ./balloons { Balloon, is_in_launch_order, permit }
 import ./ledger { Ledger, keeps_its_word, only_flew }
+import ./records {
+  changes_from, ends_before, first_turn, is_log_right, is_right, turn_after, turn_of,
+}
+import ./seating
 import ./weather { Morning, is_weekend }
 
 pub table Outcome | title: Str {
@@ -50,13 +54,17 @@ pub fn fly_weekend(
   mornings: [Morning],
 ) -> List<FlightLog> {
   proved require mornings.size == 2 and is_weekend(mornings, mornings[0].week)
+  proved require is_in_launch_order(herd) and ends_before(book.vouchers, first_turn(mornings[0]))
   claim result.map(log => log.morning) == mornings
+  claim every log in result { is_log_right(log, book.vouchers) }
   claim every log in result { log.flew_all_it_could(herd, pilots) }
   claim only_flew(old book.vouchers, book.vouchers, mornings[0].week)
   claim keeps_its_word(old book.vouchers, book.vouchers)
 
   saturday = fly_morning(edit book, herd, pilots, mornings[0])
+  spec overnight = book.vouchers
   sunday = fly_morning(edit book, herd, pilots, mornings[1])
+  proof records.log_stays_right(saturday, overnight, book.vouchers, first_turn(mornings[1]))
   [saturday, sunday]
 }
 
@@ -67,26 +75,55 @@ pub fn fly_morning(
   pilots: Size,
   morning: Morning,
 ) -> FlightLog {
+  proved require is_in_launch_order(herd) and ends_before(book.vouchers, first_turn(morning))
+  claim ends_before(book.vouchers, turn_after(morning))
+  claim changes_from(old book.vouchers, book.vouchers, first_turn(morning))
+  claim is_log_right(result, book.vouchers)
   claim result.morning == morning
   claim result.flew_all_it_could(herd, pilots)
   claim only_flew(old book.vouchers, book.vouchers, morning.week)
   claim result.outings.count(it => it.outcome is :flew) <= pilots
 
   var outings = List<Outing>()
-  for balloon in herd {
+  for at, balloon in herd {
+    invariant outings.size == at and every i in 0..at { outings[i].balloon == herd[i] }
+    invariant ends_before(
+      book.vouchers,
+      if at == 0 { first_turn(morning) } else { turn_of(morning, herd[at - 1]) + 1 },
+    )
+    invariant changes_from(old book.vouchers, book.vouchers, first_turn(morning))
+    invariant every earlier in outings { is_right(earlier, morning, book.vouchers) }
+
+    spec before = book.vouchers
     has_pilot = outings.count(it => it.outcome is :flew) < pilots
-    outings.push(attempt(edit book, balloon, morning, has_pilot))
+    outing = attempt(edit book, balloon, morning, has_pilot)
+    prove every earlier in outings { is_right(earlier, morning, book.vouchers) } by {
+      records.stays_right(earlier, morning, before, book.vouchers, turn_of(morning, balloon))
+    }
+
+    outings.push(outing)
   }
 
   FlightLog { morning, outings }
 }
 
 fn attempt(edit book: Ledger, balloon: Balloon, morning: Morning, has_pilot: Bool) -> Outing {
+  spec turn = turn_of(morning, balloon)
+  proved require ends_before(book.vouchers, turn)
+  claim ends_before(book.vouchers, turn + 1)
+    and changes_from(old book.vouchers, book.vouchers, turn)
+  claim is_right(result, morning, book.vouchers)
+
   launch = permit(balloon, morning)
     else return Outing { balloon, outcome: if morning.is_wet { :rain } else { :wind } }
   if not has_pilot { return Outing { balloon, outcome: :no_pilot } }
 
   passengers = book.board(launch)
+  prove every place in 0..book.vouchers.size {
+    seating.weight_ahead(book.vouchers, passengers, place)
+      == seating.weight_ahead(old book.vouchers, passengers, place)
+  }
+
   Outing {
     balloon,
     outcome: if passengers.is_empty() { :no_passengers } else { :flew },

@@ -55,6 +55,8 @@ pub fn Ledger.board(edit self, launch: Launch) -> List<Size> {
   }
 
   claim result.sum(place => queue[place].weight) <= room
+  claim every place in result { place < queue.size }
+  claim every i in 1..result.size { result[i - 1] < result[i] }
 
   lift = launch.balloon.lift(launch.morning.temperature)
   seated = choose_seats(@vouchers, launch.morning.week, lift)
