@@ -56,6 +56,12 @@ pub fn fly_weekend(
   proved require mornings.size == 2 and is_weekend(mornings, mornings[0].week)
   proved require is_in_launch_order(herd) and ends_before(book.vouchers, first_turn(mornings[0]))
   claim result.map(log => log.morning) == mornings
+  claim every place, voucher in book.vouchers {
+    if voucher.status is :flown(launch) and old book.vouchers[place].status is :waiting {
+      records.is_logged(launch, result)
+    }
+  }
+
   claim every log in result { is_log_right(log, book.vouchers) }
   claim every log in result { log.flew_all_it_could(herd, pilots) }
   claim only_flew(old book.vouchers, book.vouchers, mornings[0].week)
@@ -79,6 +85,12 @@ pub fn fly_morning(
   claim ends_before(book.vouchers, turn_after(morning))
   claim changes_from(old book.vouchers, book.vouchers, first_turn(morning))
   claim is_log_right(result, book.vouchers)
+  claim every place, voucher in book.vouchers {
+    if voucher.status is :flown(launch) and old book.vouchers[place].status is :waiting {
+      launch.morning == morning and herd.has(launch.balloon)
+    }
+  }
+
   claim result.morning == morning
   claim result.flew_all_it_could(herd, pilots)
   claim only_flew(old book.vouchers, book.vouchers, morning.week)

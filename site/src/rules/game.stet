@@ -4,6 +4,7 @@ import ./balloons { Balloon, is_in_launch_order }
 import ./dates { Week, closing_week, opening_week }
 import ./flights { fly_weekend }
 import ./ledger { Ledger, keeps_its_word }
+import ./records
 import ./reports { Report }
 import ./reviews { opening_rating, rating_after, review }
 import ./shop { Offer }
@@ -49,6 +50,10 @@ pub type Game {
   }
   // No week misses its round of refunds, so nobody is left waiting past their date or past closing.
   claim every voucher in @book.vouchers { voucher.is_up_to_date(@week) }
+  // Every flight on record kept the seating rule, and the logs and the book agree on who flew in
+  // it.
+  claim records.is_history_right(@history, @book.vouchers)
+  claim records.has_every_flight(@history, @book.vouchers)
 
 pub fn Game.new(seed: Int) -> Game {
   var game = Game { seed, almanac: weather.almanac(seed) }, rng = random.stream(seed, 1)
@@ -137,8 +142,19 @@ fn Game.run_week(edit self) {
   (week, expected_sales, overhead, auction_value) =
     (@week, @demand(@week), @weekly_overhead(), @herd_value())
   logs = fly_weekend(edit @book, @herd, @pilots, @almanac[week].mornings)
+  spec after_flying = @book.vouchers
   sold = sell_vouchers(edit @book, @seed, week, @offer, expected_sales)
   refunded = @book.refund_expiring(week)
+  proof records.history_stays_right(
+    @history,
+    old @book.vouchers,
+    @book.vouchers,
+    records.last_turn(week - 1),
+  )
+  prove every log in logs { records.is_log_right(log, @book.vouchers) } by {
+    records.log_stays_right(log, after_flying, @book.vouchers, records.last_turn(week))
+  }
+
   written = @book.vouchers.filter_map(it => review(it, week))
   @rating = rating_after(@rating, written)
 

@@ -1,8 +1,10 @@
 // What a flight log has to say about the voucher book, however much later the two are compared.
 // None of this is run. It's the words of Game's claims, and the lemmas that carry them forward.
-import ./balloons { Balloon }
+import ./balloons { Balloon, Launch }
+import ./dates { opening_week }
 import ./flights { FlightLog, Outing }
 import ./ledger { keeps_its_word }
+import ./reports { Report }
 import ./seating { weight_ahead }
 import ./vouchers { Voucher }
 import ./weather { Morning }
@@ -70,6 +72,29 @@ pub spec fn is_log_right(log: FlightLog, book: [Voucher]) -> Bool {
   every outing in log.outings { is_right(outing, log.morning, book) }
 }
 
+pub spec fn is_history_right(history: [Report], book: [Voucher]) -> Bool {
+  every report in history {
+    every log in report.logs { is_log_right(log, book) }
+  }
+}
+
+// One of the logs is for this launch's morning, and has its balloon.
+pub spec fn is_logged(launch: Launch, logs: [FlightLog]) -> Bool {
+  any log in logs {
+    log.morning == launch.morning and any outing in log.outings { outing.balloon == launch.balloon }
+  }
+}
+
+// No voucher is marked as flown in a flight that its week's report doesn't have.
+pub spec fn has_every_flight(history: [Report], book: [Voucher]) -> Bool {
+  every voucher in book {
+    if voucher.status is :flown(launch) {
+      at = launch.morning.week - opening_week
+      0 <= at < history.size and is_logged(launch, history[at].logs)
+    }
+  }
+}
+
 // Nothing in the book was flown or refunded at this turn or later.
 pub spec fn ends_before(book: [Voucher], turn: Int) -> Bool {
   every i in 0..book.size {
@@ -115,5 +140,25 @@ pub proof fn log_stays_right(log: FlightLog, before: [Voucher], after: [Voucher]
 
   prove every outing in log.outings { is_right(outing, log.morning, after) } by {
     stays_right(outing, log.morning, before, after, turn)
+  }
+}
+
+pub proof fn history_stays_right(
+  history: [Report],
+  before: [Voucher],
+  after: [Voucher],
+  turn: Int,
+) {
+  require is_history_right(history, before), changes_from(before, after, turn)
+  require every report in history {
+    every log in report.logs { turn_after(log.morning) <= turn }
+  }
+
+  claim is_history_right(history, after)
+
+  prove every report in history {
+    every log in report.logs { is_log_right(log, after) }
+  } by {
+    log_stays_right(log, before, after, turn)
   }
 }
