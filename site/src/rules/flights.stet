@@ -30,6 +30,17 @@ pub fn FlightLog.flights(self) -> List<Outing> { @outings.filter(it => it.outcom
 
 pub fn FlightLog.passenger_count(self) -> Int { @outings.sum(it => it.passengers.size) }
 
+// Each balloon that flew burns its own gas, and one that stayed on the ground burns none.
+pub spec fn FlightLog.gas_due(self) -> Int {
+  @outings.sum(it => if it.outcome is :flew { it.balloon.flight_cost() } else { 0 })
+}
+
+pub fn gas_burnt(logs: [FlightLog]) -> Int {
+  claim result == logs.sum(log => log.gas_due())
+
+  logs.sum(log => log.flights().sum(it => it.balloon.flight_cost()))
+}
+
 // What has to become of a balloon, when `aloft` others have gone up before it.
 spec fn due_outcome(outing: Outing, morning: Morning, aloft: Int, pilots: Int) -> Outcome {
   if morning.is_wet { return :rain }

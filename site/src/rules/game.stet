@@ -2,7 +2,7 @@
 import random
 import ./balloons { Balloon, is_in_launch_order }
 import ./dates { Week, closing_week, opening_week }
-import ./flights { fly_weekend }
+import ./flights { fly_weekend, gas_burnt }
 import ./ledger { Ledger, keeps_its_word }
 import ./records
 import ./reports { Report }
@@ -39,6 +39,14 @@ pub type Game {
   claim every method { keeps_its_word((old self).book.vouchers, @book.vouchers) }
   // There's one of each balloon at most, with the most appealing first, and always Buttercup.
   claim @herd.has(:cow) and is_in_launch_order(@herd)
+  // Until closing, the company is bust exactly when its cash is below zero. Then the herd counts
+  // too.
+  claim @stage
+    == if @week <= closing_week {
+      if @cash < 0 { Stage.bust } else { :trading }
+    } else {
+      if @cash + @herd.sum(it => it.resale()) < 0 { Stage.bust } else { :retired }
+    }
   // The seed alone decides the weather.
   claim @almanac == weather.almanac(@seed)
   claim every method { @seed == (old self).seed }
@@ -103,7 +111,16 @@ pub fn Game.play(edit self, move: Move) {
   claim @history.size == old @history.size + if is_weekend { 1 } else { 0 }
   claim every i in 0..old @history.size { identical(@history[i], old @history[i]) }
   claim if is_weekend {
-    every log in @history[old @history.size].logs { log.flew_all_it_could(old @herd, old @pilots) }
+    report = @history[old @history.size]
+    report.herd == @herd and every log in report.logs { log.flew_all_it_could(@herd, @pilots) }
+  }
+
+  claim if is_weekend { (@herd, @pilots, @offer) == old (@herd, @pilots, @offer) }
+  claim if is_weekend { @accounts_for_week(old self) }
+
+  // Nobody is sold a voucher by a shop that's shut, or with no weekend left to fly it.
+  claim if @book.vouchers.size > old @book.vouchers.size {
+    is_weekend and @offer.is_on_sale and @week <= closing_week
   }
 
   if not @allows(move) { return }
@@ -126,6 +143,19 @@ pub fn Game.play(edit self, move: Move) {
   }
 }
 
+// The new report's figures agree with the book and the logs, and explain all the change in cash.
+spec fn Game.accounts_for_week(self, before: Game) -> Bool {
+  report = @history.last() else return false
+  book = @book.vouchers
+  overhead = @pilots * weekly_wage + @herd.sum(it => it.upkeep)
+  report.counts_sales(book, before.book.vouchers.size, @offer)
+    and report.counts_refunds(book)
+    and report.waiting == book.count(it => it.status is :waiting)
+    and report.running_costs == overhead + report.logs.sum(log => log.gas_due())
+    and @cash == before.cash + report.takings - report.refund_costs - report.running_costs
+    and report.cash == @cash
+}
+
 fn join_herd(edit herd: List<Balloon>, balloon: Balloon) {
   proved require is_in_launch_order(herd) and not herd.has(balloon)
   claim is_in_launch_order(herd)
@@ -139,11 +169,16 @@ fn join_herd(edit herd: List<Balloon>, balloon: Balloon) {
 
 // Flying comes before refunds, so that a voucher is still good on its last weekend.
 fn Game.run_week(edit self) {
+  claim @accounts_for_week(old self)
+
   (week, expected_sales, overhead, auction_value) =
     (@week, @demand(@week), @weekly_overhead(), @herd_value())
   logs = fly_weekend(edit @book, @herd, @pilots, @almanac[week].mornings)
   spec after_flying = @book.vouchers
   sold = sell_vouchers(edit @book, @seed, week, @offer, expected_sales)
+  prove every voucher in @book.vouchers { voucher.status != :refunded(week) }
+  prove ledger.refunds_in(@book.vouchers, week) == 0
+  prove ledger.paid_back_in(@book.vouchers, week) == 0
   refunded = @book.refund_expiring(week)
   proof records.history_stays_right(
     @history,
@@ -159,8 +194,8 @@ fn Game.run_week(edit self) {
   @rating = rating_after(@rating, written)
 
   takings = sold * @offer.price
-  refund_costs = refunded.sum(place => @book.vouchers[place].refund())
-  running_costs = overhead + logs.sum(log => log.flights().sum(it => it.balloon.flight_cost()))
+  refund_costs = @book.refund_total(refunded)
+  running_costs = overhead + gas_burnt(logs)
   @cash += takings - refund_costs - running_costs
   @history.push(Report {
     week,
@@ -183,6 +218,7 @@ fn Game.run_week(edit self) {
 fn sell_vouchers(edit book: Ledger, seed: Int, week: Week, offer: Offer, expected: F64) -> Size {
   spec before = old book.vouchers
   claim book.vouchers.size == before.size + result
+  claim if expected == 0.0 { result == 0 }
   claim every i in 0..before.size { book.vouchers[i] == before[i] }
   claim every i in before.size..book.vouchers.size { offer.is_source_of(book.vouchers[i], week) }
 

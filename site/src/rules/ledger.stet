@@ -76,13 +76,46 @@ pub fn Ledger.refund_expiring(edit self, today: Week) -> List<Size> {
     @vouchers[i].status == if result.has(i) { :refunded(today) } else { before[i].status }
   }
 
+  // Whoever counts and pays the places that are returned does so once for each new refund.
+  claim refunds_in(@vouchers, today) == refunds_in(before, today) + result.size
+  claim paid_back_in(@vouchers, today)
+    == paid_back_in(before, today) + result.sum(place => @vouchers[place].due_back())
+
   var due = List<Size>()
   for place, voucher in @vouchers {
+    invariant every other in due { other < place }
+    invariant every later in 0..due.size {
+      every earlier in 0..later { due[earlier] < due[later] }
+    }
+
     if voucher.is_waiting() and voucher.expires_on <= today { due.push(place) }
   }
 
-  for place in due { @vouchers[place].status = :refunded(today) }
+  for done, place in due {
+    invariant every i in done..due.size { @vouchers[due[i]].status is :waiting }
+    invariant refunds_in(@vouchers, today) == refunds_in(before, today) + done
+    invariant paid_back_in(@vouchers, today)
+      == paid_back_in(before, today) + due[..done].sum(it => before[it].due_back())
+
+    @vouchers[place].status = :refunded(today)
+  }
+
   due
+}
+
+pub spec fn refunds_in(book: [Voucher], week: Week) -> Int {
+  book.count(it => it.status == :refunded(week))
+}
+
+pub spec fn paid_back_in(book: [Voucher], week: Week) -> Int {
+  book.sum(it => if it.status == :refunded(week) { it.due_back() } else { 0 })
+}
+
+pub fn Ledger.refund_total(self, places: [Size]) -> Int {
+  proved require every place in places { place < @vouchers.size }
+  claim result == places.sum(place => @vouchers[place].due_back())
+
+  places.sum(place => @vouchers[place].refund())
 }
 
 pub fn Ledger.waiting(self) -> List<Voucher> { @vouchers.filter(it => it.is_waiting()) }

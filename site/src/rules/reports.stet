@@ -1,7 +1,10 @@
 import ./balloons { Balloon }
 import ./dates { Week }
 import ./flights { FlightLog }
+import ./ledger { paid_back_in, refunds_in }
 import ./reviews { Review }
+import ./shop { Offer }
+import ./vouchers { Voucher }
 
 // What happened in one week. `waiting` and `cash` are as they stood at its end.
 pub data Report {
@@ -21,3 +24,15 @@ pub data Report {
 pub fn Report.flown(self) -> Int { @logs.sum(it => it.passenger_count()) }
 
 pub fn Report.cash_flow(self) -> Int { @takings - @refund_costs - @running_costs }
+
+// The sales are the vouchers from place `first` on, each on the offer's terms and paid for.
+pub spec fn Report.counts_sales(self, book: [Voucher], first: Size, offer: Offer) -> Bool {
+  @sold == book.size - first
+    and @takings == @sold * offer.price
+    and every i in first..book.size { offer.is_source_of(book[i], @week) }
+}
+
+// Each voucher that the book marks as refunded in this week is counted once, and paid once.
+pub spec fn Report.counts_refunds(self, book: [Voucher]) -> Bool {
+  @refunded == refunds_in(book, @week) and @refund_costs == paid_back_in(book, @week)
+}

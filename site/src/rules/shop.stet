@@ -45,6 +45,9 @@ pub fn demand(offer: Offer, herd: [Balloon], rating: F64, week: Week) -> F64 {
 
 // Luck moves a week's sales by up to a fifth either way.
 pub fn draw_sales(edit rng: Rng, expected: F64) -> Int {
+  claim if expected == 0.0 { result == 0 }
+
+  if expected == 0.0 { return 0 }
   (expected * (0.8 + 0.4 * rng.float()) + rng.float()).floor().to_int()
     else panic("demand is a small number")
 }

@@ -26,7 +26,13 @@ pub fn Voucher.is_flown(self) -> Bool { @status is :flown(_) }
 pub fn Voucher.is_refunded(self) -> Bool { @status is :refunded(_) }
 
 // An expired voucher is paid back in full, with an apology for each week of waiting.
-pub fn Voucher.refund(self) -> Int { @price + apology_per_week * (@expires_on - @sold_on) }
+pub spec fn Voucher.due_back(self) -> Int { @price + 3 * (@expires_on - @sold_on) }
+
+pub fn Voucher.refund(self) -> Int {
+  claim result == @due_back()
+
+  @price + apology_per_week * (@expires_on - @sold_on)
+}
 
 // A voucher is good from the weekend after its sale, on the weekends that its holder has free.
 pub spec fn Voucher.is_good_in(self, week: Week) -> Bool {
