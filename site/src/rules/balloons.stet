@@ -41,7 +41,11 @@ pub proof fn warmer_air_lifts_less(balloon: Balloon, cooler: Celsius, warmer: Ce
   claim if cooler < warmer { balloon.lift(warmer) < balloon.lift(cooler) }
 }
 
-pub fn Balloon.resale(self) -> Int { @price * 60 / 100 }
+pub fn Balloon.resale(self) -> Int {
+  claim 5 * result == 3 * @price
+
+  @price * 60 / 100
+}
 
 // The gas and the ground crew for one flight.
 pub fn Balloon.flight_cost(self) -> Int { 100 + @basket / 4 }

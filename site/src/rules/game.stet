@@ -79,7 +79,12 @@ pub fn Game.owed(self) -> Int { @book.waiting().sum(it => it.price) }
 
 pub fn Game.herd_value(self) -> Int { @herd.sum(it => it.resale()) }
 
-pub fn Game.worth(self) -> Int { @cash + @herd_value() - @owed() }
+pub fn Game.worth(self) -> Int {
+  spec unflown = @book.vouchers.sum(it => if it.status is :waiting { it.price } else { 0 })
+  claim result == @cash + @herd.sum(it => it.resale()) - unflown
+
+  @cash + @herd_value() - @owed()
+}
 
 pub fn Game.weekly_overhead(self) -> Int { @pilots * weekly_wage + @herd.sum(it => it.upkeep) }
 
@@ -88,9 +93,17 @@ pub fn Game.demand(self, week: Week) -> F64 {
   if week >= closing_week { 0.0 } else { shop.demand(@offer, @herd, @rating, week) }
 }
 
-pub fn Game.report(self, week: Int) -> read Report? { @history.get(week - opening_week) }
+pub fn Game.report(self, week: Int) -> read Report? {
+  claim if result is some(found) { found.week == week } else { not (opening_week <= week < @week) }
+
+  @history.get(week - opening_week)
+}
 
 pub fn Game.allows(self, move: Move) -> Bool {
+  // A game never gets stuck, and one that's over stays over.
+  claim if move is :fly | :set_offer(_) { result == (@stage is :trading) }
+  claim if result { @stage is :trading }
+
   @stage is :trading and match move {
     :set_offer(_) | :fly => true
     :buy(balloon) => not @herd.has(balloon) and balloon.price <= @cash
@@ -123,6 +136,9 @@ pub fn Game.play(edit self, move: Move) {
     is_weekend and @offer.is_on_sale and @week <= closing_week
   }
 
+  // Any other move that's allowed does just what it says, and leaves the vouchers alone.
+  claim if move is not :fly and old @allows(move) { @follows_from(old self, move) }
+
   if not @allows(move) { return }
   match move {
     :set_offer(offer) => @offer = offer
@@ -141,6 +157,26 @@ pub fn Game.play(edit self, move: Move) {
     :dismiss => @pilots -= 1
     :fly => @run_week()
   }
+}
+
+spec fn Game.follows_from(self, before: Game, move: Move) -> Bool {
+  gain = match move {
+    :buy(balloon) => -balloon.price
+    :sell(balloon) => balloon.resale()
+    :hire => -hiring_fee
+    else => 0
+  }
+
+  hired = if move is :hire { 1 } else if move is :dismiss { -1 } else { 0 }
+  offer = if move is :set_offer(chosen) { chosen } else { before.offer }
+  @cash == before.cash + gain
+    and @pilots == before.pilots + hired
+    and @offer == offer
+    and identical((@book, @rating), (before.book, before.rating))
+    and every balloon: Balloon {
+      @herd.has(balloon)
+        == (move == :buy(balloon) or (before.herd.has(balloon) and move != :sell(balloon)))
+    }
 }
 
 // The new report's figures agree with the book and the logs, and explain all the change in cash.

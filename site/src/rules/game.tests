@@ -46,6 +46,16 @@ test "a balloon is bought once, if there's the cash, and sells at a loss" {
   expect after([:sell(:cow)]).herd == [:cow]
 }
 
+test "the last pound can go on a balloon or a pilot, but nothing is sold on credit" {
+  balloon = each(Balloon.all.filter(it => it != :cow))
+  expect not Game { ..Game(1), cash: balloon.price - 1 }.allows(:buy(balloon))
+  var game = Game { ..Game(1), cash: balloon.price }
+  game.play(:buy(balloon))
+  expect (game.cash, game.herd.size) == (0, 2)
+  expect game.allows(:sell(balloon)) and game.allows(:dismiss) and game.allows(:fly)
+  expect Game { ..game, cash: 1500 }.allows(:hire) and not Game { ..game, cash: 1499 }.allows(:hire)
+}
+
 test "a pilot is only hired for a balloon that has none" {
   expect after([:hire]).pilots == 1
   game = after([:buy(:duck), :hire, :hire])

@@ -124,6 +124,8 @@ pub data Tally { waiting: Int, flown: Int, refunded: Int }
 
 pub fn Ledger.tally(self) -> Tally {
   claim result.waiting + result.flown + result.refunded == @vouchers.size
+  claim result.waiting == @vouchers.count(it => it.status is :waiting)
+  claim result.flown == @vouchers.count(it => it.status is :flown(_))
 
   Tally {
     waiting: @vouchers.count(it => it.is_waiting()),
