@@ -12,6 +12,11 @@ import ./views/help { Help }
 import ./views/promises { Promises }
 import ./views/weekend { Weekend }
 
+// A balloon is only sold, and a pilot only let go, once the player has said yes.
+claim before session.play(move) {
+  if move is :sell(_) | :dismiss { dialog.confirm returned true }
+}
+
 type Shortcut = fly | run_or_pause | help
 
 const commands: List<Command<Shortcut>> = [
