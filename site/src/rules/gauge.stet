@@ -28,6 +28,8 @@ fn Promise.is_tighter_than(self, other: Promise) -> Bool {
 
 // For each week, the likely seats from the coming weekend up to and including that one.
 fn seat_parts_by_week(company: Game) -> List<Int> {
+  claim result.size == closing_week + 1
+
   monthly = seats_by_month(company).map(seats => rounded(seats * F64(parts_per_seat)))
   var totals = List<Int>(), total = 0
   for week in 0..=closing_week {
@@ -68,6 +70,18 @@ fn tightest_of(queue: [Promise]) -> Promise? {
 pub fn tightest_promise(company: Game) -> Promise? {
   claim (result is none) == company.book.vouchers.all(it => it.status is not :waiting)
 
+  // It's a waiting voucher's own promise, and no other waiting voucher has a higher share.
+  spec waiting = company.book.vouchers.filter(it => it.status is :waiting)
+  spec seat_parts = seat_parts_by_week(company)
+  claim if result is some(chosen) {
+    chosen.count <= waiting.size
+      and chosen.expires_on == waiting[chosen.count - 1].expires_on
+      and chosen.seat_parts == seat_parts[chosen.expires_on]
+      and every ahead, other in waiting {
+        chosen.count * seat_parts[other.expires_on] >= (ahead + 1) * chosen.seat_parts
+      }
+  }
+
   tightest_of(promises(company.book.waiting(), seat_parts_by_week(company)))
 }
 
@@ -87,6 +101,10 @@ pub type Level = comfortable | tight | over
 // nobody, so it's the outlook that decides what's over.
 pub fn level_of(tightest: Promise?, ahead: Outlook) -> Level {
   claim (result is :over) == (ahead.at_risk > 0)
+  claim if result is not :over {
+    (result is :tight)
+      == (tightest is some(it) and 5 * it.count * parts_per_seat > 3 * it.seat_parts)
+  }
 
   if ahead.at_risk > 0 { return :over }
   promise = tightest else return :comfortable
