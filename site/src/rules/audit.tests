@@ -1,4 +1,4 @@
-// Plays whole games, and then checks every flight against the brief, from the records alone.
+// Plays whole games, and checks every flight and every week against slow models of the rules.
 import ./balloons { Balloon }
 import ./game { Game }
 import ./shop { Offer, Validity }
@@ -6,15 +6,19 @@ import ./vouchers { Voucher }
 import ./weather { Morning, almanac }
 
 // The dates keep changing, so that vouchers expire out of the order in which they were sold.
+fn prepare_weekend(edit company: Game) {
+  company.play(:set_offer(Offer { validity: Validity.all[company.week % 4] }))
+  for balloon in Balloon.all {
+    if company.cash > balloon.price + 9000 { company.play(:buy(balloon)) }
+  }
+
+  if company.week % 5 == 0 { company.play(:hire) }
+}
+
 fn busy_game(seed: Int) -> Game {
   var company = Game(seed)
   while company.stage is :trading {
-    company.play(:set_offer(Offer { validity: Validity.all[company.week % 4] }))
-    for balloon in Balloon.all {
-      if company.cash > balloon.price + 9000 { company.play(:buy(balloon)) }
-    }
-
-    if company.week % 5 == 0 { company.play(:hire) }
+    prepare_weekend(edit company)
     company.play(:fly)
   }
 
@@ -61,4 +65,44 @@ test "every flight of a whole game had the right weather and the right passenger
   }
 
   expect unflown.all(it => sold[it].status == :refunded(sold[it].expires_on))
+}
+
+// A flight loses a star for a plain balloon, and one for a wait of over 24 weeks.
+fn stars_given(was: Voucher, now: Voucher, week: Int) -> Int? {
+  if was.status is not :waiting { return none }
+  waited = week - was.sold_on
+  match now.status {
+    :waiting => if waited is 24 | 48 { 2 } else { none }
+    :refunded(_) => 1
+    :flown(launch) => 5 - [launch.balloon.kind == "Plain balloon", waited > 24].count(it => it)
+  }
+}
+
+test "every week of a whole game sells what its rating earns, and is rated by its passengers" {
+  var company = Game(each(2, 3))
+  while company.stage is :trading {
+    prepare_weekend(edit company)
+    before = copy company
+    company.play(:fly)
+    report = company.report(before.week) else panic("the week was played")
+
+    usual = shop.demand(before.offer, before.herd, before.rating, before.week)
+    if before.week < 135 {
+      expect 0.8 * usual - 1.0 < F64(report.sold) < 1.2 * usual + 1.0
+    }
+
+    expect report.cash_flow() == company.cash - before.cash
+
+    var stars = List<Int>()
+    for place, was in before.book.vouchers {
+      if stars_given(was, company.book.vouchers[place], before.week) is some(given) {
+        stars.push(given)
+      }
+    }
+
+    expect report.reviews.map(it => it.stars) == stars
+    expect company.rating == (160.0 * before.rating + F64(stars.sum())) / F64(160 + stars.size)
+  }
+
+  expect company.history.any(it => it.sold > 130)
 }

@@ -34,6 +34,9 @@ pub spec fn is_in_launch_order(herd: [Balloon]) -> Bool {
 
 // A balloon loses 2% of its rated lift for each degree above 10°C, and gains as much below it.
 pub fn Balloon.lift(self, temperature: Celsius) -> Kilograms {
+  spec hundredths = 100 * @basket - 2 * (temperature - 10) * @basket
+  claim 100 * result <= hundredths < 100 * (result + 1)
+
   @basket * (120 - 2 * temperature) / 100
 }
 

@@ -27,3 +27,23 @@ test "a voucher has the terms that were on offer" (seed: Int) {
 }
 
 expect Offer {}.expiry(closing_week - 1) == closing_week
+
+test "every balloon's appeal adds to sales, however large the herd" {
+  // The eight have 47 between them, any company has 1.5, and April's draw is 0.9.
+  expect (demand(Offer {}, Balloon.all, 4.0, april) - 48.5 * 0.9).abs() < 1e-9
+}
+
+test "luck moves sales by up to a fifth either way, and evens out" {
+  var rng = random.new(1)
+  busy = List.filled_by(5000, _ => draw_sales(edit rng, 200.0))
+  expect (busy.min(), busy.max()) == (some(160), some(240))
+  expect (busy.sum() - 1_000_000).abs() < 5000
+  expect (List.filled_by(5000, _ => draw_sales(edit rng, 0.3)).sum() - 1500).abs() < 100
+}
+
+test "a longer date leaves its holder fewer weekends free" (seed: Int) {
+  var rng = random.new(seed)
+  sold = Validity.all.map(validity => draw_voucher(edit rng, Offer { validity }, april))
+  expect sold.map(it => (it.expires_on - april, it.free.size))
+    == [(12, 4), (24, 3), (48, 2), (72, 1)]
+}
