@@ -19,3 +19,21 @@ expect advice_after([:set_offer(Offer { is_on_sale: false })], weeks: 1) == :sho
 expect advice_after([:set_offer(Offer { price: 100 })], weeks: 40) == :oversold
 expect advice_after([dear], weeks: 24) == :christmas
 expect advice_after([dear], weeks: 104) == :closing
+
+// An idle company starts with £12,000 and pays £90 a week. Four refunds of £344 fall due in each
+// of its 45th to 48th weeks.
+test "cash is short once it won't cover four weeks of bills and refunds, with their apologies" {
+  idle: List<Move> = [:dismiss, :set_offer(Offer { is_on_sale: false })]
+  hirings = each(0..=4)
+  var company = Journal { seed: 1, moves: idle }.replay()
+  for _ in 0..hirings {
+    company.play(:hire)
+    company.play(:dismiss)
+  }
+
+  for played in 0..=44 {
+    cash = 12_000 - 1500 * hirings - 90 * played
+    expect is_short_of_cash(company) == (cash < 4 * 90 + max(0, played - 40) * 4 * 344)
+    company.play(:fly)
+  }
+}

@@ -12,6 +12,29 @@ test "a second balloon adds seats, and more with its own pilot" {
     < seats_a_weekend([:cow, :humbug], 2, :may)
 }
 
+test "with a pilot each, a whole herd has the seats of all its balloons" {
+  month = each(Month.all)
+  singly = Balloon.all.sum(balloon => seats_a_weekend([balloon], 1, month))
+  expect (seats_a_weekend(Balloon.all, 8, month) - singly).abs() < 1e-9
+}
+
+test "a balloon's flyable mornings are within two points of what the years really bring" {
+  var mornings = List<weather.Morning>()
+  for seed in 0..200 {
+    mornings += weather.almanac(seed)[48..96].flat_map(it => it.mornings)
+  }
+
+  for balloon in Balloon.all {
+    flyable = mornings.count(it => it.wind <= balloon.wind_limit and not it.is_wet)
+    expected = Month.all.sum(month => chance_of_flying(balloon, month)) / 12.0
+    expect (F64(flyable) / F64(mornings.size) - expected).abs() < 0.02
+  }
+}
+
+test "the opening outlook gives away nothing about the weather to come" (seed: Int) {
+  expect look_ahead(Game(seed)) == look_ahead(Game(1))
+}
+
 test "with no pilot there are no seats, and everyone who's waiting is at risk" {
   var company = Game(1)
   expect look_ahead(company).at_risk == 0

@@ -25,6 +25,17 @@ test "summer has far more calm mornings than winter" {
   expect calm_mornings(:july) > 4 * calm_mornings(:january)
 }
 
+test "each morning keeps to its month, and to the spell that's forecast as certain" (seed: Int) {
+  for weather in almanac(seed) {
+    for morning in weather.mornings {
+      usual = climate(month_of(morning.week))
+      expect weather.spell.least_wind <= morning.wind - usual.extra_wind <= weather.spell.most_wind
+      expect (morning.temperature - usual.temperature).abs() <= 4
+      expect not (weather.spell is :settled and morning.is_wet)
+    }
+  }
+}
+
 test "the forecast is right about the coming weekend, and stops at closing" (seed: Int) {
   weeks = almanac(seed)
   coming = forecast(weeks, 20)
