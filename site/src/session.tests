@@ -1,5 +1,5 @@
-import test_tabs { open_blank_tab, open_tab }
-import ./games { open_game, weekends }
+import test_tabs { css, open_blank_tab, open_tab }
+import ./games { growing_herd, open_game, weekends }
 
 with test_tabs
 
@@ -8,6 +8,32 @@ test "a game outlasts a reload" {
   tab.click("Fly the weekend")
   tab.reload()
   expect tab.is_visible("1st weekend of May, year 1")
+}
+
+// These figures were recorded, and not worked out. A save is only its moves, so whatever changes
+// them also rewrites the games that players have in progress. Only update them if that's meant.
+test "a whole saved game still ends as it did" {
+  tab = open_game(growing_herd() + weekends(64))
+  expect tab.texts(css(".figures dd")) == ["£396,002", "0", "2.5 ★", "£480,602"]
+  expect tab.texts(css(".tally")) == ["5,275 sold: 4,845 flown, 0 waiting, 430 refunded"]
+}
+
+test "every kind of move is saved as soon as it's made" {
+  tab = open_tab("/")
+  moves: List<List<Text>> = [
+    ["Buy Puddle, £8,000"], ["Hire for £1,500"], ["6 months"], ["Fly the weekend"], ["On sale"],
+    ["Sell Puddle", "Sell"], ["Let one go", "Let go"],
+  ]
+  standing = css(".figures dd, .demand, .pilots h3")
+  tab.click("Herd")
+  for clicks in moves {
+    before = tab.texts(standing)
+    for label in clicks { tab.click(label) }
+    after = tab.texts(standing)
+    tab.reload()
+    tab.click("Herd")
+    expect after != before and tab.texts(standing) == after
+  }
 }
 
 test "two tabs take turns at the same game" {

@@ -1,5 +1,8 @@
 import test_tabs { css }
-import ../games { open_game }
+import ../games { growing_herd, open_game, weekends }
+import ../rules/balloons { Balloon }
+import ../rules/dates { Day }
+import ../rules/journal { Journal }
 
 with test_tabs
 
@@ -15,4 +18,29 @@ test "opening weekend's flights list who flew, and the lift that they used" {
     == "Cleo Edith Greta Hamish Kit Mo Nia Otto"
   expect tab.texts(css(".sunday li small")) == ["70 kg, waited 1 week"]
   expect tab.texts(css(".reviews small")) == ["9 reviews like this"]
+}
+
+test "a whole herd's flights show just those whom the voucher book has flying in them" {
+  moves = growing_herd() + weekends(8)
+  company = Journal { seed: 1, moves }.replay()
+  tab = open_game(moves)
+  tab.click("Flights")
+  var heads = 0
+  for day in Day.all {
+    for row, balloon in Balloon.all {
+      var aboard = List<Text>()
+      for place, voucher in company.book.vouchers {
+        :flown(launch) = voucher.status else continue
+        if (launch.morning.week, launch.morning.day, launch.balloon)
+            == (company.week - 1, day, balloon) {
+          aboard.push(passenger_name(place))
+        }
+      }
+
+      expect tab.texts(css(".{day.name} article:nth-of-type({row + 1}) li span")) == aboard
+      heads += aboard.size
+    }
+  }
+
+  expect (tab.count(css(".aloft")), tab.count(css(".passenger"))) == (15, heads)
 }
