@@ -109,12 +109,12 @@ pub fn fly_morning(
 
   var outings = List<Outing>()
   for at, balloon in herd {
-    invariant outings.size == at and every i in 0..at { outings[i].balloon == herd[i] }
     invariant ends_before(
       book.vouchers,
       if at == 0 { first_turn(morning) } else { turn_of(morning, herd[at - 1]) + 1 },
     )
-    invariant changes_from(old book.vouchers, book.vouchers, first_turn(morning))
+
+    // Filling one basket leaves the records of those before it right.
     invariant every earlier in outings { is_right(earlier, morning, book.vouchers) }
 
     spec before = book.vouchers

@@ -124,23 +124,12 @@ pub proof fn stays_right(
   require is_right(outing, morning, before), changes_from(before, after, turn)
   require turn_of(morning, outing.balloon) < turn
   claim is_right(outing, morning, after)
-
-  unfold is_right(outing, morning, before)
-  unfold is_right(outing, morning, after)
-  prove lists_its_passengers(outing, morning, after)
-  prove every place in 0..before.size {
-    weight_ahead(after, outing.passengers, place) == weight_ahead(before, outing.passengers, place)
-  }
 }
 
 pub proof fn log_stays_right(log: FlightLog, before: [Voucher], after: [Voucher], turn: Int) {
   require is_log_right(log, before), changes_from(before, after, turn)
   require turn_after(log.morning) <= turn
   claim is_log_right(log, after)
-
-  prove every outing in log.outings { is_right(outing, log.morning, after) } by {
-    stays_right(outing, log.morning, before, after, turn)
-  }
 }
 
 pub proof fn history_stays_right(

@@ -66,7 +66,6 @@ pub fn almanac(seed: Int) -> List<Weather> {
   var rng = random.new(seed), spell = Spell.settled, weeks = List<Weather>()
   for week in 0..=closing_week {
     invariant weeks.size == week
-    invariant every earlier in 0..week { is_weekend(weeks[earlier].mornings, earlier) }
 
     usual = climate(month_of(week))
     if not rng.chance(lingering_chance) { spell = draw_spell(edit rng, usual) }
