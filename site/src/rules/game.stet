@@ -39,8 +39,7 @@ pub type Game {
   claim every method { keeps_its_word((old self).book.vouchers, @book.vouchers) }
   // There's one of each balloon at most, with the most appealing first, and always Buttercup.
   claim @herd.has(:cow) and is_in_launch_order(@herd)
-  // Until closing, the company is bust exactly when its cash is below zero. Then the herd counts
-  // too.
+  // The company is bust exactly when its cash is below zero. At closing, the herd counts too.
   claim @stage
     == if @week <= closing_week {
       if @cash < 0 { Stage.bust } else { :trading }
@@ -58,8 +57,7 @@ pub type Game {
   }
   // No week misses its round of refunds, so nobody is left waiting past their date or past closing.
   claim every voucher in @book.vouchers { voucher.is_up_to_date(@week) }
-  // Every flight on record kept the seating rule, and the logs and the book agree on who flew in
-  // it.
+  // Every flight on record kept the seating rule, and the book agrees about who flew in it.
   claim records.is_history_right(@history, @book.vouchers)
   claim records.has_every_flight(@history, @book.vouchers)
 

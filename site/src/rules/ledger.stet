@@ -68,6 +68,7 @@ pub fn Ledger.board(edit self, launch: Launch) -> List<Size> {
 pub fn Ledger.refund_expiring(edit self, today: Week) -> List<Size> {
   spec before = old @vouchers
   claim @vouchers.size == before.size
+  claim every place in result { place < before.size }
   claim every i in 0..before.size {
     result.has(i) == (before[i].status is :waiting and before[i].expires_on <= today)
   }
