@@ -1,5 +1,6 @@
 import test_tabs { css, wait }
-import ../games { open_game, weekends }
+import ../games { growing_herd, open_game, weekends }
+import ../rules/game { Move }
 import ../rules/shop { Offer }
 
 with test_tabs
@@ -26,6 +27,20 @@ test "a company that sells nothing goes bust, and can start again" {
   tab.click(each("Try the same weather again", "Play again in new weather"))
   tab.reload()
   expect tab.texts(css(".figures dd")) == ["£12,000", "16", "4.2 ★", "£19,600"]
+}
+
+test "a company with exactly £0 plays on, and isn't in the red until it's below that" {
+  idle: List<Move> = [:dismiss, :set_offer(Offer { is_on_sale: false })]
+  tab = open_game(idle + weekends(12) + [:buy(:humbug)] + weekends(28))
+  expect tab.texts(css(".figures dd"))[0] == "£0" and tab.count(css(".figures .danger")) == 0
+  tab.click("Fly the weekend")
+  expect tab.texts(css(".figures .danger")) == ["−£140"] and tab.is_visible("All hot air")
+}
+
+test "a whole herd earns a higher rank" {
+  tab = open_game(growing_herd() + weekends(64))
+  expect tab.is_visible("Head of the herd")
+  expect tab.has_text(css(".ending"), "It takes £700,000 to be “Over the moon”.")
 }
 
 test "a game in progress is only given up once that's confirmed" {

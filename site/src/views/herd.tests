@@ -20,6 +20,8 @@ test "a card gives its balloon's limits and costs" {
   tab = open_game([])
   tab.click("Herd")
   expect tab.texts(css(".balloon-cow dd")) == ["8", "7 kn", "39%", "640 kg", "£90", "£260"]
+  expect tab.texts(css(".herd dd:last-of-type"))
+    == ["£260", "£220", "£200", "£240", "£300", "£260", "£350", "£400"]
 }
 
 test "a balloon is only sold once that's confirmed" {

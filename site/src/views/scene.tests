@@ -20,3 +20,8 @@ test "rain is drawn on wet mornings alone" {
   expect tab.count(css(".scene .rain")) == 2
   expect tab.texts(css(".result")) == ["Rained off", "Rained off"]
 }
+
+test "when nothing flies, the caption gives the hardiest balloon's reason" {
+  tab = open_game([:buy(:duck)] + weekends(38) + [:dismiss, :fly])
+  expect tab.texts(css(".result")) == ["No pilot", "Too windy"]
+}

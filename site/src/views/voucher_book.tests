@@ -15,6 +15,13 @@ test "a voucher is listed as waiting, and then as flown" {
   expect tab.texts(css(".tally")) == ["16 sold: 9 flown, 7 waiting, 0 refunded"]
 }
 
+test "a flown voucher names its own balloon" {
+  tab = open_game([:buy(:duck), :hire, :set_offer(Offer { is_on_sale: false }), :fly])
+  tab.click("Vouchers")
+  expect tab.count(css("td", text: "Flown in Buttercup")) == 8
+  expect tab.count(css("td", text: "Flown in Puddle")) == 1
+}
+
 test "an expired voucher shows its refund, with the apology" {
   tab = open_game([:dismiss, :set_offer(Offer { is_on_sale: false })] + weekends(45))
   tab.click("Vouchers")
