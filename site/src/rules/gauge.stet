@@ -70,7 +70,7 @@ fn tightest_of(queue: [Promise]) -> Promise? {
 pub fn tightest_promise(company: Game) -> Promise? {
   claim (result is none) == company.book.vouchers.all(it => it.status is not :waiting)
 
-  // It's a waiting voucher's own promise, and no other waiting voucher has a higher share.
+  // It's a waiting voucher's own promise. No other has a higher share, or ties it from behind.
   spec waiting = company.book.vouchers.filter(it => it.status is :waiting)
   spec seat_parts = seat_parts_by_week(company)
   claim if result is some(chosen) {
@@ -78,7 +78,8 @@ pub fn tightest_promise(company: Game) -> Promise? {
       and chosen.expires_on == waiting[chosen.count - 1].expires_on
       and chosen.seat_parts == seat_parts[chosen.expires_on]
       and every ahead, other in waiting {
-        chosen.count * seat_parts[other.expires_on] >= (ahead + 1) * chosen.seat_parts
+        lead = chosen.count * seat_parts[other.expires_on] - (ahead + 1) * chosen.seat_parts
+        if ahead >= chosen.count { lead > 0 } else { lead >= 0 }
       }
   }
 
