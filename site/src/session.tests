@@ -1,3 +1,4 @@
+import json
 import test_tabs { css, open_blank_tab, open_tab }
 import ./games { growing_herd, open_game, weekends }
 
@@ -43,6 +44,15 @@ test "two tabs take turns at the same game" {
   first.click("Fly the weekend")
   expect first.is_visible("3rd weekend of April, year 1")
   expect second.is_visible("3rd weekend of April, year 1")
+}
+
+test "a tab that slept through a year's play doesn't save over it" {
+  tab = open_game(weekends(2))
+  newer = json.encode(Journal { seed: 1, moves: weekends(60) })
+  tab.store(:local, "weather-permitting", newer, is_heard: false)
+  tab.click("6 months")
+  tab.reload()
+  expect tab.texts(css(".weekend h2")) == ["4th weekend of June, year 2"]
 }
 
 test "a damaged save gives a new game" {
