@@ -17,6 +17,9 @@ claim before session.play(move) {
   if move is :sell(_) | :dismiss { dialog.confirm returned true }
 }
 
+// There's one way to save, so there's one place that has to mind the other tabs.
+claim never uses Storage.set except [session.save]
+
 type Shortcut = fly | run_or_pause | help
 
 const commands: List<Command<Shortcut>> = [

@@ -32,15 +32,17 @@ pub fn play(move: Move) {
   if move is :fly { @chosen_week = none }
   @company.play(move)
   @journal.record(move)
-  @saved.set(@journal)
+  save(@journal)
 }
 
 pub fn start(seed: Int) {
   switch_to(Journal { seed })
-  @saved.set(@journal)
+  save(@journal)
 }
 
 pub fn start_afresh() { start(Random.below(1_000_000_000)) }
+
+fn save(next: Journal) { @saved.set(next) }
 
 fn load() { switch_to(@saved.value) }
 

@@ -1,6 +1,8 @@
 import json
-import test_tabs { css, open_blank_tab, open_tab }
+import test_tabs { BrowserTab, css, open_blank_tab, open_tab, wait }
 import ./games { growing_herd, open_game, weekends }
+import ./rules/shop { Offer }
+import ./words { money }
 
 with test_tabs
 
@@ -53,6 +55,54 @@ test "a tab that slept through a year's play doesn't save over it" {
   tab.click("6 months")
   tab.reload()
   expect tab.texts(css(".weekend h2")) == ["4th weekend of June, year 2"]
+}
+
+// This company can make any kind of move.
+const well_off: List<Move> = [Move.buy(:duck)] + weekends(8)
+
+// Another tab may have played on, changed only the terms, or begun again in any weather.
+fn elsewhere(moves: [Move]) -> List<Journal> {
+  [
+    Journal { seed: 1, moves: moves + [Move.fly] },
+    Journal { seed: 1, moves: moves + [Move.set_offer(Offer { price: 300 })] },
+    Journal { seed: 1 },
+    Journal { seed: 2, moves },
+  ]
+}
+
+fn expect_to_be_playing(tab: BrowserTab, game: Journal) {
+  expect tab.stored(:local, "weather-permitting") == json.encode(game)
+  replayed = game.replay()
+  expect tab.texts(css(".figures dd"))[0] == money(replayed.cash)
+  expect tab.value("Price") == "{replayed.offer.price}"
+}
+
+test "whatever is pressed in a tab that's behind, it takes up the saved game and plays on from it" {
+  tab = open_game(well_off)
+  tab.click("Herd")
+  var newer = each(elsewhere(well_off))
+  tab.store(:local, "weather-permitting", json.encode(newer), is_heard: false)
+  presses: List<List<Text>> = [
+    ["Fly the weekend"], ["Run"], ["6 months"], ["On sale"], ["Buy Humbug, £7,000"],
+    ["Hire for £1,500"], ["Sell Puddle", "Sell"], ["Let one go", "Let go"],
+    ["New game", "Start again"],
+  ]
+  for label in each(presses) { tab.click(label) }
+  wait(5s)
+  expect_to_be_playing(tab, newer)
+  expect tab.is_checked("On sale")
+
+  tab.click("Fly the weekend")
+  newer.moves.push(:fly)
+  expect_to_be_playing(tab, newer)
+}
+
+test "an old game's ending can't start again over a game in progress" {
+  tab = open_game([:buy(:duck), :hire, :set_offer(Offer { is_on_sale: false })] + weekends(9))
+  newer = Journal { seed: 2, moves: weekends(3) }
+  tab.store(:local, "weather-permitting", json.encode(newer), is_heard: false)
+  tab.click(each("Play again in new weather", "Try the same weather again"))
+  expect_to_be_playing(tab, newer)
 }
 
 test "a damaged save gives a new game" {
