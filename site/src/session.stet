@@ -29,20 +29,34 @@ pub live ahead = look_ahead(@company)
 
 pub fn play(move: Move) {
   if not @company.allows(move) { return }
+  var next = copy @journal
+  next.record(move)
+  if not save(next) { return }
   if move is :fly { @chosen_week = none }
   @company.play(move)
-  @journal.record(move)
-  save(@journal)
+  @journal = next
 }
 
 pub fn start(seed: Int) {
-  switch_to(Journal { seed })
-  save(@journal)
+  next = Journal { seed }
+  if save(next) { switch_to(next) }
 }
 
 pub fn start_afresh() { start(Random.below(1_000_000_000)) }
 
-fn save(next: Journal) { @saved.set(next) }
+// A sleeping tab doesn't hear the others save. If this one turns out to be behind, it takes up the
+// saved game and returns false, since the player was acting on one that's gone.
+fn save(next: Journal) -> Bool {
+  known = copy @journal
+  was_current = @saved.change(newest => {
+    if newest != known { return false }
+    newest = copy next
+    true
+  })
+
+  if not was_current { load() }
+  was_current
+}
 
 fn load() { switch_to(@saved.value) }
 
