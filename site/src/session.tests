@@ -105,6 +105,17 @@ test "an old game's ending can't start again over a game in progress" {
   expect_to_be_playing(tab, newer)
 }
 
+test "a question about one company's pilot can't cost the next company its own" {
+  tab = open_game([:buy(:duck), :hire])
+  tab.click("Herd")
+  tab.click("Let one go")
+  other = open_tab("/")
+  other.click("New game")
+  other.click("Start again")
+  if tab.is_visible("Let go") { tab.click("Let go") }
+  expect tab.texts(css(".pilots h3")) == ["1 pilot for 1 balloon"]
+}
+
 test "a damaged save gives a new game" {
   tab = open_blank_tab()
   tab.store(:local, "weather-permitting", `{"seed":1,"moves":[{"set_offer":{"price":5}},"fly"]}`)
