@@ -17,8 +17,9 @@ claim before session.play(move) {
   if move is :sell(_) | :dismiss { dialog.confirm returned true }
 }
 
-// There's one way to save, so there's one place that has to mind the other tabs.
+// There's one way to save and one way to ask, so only those two have to mind the other tabs.
 claim never uses Storage.set except [session.save]
+claim never uses dialog.confirm except [session.confirm]
 
 type Shortcut = fly | run_or_pause | help
 
@@ -86,14 +87,8 @@ fn open_help() {
 action give_up() {
   skip if running
 
-  session.pause()
   detail = "This company and its herd will be gone for good."
-  if await dialog.confirm(
-    "Start a new game?",
-    detail: detail,
-    accept: "Start again",
-    is_destructive: true,
-  ) {
+  if await session.confirm("Start a new game?", detail, "Start again", is_destructive: true) {
     session.start_afresh()
   }
 }

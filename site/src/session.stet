@@ -1,5 +1,6 @@
 // The game that's being played on this page.
 import storage
+import widgets/dialog
 import ./rules/advice { is_short_of_cash }
 import ./rules/dates { Week }
 import ./rules/game { Move }
@@ -65,6 +66,11 @@ fn switch_to(other: Journal) {
   pause()
   @journal = other
   @company = @journal.replay()
+}
+
+pub fn confirm(title: Str, detail: Str, accept: Str, is_destructive: Bool = false) -> Bool {
+  pause()
+  await dialog.confirm(title, detail: detail, accept: accept, is_destructive: is_destructive)
 }
 
 pub fn show_week(week: Week) {

@@ -116,6 +116,18 @@ test "a question about one company's pilot can't cost the next company its own" 
   expect tab.texts(css(".pilots h3")) == ["1 pilot for 1 balloon"]
 }
 
+test "any question goes away when another tab changes the game that it was about" {
+  tab = open_game(well_off)
+  tab.click("Herd")
+  tab.click(each("Sell Puddle", "Let one go", "New game"))
+  wait(1m)
+  expect tab.is_visible("Cancel")
+  newer = each(elsewhere(well_off))
+  tab.store(:local, "weather-permitting", json.encode(newer))
+  expect not tab.is_visible("Cancel")
+  expect_to_be_playing(tab, newer)
+}
+
 test "a damaged save gives a new game" {
   tab = open_blank_tab()
   tab.store(:local, "weather-permitting", `{"seed":1,"moves":[{"set_offer":{"price":5}},"fly"]}`)

@@ -1,5 +1,4 @@
 // Balloons to buy and sell, and the pilots who fly them.
-import widgets/dialog
 import ../art/craft { Portrait }
 import ../rules/balloons { Balloon }
 import ../rules/dates { Month }
@@ -86,19 +85,13 @@ fn flyable_percent(balloon: Balloon) -> Int {
 action sell(balloon: Balloon) {
   skip if running
 
-  session.pause()
   detail = "You'll get {money(balloon.resale())} of the {money(balloon.price)} that you paid."
-  if await dialog.confirm("Sell {balloon.title}?", detail: detail, accept: "Sell") {
-    session.play(:sell(balloon))
-  }
+  if await session.confirm("Sell {balloon.title}?", detail, "Sell") { session.play(:sell(balloon)) }
 }
 
 action dismiss() {
   skip if running
 
-  session.pause()
   detail = "You'll save {money(weekly_wage)} a week, and hiring again costs {money(hiring_fee)}."
-  if await dialog.confirm("Let a pilot go?", detail: detail, accept: "Let go") {
-    session.play(:dismiss)
-  }
+  if await session.confirm("Let a pilot go?", detail, "Let go") { session.play(:dismiss) }
 }
