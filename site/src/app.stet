@@ -84,11 +84,7 @@ fn open_help() {
   @shows_help = true
 }
 
-action give_up() {
-  skip if running
-
+fn give_up() {
   detail = "This company and its herd will be gone for good."
-  if await session.confirm("Start a new game?", detail, "Start again", is_destructive: true) {
-    session.start_afresh()
-  }
+  session.confirm(:give_up, "Start a new game?", detail, "Start again")
 }

@@ -59,7 +59,11 @@ fn save(next: Journal) -> Bool {
   was_current
 }
 
-fn load() { switch_to(@saved.value) }
+// Any question that's open was about the game that's being replaced, so it goes too.
+fn load() {
+  confirm.stop()
+  switch_to(@saved.value)
+}
 
 fn switch_to(other: Journal) {
   @chosen_week = none
@@ -68,9 +72,20 @@ fn switch_to(other: Journal) {
   @company = @journal.replay()
 }
 
-pub fn confirm(title: Str, detail: Str, accept: Str, is_destructive: Bool = false) -> Bool {
+// A step that the player is asked about first.
+pub type Decision = play(Move) | give_up
+
+pub action confirm(decision: Decision, title: Text, detail: Text, accept: Text) {
+  skip if running
+
   pause()
-  await dialog.confirm(title, detail: detail, accept: accept, is_destructive: is_destructive)
+  is_destructive = decision is :give_up
+  if await dialog.confirm(title, detail: detail, accept: accept, is_destructive: is_destructive) {
+    match decision {
+      :play(move) => play(move)
+      :give_up => start_afresh()
+    }
+  }
 }
 
 pub fn show_week(week: Week) {

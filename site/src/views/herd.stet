@@ -82,16 +82,12 @@ fn flyable_percent(balloon: Balloon) -> Int {
   rounded(100.0 * Month.all.sum(month => chance_of_flying(balloon, month)) / 12.0)
 }
 
-action sell(balloon: Balloon) {
-  skip if running
-
+fn sell(balloon: Balloon) {
   detail = "You'll get {money(balloon.resale())} of the {money(balloon.price)} that you paid."
-  if await session.confirm("Sell {balloon.title}?", detail, "Sell") { session.play(:sell(balloon)) }
+  session.confirm(:play(:sell(balloon)), "Sell {balloon.title}?", detail, "Sell")
 }
 
-action dismiss() {
-  skip if running
-
+fn dismiss() {
   detail = "You'll save {money(weekly_wage)} a week, and hiring again costs {money(hiring_fee)}."
-  if await session.confirm("Let a pilot go?", detail, "Let go") { session.play(:dismiss) }
+  session.confirm(:play(:dismiss), "Let a pilot go?", detail, "Let go")
 }
