@@ -1,5 +1,6 @@
 import test_tabs { css, open_tab, wait }
 import ./games { open_game, weekends }
+import ./rules/shop { Offer }
 
 with test_tabs
 
@@ -20,6 +21,16 @@ test "the keys fly and run, and the help stops the clock" {
   tab.press("f")
   tab.click("Back to the field")
   expect tab.is_visible("2nd weekend of April, year 1") and tab.is_visible("Run")
+}
+
+test "holding R doesn't race a company past its cash warning, into ruin" {
+  tab = open_game([:buy(:duck), :set_offer(Offer { is_on_sale: false })])
+  tab.key_down("r")
+  for _ in 0..30 { tab.key_repeat("r") }
+  tab.key_up("r")
+  wait(1m)
+  expect tab.texts(css(".ending h2")) == []
+  expect tab.has_text(css(".advice"), "Cash won't cover")
 }
 
 test "every tab fits a phone" {
