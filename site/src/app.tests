@@ -33,6 +33,17 @@ test "holding R doesn't race a company past its cash warning, into ruin" {
   expect tab.has_text(css(".advice"), "Cash won't cover")
 }
 
+test "holding any shortcut does just what one press does" {
+  keys = each(commands.map(it => it.keys))
+  (pressed, held) = (open_tab("/", browser: "pressed"), open_tab("/", browser: "held"))
+  pressed.press(keys)
+  held.key_down(keys)
+  for _ in 0..3 {
+    held.key_repeat(keys)
+    expect held.screen() == pressed.screen()
+  }
+}
+
 test "every tab fits a phone" {
   tab = open_game(weekends(40))
   tab.resize(375, 800)
