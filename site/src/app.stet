@@ -36,7 +36,10 @@ view Page() {
 
   <div
     class="page light"
-    on.keydown={if @listener.press(event, commands) is some(pressed) { obey(pressed) }}
+    on.keydown={
+      // A weekend can't be taken back, so a key that's held down only counts once.
+      if @listener.press(event, commands) is some(pressed) and not event.repeat { obey(pressed) }
+    }
   >
     <header class="masthead">
       <Emblem balloon={:cow}/>
