@@ -45,3 +45,9 @@ test "a morning is marked as flown even with one passenger, and not with none" {
   expect open_game(weekends(1)).count(css(".week .flew")) == 2
   expect open_game([:dismiss, :fly]).count(css(".week .grounded")) == 2
 }
+
+test "the keyboard can find out an earlier weekend's backlog" {
+  tab = open_game(weekends(3))
+  tab.press_in("Earlier weekend", "enter")
+  expect tab.has_text(css(".weekend header"), " 22 waiting")
+}
