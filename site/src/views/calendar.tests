@@ -51,3 +51,15 @@ test "the keyboard can find out an earlier weekend's backlog" {
   tab.press_in("Earlier weekend", "enter")
   expect tab.has_text(css(".weekend header"), " 22 waiting")
 }
+
+test "the arrows show all that hovering does, for every weekend" {
+  tab = open_game([:set_offer(Offer { price: 100, validity: :season })] + weekends(24))
+  for _ in 0..24 {
+    tip = tab.attribute(css(".week.chosen"), "data-tip") else panic("a past weekend has a tip")
+    shown = tab.texts(css(".weekend header h2, .weekend header p")).join(" · ")
+    for fact in tip.split_text(": ") { expect shown.split_text(" · ").list().has(fact) }
+    if tab.is_enabled("Earlier weekend") { tab.press_in("Earlier weekend", "enter") }
+  }
+
+  expect tab.is_disabled("Earlier weekend")
+}
