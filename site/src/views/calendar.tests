@@ -33,7 +33,7 @@ test "an earlier weekend can be looked at, and flying comes back to the present"
   tab = open_game([:set_offer(Offer { is_on_sale: false })] + weekends(6))
   expect tab.is_disabled("Later weekend")
   tab.click("1st weekend of April, year 1: 7 waiting")
-  expect tab.is_visible("0 sold · 9 flown · 0 refunded · −£870")
+  expect tab.is_visible("0 sold · 9 flown · 0 refunded · 7 waiting · −£870")
   expect tab.is_disabled("Earlier weekend")
   tab.click("Later weekend")
   expect tab.is_visible("2nd weekend of April, year 1")

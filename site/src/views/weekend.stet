@@ -44,7 +44,7 @@ view Heading(report: Report) {
     <h2>{long_date(report.week)}</h2>
     <p class.danger={report.refunded > 0}>
       "{report.sold} sold · {report.flown()} flown · {report.refunded} refunded · "
-      {words.gain(report.cash_flow())}
+      "{report.waiting} waiting · {words.gain(report.cash_flow())}"
     </p>
   </header>
 }
