@@ -37,3 +37,10 @@ test "cash is short once it won't cover four weeks of bills and refunds, with th
     company.play(:fly)
   }
 }
+
+// If nobody flew, the first would end £263 in the black, and the second £3,659 in the red with a
+// £10,800 cow.
+test "a company that's sure to retire isn't told that it's about to go bust" {
+  offer = each(Offer { price: 190, validity: :year_and_half }, Offer { price: 170 })
+  expect advice_after([:set_offer(offer)], weeks: 123) == :oversold
+}
