@@ -1,4 +1,4 @@
-import ./game { Move }
+import ./game { Move, with_cash }
 import ./journal { Journal }
 import ./shop { Offer }
 
@@ -43,4 +43,48 @@ test "cash is short once it won't cover four weeks of bills and refunds, with th
 test "a company that's sure to retire isn't told that it's about to go bust" {
   offer = each(Offer { price: 190, validity: :year_and_half }, Offer { price: 170 })
   expect advice_after([:set_offer(offer)], weeks: 123) == :oversold
+}
+
+fn least_cash_without_warning(company: Game) -> Int {
+  var low = 0, high = 1_000_000
+  while low < high {
+    middle = (low + high) / 2
+    if is_short_of_cash(with_cash(company, middle)) { low = middle + 1 } else { high = middle }
+  }
+
+  low
+}
+
+// Plays four weekends with no flights, in which someone else pays the bills.
+fn survives_its_refunds(company: Game, cash: Size) -> Bool {
+  var idle = with_cash(company, cash)
+  idle.play(:dismiss)
+  for _ in 0..4 {
+    if idle.stage is not :trading { break }
+    idle = with_cash(idle, idle.cash + idle.weekly_overhead())
+    idle.play(:fly)
+  }
+
+  idle.stage is not :bust
+}
+
+test "in every week, the warning asks for just what the game would, beyond a month's bills" {
+  var open = Game(1)
+  open.play(:set_offer(each(Offer {}, Offer { price: 300, validity: :season })))
+  while open.stage is :trading {
+    var shut = copy open
+    shut.play(:set_offer(Offer { is_on_sale: false }))
+    least = least_cash_without_warning(shut)
+    spare = max(0, least - 4 * 350)
+    expect survives_its_refunds(shut, spare)
+    if spare > 0 { expect not survives_its_refunds(shut, spare - 1) }
+
+    // Nor does a weekend's gas ever ruin a company that had no warning.
+    var unwarned = with_cash(shut, least)
+    unwarned.play(:fly)
+    expect unwarned.stage is not :bust
+    open.play(:fly)
+  }
+
+  expect open.stage is :retired
 }

@@ -6,6 +6,8 @@ fn after(moves: [Move], seed: Int = 1) -> Game {
   game
 }
 
+pub fn with_cash(game: Game, cash: Size) -> Game { Game { ..game, cash } }
+
 test "the company opens with a cow, a pilot and sixteen promises" {
   game = Game(1)
   expect (game.herd, game.pilots, game.book.tally().waiting) == ([:cow], 1, 16)
