@@ -17,9 +17,14 @@ pub table Advice  | is_warning: Bool | text: Str {
   steady          | false            | "Passengers start to grumble after six months, and cool mornings lift more of them."
 }
 
+// It asks for a month's bills even when less than a month is left, since that covers the coming
+// weekend's gas. The herd can only pay for what falls due at closing.
 pub fn is_short_of_cash(company: Game) -> Bool {
   expiring = company.book.waiting().filter(it => it.expires_on < company.week + weeks_per_month)
-  company.cash < weeks_per_month * company.weekly_overhead() + expiring.sum(it => it.refund())
+  spare = company.cash - weeks_per_month * company.weekly_overhead()
+  before_closing = expiring.filter(it => it.expires_on < closing_week)
+  if company.week < closing_week and spare < before_closing.sum(it => it.refund()) { return true }
+  spare + company.herd_value() < expiring.sum(it => it.refund())
 }
 
 pub fn advise(company: Game, ahead: Outlook) -> Advice {
