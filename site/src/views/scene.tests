@@ -25,3 +25,7 @@ test "when nothing flies, the caption gives the hardiest balloon's reason" {
   tab = open_game([:buy(:duck)] + weekends(38) + [:dismiss, :fly])
   expect tab.texts(css(".result")) == ["No pilot", "Too windy"]
 }
+
+test "before the first weekend, the cow isn't said to have flown" {
+  expect open_game([]).name_of(css(".scene:first-of-type .craft")) == "Buttercup: Ready to board"
+}
