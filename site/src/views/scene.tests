@@ -1,5 +1,7 @@
 import test_tabs { css }
-import ../games { open_game, weekends }
+import ../games { growing_herd, open_game, weekends }
+import ../rules/journal { Journal }
+import ../rules/game { Move }
 
 with test_tabs
 
@@ -28,4 +30,22 @@ test "when nothing flies, the caption gives the hardiest balloon's reason" {
 
 test "before the first weekend, the cow isn't said to have flown" {
   expect open_game([]).name_of(css(".scene:first-of-type .craft")) == "Buttercup: Ready to board"
+}
+
+test "a balloon says that it flew just when the voucher book has someone flying in it" {
+  moves = each([Move.buy(:duck)], [Move.buy(:duck), :fly], growing_herd() + weekends(8))
+  company = Journal { seed: 1, moves }.replay()
+  tab = open_game(moves)
+  for day in Day.all {
+    for row, balloon in company.herd {
+      has_flown = company.book.vouchers.any(it => {
+        :flown(launch) = it.status else return false
+        (launch.morning.week, launch.morning.day, launch.balloon)
+          == (company.week - 1, day, balloon)
+      })
+
+      craft = css(".scene:nth-of-type({Int(day) + 1}) :not(.craft){" + .craft".repeat(row + 1)}")
+      expect (tab.name_of(craft) == "{balloon.title}: Flew") == has_flown
+    }
+  }
 }
