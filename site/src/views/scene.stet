@@ -34,6 +34,8 @@ pub view Scene(morning: Morning, outings: [Outing], caption: Str) {
 // A larger herd is drawn smaller, and at two heights, so that neighbors don't hide each other.
 view Craft(outing: Outing, index: Size, herd_size: Size, day: Day) {
   is_aloft = outing.outcome is :flew
+  is_tethered = is_aloft and outing.passengers.is_empty()
+  news = if is_tethered { "Ready to board" } else { outing.outcome.title }
   row = F64((index + Int(day)) % 2)
   full_size = 3.6 / (F64(herd_size) * 0.6 + 2.9)
   size = if is_aloft { full_size } else { full_size * 0.66 }
@@ -45,7 +47,7 @@ view Craft(outing: Outing, index: Size, herd_size: Size, day: Day) {
   }
 
   <g class="craft" class.aloft={is_aloft} style.translate="{x}px {y}px" style.scale={size}>
-    <title>"{outing.balloon.title}: {outing.outcome.title}"</title>
+    <title>"{outing.balloon.title}: {news}"</title>
     <g class="sway" style.animation-delay="{-700 * index}ms">
       if is_aloft { <Basket passengers={outing.passengers.size}/> }
       <Envelope balloon={outing.balloon} is_asleep={not is_aloft}/>
