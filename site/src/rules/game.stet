@@ -129,7 +129,7 @@ pub fn Game.play(edit self, move: Move) {
   claim if is_weekend { (@herd, @pilots, @offer) == old (@herd, @pilots, @offer) }
   claim if is_weekend { @accounts_for_week(old self) }
 
-  // Nobody is sold a voucher by a shop that's shut, or with no weekend left to fly it.
+  // Nobody is sold a voucher by a shop that's shut, or in the last week.
   claim if @book.vouchers.size > old @book.vouchers.size {
     is_weekend and @offer.is_on_sale and @week <= closing_week
   }

@@ -57,12 +57,22 @@ pub fn Offer.expiry(self, sold_on: Week) -> Week {
   min(sold_on + @validity.months * weeks_per_month, closing_week)
 }
 
-// The voucher was sold in this week, on this offer's terms.
+// The voucher was sold in this week, on this offer's terms, to someone who's sometimes free.
 pub spec fn Offer.is_source_of(self, voucher: Voucher, week: Week) -> Bool {
   voucher.status is :waiting
     and voucher.price == @price
     and voucher.sold_on == week
     and voucher.expires_on == min(week + 4 * @validity.months, closing_week)
+    and not voucher.free.is_empty()
+}
+
+// With under a month to go, a buyer's free weekends may all fall after closing.
+pub proof fn a_month_has_a_weekend_to_fly(offer: Offer, voucher: Voucher, week: Week) {
+  require offer.is_source_of(voucher, week), week + 4 <= closing_week
+  claim any later in week + 1..=week + 4 { voucher.is_good_in(later) }
+
+  weeks_between = (Int(voucher.free[0]) + 3 - week % 4) % 4
+  prove voucher.is_good_in(week + 1 + weeks_between)
 }
 
 pub fn draw_voucher(edit rng: Rng, offer: Offer, week: Week) -> Voucher {
