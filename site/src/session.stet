@@ -30,33 +30,32 @@ pub live ahead = look_ahead(@company)
 
 pub fn play(move: Move) {
   if not @company.allows(move) { return }
-  var next = copy @journal
-  next.record(move)
-  if not save(next) { return }
   if move is :fly { @chosen_week = none }
+  before = copy @journal
   @company.play(move)
-  @journal = next
+  @journal.record(move)
+  save(before)
 }
 
 pub fn start(seed: Int) {
-  next = Journal { seed }
-  if save(next) { switch_to(next) }
+  before = copy @journal
+  switch_to(Journal { seed })
+  save(before)
 }
 
 pub fn start_afresh() { start(Random.below(1_000_000_000)) }
 
-// A sleeping tab doesn't hear the others save. If this one turns out to be behind, it takes up the
-// saved game and returns false, since the player was acting on one that's gone.
-fn save(next: Journal) -> Bool {
-  known = copy @journal
+// A sleeping tab doesn't hear the others save. So if what's saved isn't `before`, the player was
+// acting on a game that's gone, and gets the saved one. Call this last, as a panic doesn't undo it.
+fn save(before: Journal) {
+  after = copy @journal
   was_current = @saved.change(newest => {
-    if newest != known { return false }
-    newest = copy next
+    if newest != before { return false }
+    newest = copy after
     true
   })
 
   if not was_current { load() }
-  was_current
 }
 
 // Any question that's open was about the game that's being replaced, so it goes too.
