@@ -1,5 +1,6 @@
 import test_tabs { css, open_tab }
 import ../games { open_game, weekends }
+import ../rules/shop { Offer }
 
 with test_tabs
 
@@ -45,4 +46,27 @@ test "the gauge shows the share of the likely seats that's promised" {
 
 test "the gauge turns red when Christmas oversells the herd" {
   expect open_game([:buy(:duck)] + weekends(39)).count(css(".gauge.over")) == 1
+}
+
+test "in the last month the shop sells only to those who can come, so nobody is refunded" {
+  tab = open_game([:set_offer(Offer { price: 330, validity: :year_and_half })] + weekends(119))
+  var notes = List<Text>(), sales = List<Text>()
+  for _ in 0..4 {
+    notes += tab.texts(css(".demand"))
+    tab.click("Fly the weekend")
+    sales.push(tab.texts(css(".weekend header p"))[0].cut_text(" · ").0)
+  }
+
+  expect notes == ["3.0", "2.2", "1.5", "0.8"].map(it => "Selling about {it} a week.")
+  expect sales[1..] == ["3 sold", "1 sold", "1 sold"]
+  expect tab.is_visible("2 waiting for about 6 seats by October, year 3.")
+  tab.click("Fly the weekend")
+  expect tab.texts(css(".tally")) == ["454 sold: 454 flown, 0 waiting, 0 refunded"]
+  expect tab.texts(css(".figures dd"))[3] == "£103,140"
+}
+
+test "buyers who are free every weekend are never turned away" {
+  tab = open_game([:set_offer(Offer { price: 340, validity: :season })] + weekends(124))
+  expect tab.texts(css(".tally")) == ["254 sold: 240 flown, 0 waiting, 14 refunded"]
+  expect tab.texts(css(".figures dd"))[3] == "£38,936"
 }
