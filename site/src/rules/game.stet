@@ -8,6 +8,7 @@ import ./records
 import ./reports { Report }
 import ./reviews { opening_rating, rating_after, review }
 import ./shop { Offer }
+import ./vouchers { Voucher }
 import ./weather { Weather }
 
 pub const opening_cash = 12_000
@@ -57,6 +58,8 @@ pub type Game {
   }
   // No week misses its round of refunds, so nobody is left waiting past their date or past closing.
   claim every voucher in @book.vouchers { voucher.is_up_to_date(@week) }
+  // Nobody holds a voucher that could never have been flown.
+  claim every voucher in @book.vouchers { voucher.is_good_from(voucher.sold_on) }
   // Every flight on record kept the seating rule, and the book agrees about who flew in it.
   claim records.is_history_right(@history, @book.vouchers)
   claim records.has_every_flight(@history, @book.vouchers)
@@ -87,8 +90,21 @@ pub fn Game.worth(self) -> Int {
 pub fn Game.weekly_overhead(self) -> Int { @pilots * weekly_wage + @herd.sum(it => it.upkeep) }
 
 // The shop is shut in the last week, since nothing sold then could be flown.
-pub fn Game.demand(self, week: Week) -> F64 {
+pub fn Game.expected_sales(self, week: Week) -> F64 {
   if week >= closing_week { 0.0 } else { shop.demand(@offer, @herd, @rating, week) }
+}
+
+// The vouchers that people ask for in the coming week, in the order that they come to the shop.
+fn Game.orders(self) -> List<Voucher> {
+  claim every order in result { @offer.is_source_of(order, @week) }
+  claim if not result.is_empty() { @offer.is_on_sale and @week < closing_week }
+
+  var rng = random.stream(@seed, @week), orders = List<Voucher>()
+  for _ in 0..shop.draw_sales(edit rng, @expected_sales(@week)) {
+    orders.push(shop.draw_voucher(edit rng, @offer, @week))
+  }
+
+  orders
 }
 
 pub fn Game.report(self, week: Int) -> read Report? {
@@ -133,6 +149,9 @@ pub fn Game.play(edit self, move: Move) {
   claim if @book.vouchers.size > old @book.vouchers.size {
     is_weekend and @offer.is_on_sale and @week <= closing_week
   }
+
+  // The shop sells to every buyer who has a weekend to fly, just as they asked, and to nobody else.
+  claim if is_weekend { @sold_to_all_who_can_come(old self) }
 
   // Any other move that's allowed does just what it says, and leaves the vouchers alone.
   claim if move is not :fly and old @allows(move) { @follows_from(old self, move) }
@@ -190,6 +209,11 @@ spec fn Game.accounts_for_week(self, before: Game) -> Bool {
     and report.cash == @cash
 }
 
+spec fn Game.sold_to_all_who_can_come(self, before: Game) -> Bool {
+  @book.vouchers[before.book.vouchers.size..]
+    == before.orders().filter(it => it.is_good_from(it.sold_on))
+}
+
 fn join_herd(edit herd: List<Balloon>, balloon: Balloon) {
   proved require is_in_launch_order(herd) and not herd.has(balloon)
   claim is_in_launch_order(herd)
@@ -204,12 +228,12 @@ fn join_herd(edit herd: List<Balloon>, balloon: Balloon) {
 // Flying comes before refunds, so that a voucher is still good on its last weekend.
 fn Game.run_week(edit self) {
   claim @accounts_for_week(old self)
+  claim @sold_to_all_who_can_come(old self)
 
-  (week, expected_sales, overhead, auction_value) =
-    (@week, @demand(@week), @weekly_overhead(), @herd_value())
+  (week, orders, overhead, auction_value) = (@week, @orders(), @weekly_overhead(), @herd_value())
   logs = fly_weekend(edit @book, @herd, @pilots, @almanac[week].mornings)
   spec after_flying = @book.vouchers
-  sold = sell_vouchers(edit @book, @seed, week, @offer, expected_sales)
+  sold = sell_vouchers(edit @book, orders)
   prove every voucher in @book.vouchers { voucher.status != :refunded(week) }
   prove ledger.refunds_in(@book.vouchers, week) == 0
   prove ledger.paid_back_in(@book.vouchers, week) == 0
@@ -249,17 +273,12 @@ fn Game.run_week(edit self) {
   @stage = stage_after(week, @cash, auction_value)
 }
 
-fn sell_vouchers(edit book: Ledger, seed: Int, week: Week, offer: Offer, expected: F64) -> Size {
-  spec before = old book.vouchers
-  claim book.vouchers.size == before.size + result
-  claim if expected == 0.0 { result == 0 }
-  claim every i in 0..before.size { book.vouchers[i] == before[i] }
-  claim every i in before.size..book.vouchers.size { offer.is_source_of(book.vouchers[i], week) }
+fn sell_vouchers(edit book: Ledger, orders: [Voucher]) -> Size {
+  claim book.vouchers == old book.vouchers + orders.filter(it => it.is_good_from(it.sold_on))
+  claim book.vouchers.size == old book.vouchers.size + result
 
-  var rng = random.stream(seed, week)
-  sold = shop.draw_sales(edit rng, expected)
-  for _ in 0..sold { book.sell(shop.draw_voucher(edit rng, offer, week)) }
-  sold
+  for order in orders { book.sell(order) }
+  orders.size
 }
 
 // At closing the herd goes to auction, so it can pay for the last refunds.

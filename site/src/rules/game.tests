@@ -1,4 +1,5 @@
 import ./samples
+import ./shop { Validity }
 
 fn after(moves: [Move], seed: Int = 1) -> Game {
   var game = Game(seed)
@@ -108,6 +109,21 @@ test "at closing, the herd can cover an overdraft to the last pound" {
 test "nobody is left waiting when the company retires" {
   game = after(List.filled(130, Move.fly))
   expect (game.stage, game.history.size, game.book.tally().waiting) == (:retired, 124, 0)
+}
+
+// Some 60 people come to this shop each week, so a share that's out by a sixth would be ten sales.
+test "up to closing, on any terms, the shop sells on average what it expects to" {
+  offer = Offer { price: 100, validity: each(Validity.all) }
+  week = each(closing_week - 5..=closing_week)
+  game = Game { ..Game(1), week, offer, herd: Balloon.all, pilots: 0 }
+  var sold = 0
+  for seed in 0..200 {
+    var trial = Game { ..game, seed }
+    trial.play(:fly)
+    sold += trial.book.vouchers.size - game.book.vouchers.size
+  }
+
+  expect (F64(sold) / 200.0 - game.expected_sales(week)).abs() < 2.0
 }
 
 test "the reports agree with the ledger, whatever the player does" (seed: Int, moves: List<Move>) {

@@ -72,7 +72,7 @@ pub fn look_ahead(company: Game) -> Outlook {
     if week <= company.offer.expiry(company.week) { seats += weekend_seats }
     serve(edit queue, weekend_seats)
     queue.push(Batch {
-      count: company.demand(week),
+      count: company.expected_sales(week),
       expires_on: company.offer.expiry(week),
       is_sold: false,
     })

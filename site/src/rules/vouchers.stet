@@ -39,6 +39,11 @@ pub spec fn Voucher.is_good_in(self, week: Week) -> Bool {
   @sold_on < week <= @expires_on and @free.has(weekend_of(week))
 }
 
+// The holder is free on some weekend from `week` on, after the sale and by the expiry.
+pub spec fn Voucher.is_good_from(self, week: Week) -> Bool {
+  any later in week..=@expires_on { @is_good_in(later) }
+}
+
 // How a voucher may stand as `week` begins: waiting and still in date, flown when it was good, or
 // refunded in the very week that it expired.
 pub spec fn Voucher.is_up_to_date(self, week: Int) -> Bool {

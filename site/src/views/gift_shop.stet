@@ -57,7 +57,7 @@ fn set_offer(offer: Offer) { session.play(:set_offer(offer)) }
 
 fn demand_note() -> Text {
   week = session.company.week
-  expected = session.company.demand(week)
+  expected = session.company.expected_sales(week)
   if expected == 0.0 { return "The shop is shut." }
   occasion = season(month_of(week)).occasion.map(name => " for {name}") else ""
   "Selling about {expected.to_fixed(1)} a week{occasion}."
