@@ -17,8 +17,8 @@ test "a game outlasts a reload" {
 // them also rewrites the games that players have in progress. Only update them if that's meant.
 test "a whole saved game still ends as it did" {
   tab = open_game(growing_herd() + weekends(64))
-  expect tab.texts(css(".figures dd")) == ["£396,002", "0", "2.5 ★", "£480,602"]
-  expect tab.texts(css(".tally")) == ["5,275 sold: 4,845 flown, 0 waiting, 430 refunded"]
+  expect tab.texts(css(".figures dd")) == ["£396,107", "0", "2.5 ★", "£480,707"]
+  expect tab.texts(css(".tally")) == ["5,246 sold: 4,845 flown, 0 waiting, 401 refunded"]
 }
 
 test "every kind of move is saved as soon as it's made" {

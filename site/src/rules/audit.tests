@@ -1,4 +1,5 @@
 // Plays whole games, and checks every flight and every week against slow models of the rules.
+import random
 import ./balloons { Balloon }
 import ./game { Game }
 import ./shop { Offer, Validity }
@@ -27,6 +28,10 @@ fn busy_game(seed: Int) -> Game {
 
 fn could_come(voucher: Voucher, week: Int) -> Bool {
   voucher.sold_on < week <= voucher.expires_on and voucher.free.any(it => Int(it) == week % 4)
+}
+
+fn can_come_by_closing(voucher: Voucher) -> Bool {
+  List.filled_by(136, week => week).any(week => could_come(voucher, week))
 }
 
 // Seats one passenger at a time, by searching all the unflown for the longest wait that fits.
@@ -87,9 +92,17 @@ test "every week of a whole game sells what its rating earns, and is rated by it
     report = company.report(before.week) else panic("the week was played")
 
     usual = shop.demand(before.offer, before.herd, before.rating, before.week)
-    if before.week < 135 {
-      expect 0.8 * usual - 1.0 < F64(report.sold) < 1.2 * usual + 1.0
+    var rng = random.stream(before.seed, before.week)
+    buyers = shop.draw_sales(edit rng, usual)
+    expect 0.8 * usual - 1.0 < F64(buyers) < 1.2 * usual + 1.0
+
+    var sold = List<Voucher>()
+    for _ in 0..buyers {
+      wanted = shop.draw_voucher(edit rng, before.offer, before.week)
+      if can_come_by_closing(wanted) { sold.push(wanted) }
     }
+
+    expect company.book.vouchers[before.book.vouchers.size..] == sold and report.sold == sold.size
 
     expect report.cash_flow() == company.cash - before.cash
 

@@ -68,7 +68,9 @@ pub fn Game.new(seed: Int) -> Game {
   var game = Game { seed, almanac: weather.almanac(seed) }, rng = random.stream(seed, 1)
   for week in opening_week - advance_weeks..opening_week {
     for _ in 0..advance_sales {
-      game.book.sell(shop.draw_voucher(edit rng, game.offer, week))
+      voucher = shop.draw_voucher(edit rng, game.offer, week)
+      proof shop.a_month_has_a_weekend_to_fly(game.offer, voucher, week)
+      game.book.sell(voucher)
     }
   }
 
@@ -90,8 +92,12 @@ pub fn Game.worth(self) -> Int {
 pub fn Game.weekly_overhead(self) -> Int { @pilots * weekly_wage + @herd.sum(it => it.upkeep) }
 
 // The shop is shut in the last week, since nothing sold then could be flown.
-pub fn Game.expected_sales(self, week: Week) -> F64 {
+fn Game.expected_orders(self, week: Week) -> F64 {
   if week >= closing_week { 0.0 } else { shop.demand(@offer, @herd, @rating, week) }
+}
+
+pub fn Game.expected_sales(self, week: Week) -> F64 {
+  @expected_orders(week) * @offer.share_who_can_come(week)
 }
 
 // The vouchers that people ask for in the coming week, in the order that they come to the shop.
@@ -100,7 +106,7 @@ fn Game.orders(self) -> List<Voucher> {
   claim if not result.is_empty() { @offer.is_on_sale and @week < closing_week }
 
   var rng = random.stream(@seed, @week), orders = List<Voucher>()
-  for _ in 0..shop.draw_sales(edit rng, @expected_sales(@week)) {
+  for _ in 0..shop.draw_sales(edit rng, @expected_orders(@week)) {
     orders.push(shop.draw_voucher(edit rng, @offer, @week))
   }
 
@@ -273,12 +279,14 @@ fn Game.run_week(edit self) {
   @stage = stage_after(week, @cash, auction_value)
 }
 
+// A buyer who could never come is turned away, and nobody takes their place.
 fn sell_vouchers(edit book: Ledger, orders: [Voucher]) -> Size {
   claim book.vouchers == old book.vouchers + orders.filter(it => it.is_good_from(it.sold_on))
   claim book.vouchers.size == old book.vouchers.size + result
 
-  for order in orders { book.sell(order) }
-  orders.size
+  accepted = orders.filter(it => it.has_weekend_left(it.sold_on))
+  for order in accepted { book.sell(order) }
+  accepted.size
 }
 
 // At closing the herd goes to auction, so it can pay for the last refunds.

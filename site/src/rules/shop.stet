@@ -34,7 +34,7 @@ pub table season(month: Month) -> Season {
   else      => Season { draw: 0.9 }
 }
 
-// The number of vouchers that a week sells on average.
+// The number of buyers that a week brings on average.
 pub fn demand(offer: Offer, herd: [Balloon], rating: F64, week: Week) -> F64 {
   if not offer.is_on_sale { return 0.0 }
   fame = 1.5 + F64(herd.sum(it => it.appeal))
@@ -57,6 +57,17 @@ pub fn Offer.expiry(self, sold_on: Week) -> Week {
   min(sold_on + @validity.months * weeks_per_month, closing_week)
 }
 
+// The share of a week's buyers who aren't busy on every weekend that their voucher would cover.
+pub fn Offer.share_who_can_come(self, week: Week) -> F64 {
+  busy_weekends = weeks_per_month - @validity.free_weekends
+  var always_busy = 1.0
+  for earlier in 0..min(@expiry(week) - week, weeks_per_month) {
+    always_busy *= F64(busy_weekends - earlier) / F64(weeks_per_month - earlier)
+  }
+
+  1.0 - always_busy
+}
+
 // The voucher was sold in this week, on this offer's terms, to someone who's sometimes free.
 pub spec fn Offer.is_source_of(self, voucher: Voucher, week: Week) -> Bool {
   voucher.status is :waiting
@@ -66,7 +77,7 @@ pub spec fn Offer.is_source_of(self, voucher: Voucher, week: Week) -> Bool {
     and not voucher.free.is_empty()
 }
 
-// With under a month to go, a buyer's free weekends may all fall after closing.
+// So the shop only turns anyone away with under a month to go.
 pub proof fn a_month_has_a_weekend_to_fly(offer: Offer, voucher: Voucher, week: Week) {
   require offer.is_source_of(voucher, week), week + 4 <= closing_week
   claim any later in week + 1..=week + 4 { voucher.is_good_in(later) }

@@ -47,3 +47,19 @@ test "a longer date leaves its holder fewer weekends free" (seed: Int) {
   expect sold.map(it => (it.expires_on - april, it.free.size))
     == [(12, 4), (24, 3), (48, 2), (72, 1)]
 }
+
+test "of the ways to be free, the share that's counted has a weekend before closing" {
+  in_twelfths = Validity.all.map(validity => {
+    [5, 4, 3, 2, 1, 0].map(left => {
+      (12.0 * Offer { validity }.share_who_can_come(closing_week - left)).to_fixed(3)
+    })
+  })
+
+  by_hand = [
+    [12, 12, 12, 12, 12, 0],
+    [12, 12, 12, 12, 9, 0],
+    [12, 12, 12, 10, 6, 0],
+    [12, 12, 9, 6, 3, 0],
+  ]
+  expect in_twelfths == by_hand.map(row => row.map(it => "{it}.000"))
+}

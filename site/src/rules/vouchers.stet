@@ -60,3 +60,13 @@ pub fn Voucher.is_available(self, week: Week) -> Bool {
   if not @is_waiting() or week <= @sold_on or week > @expires_on { return false }
   @free.has(weekend_of(week))
 }
+
+pub fn Voucher.has_weekend_left(self, week: Week) -> Bool {
+  claim result == @is_good_from(week)
+
+  for later in week..=@expires_on {
+    if later > @sold_on and @free.has(weekend_of(later)) { return true }
+  }
+
+  false
+}

@@ -118,7 +118,7 @@ test "with nobody waiting the gauge is empty, and only future sales get a warnin
   tab.click("On sale")
   expect read_gauge(tab) == empty
   expect lines_beneath(tab)
-    == ["But keep selling like this to the end, and you'd refund about 603."]
+    == ["But keep selling like this to the end, and you'd refund about 597."]
 }
 
 test "equal shares go to the voucher furthest back" {
