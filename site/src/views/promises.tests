@@ -146,6 +146,34 @@ test "a gauge that's short by under half a seat is full, but not red" {
   expect not warns_of_running_out(tab)
 }
 
+test "there's no room for someone who has no free weekend left" {
+  tab = open_game([:dismiss] + shut_shop + weekends(46) + [:hire])
+  expect (read_sentence(tab), read_color(tab))
+    == ("8 waiting for about 8 seats by March, year 2.", Color.red)
+  expect lines_beneath(tab)
+    == ["In average weather, 4 passengers would run out of time. 4 have no free weekend left."]
+
+  expect lines_beneath(open_game([:dismiss] + shut_shop + weekends(44) + [:hire]))
+    == ["In average weather, 5 passengers would run out of time. 3 have no free weekend left."]
+}
+
+test "a queue that has bunched on one weekend is red without being full, on any terms" {
+  tab = open_game([:set_offer(Offer { price: 300, validity: :year_and_half })] + weekends(104))
+  bunched = Reading {
+    sentence: "134 waiting for about 154 seats by October, year 3.",
+    color: :red,
+    percent: 87,
+  }
+
+  warning: List<Text> = ["In average weather, 25 passengers would run out of time."]
+  expect (read_gauge(tab), lines_beneath(tab)) == (bunched, warning)
+  tab.type("Price", "100")
+  for button in expiry_buttons + ["On sale"] {
+    tab.click(button)
+    expect (read_gauge(tab), lines_beneath(tab)) == (bunched, warning)
+  }
+}
+
 // The player sets the terms, makes one other move, and then flies for a while.
 type Weeks = Int where 0 <= it <= 30
 data Stretch { offer: Offer, move: Move, weeks: Weeks }
