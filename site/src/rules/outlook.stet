@@ -63,6 +63,9 @@ pub data Outlook {
 type Batch { count: F64, expires_on: Week, is_sold: Bool }
 
 pub fn look_ahead(company: Game) -> Outlook {
+  // No seat is counted on for someone who has no free weekend left.
+  claim result.at_risk >= company.book.waiting().count(it => not it.is_good_from(company.week))
+
   monthly_seats = seats_by_month(company)
   var queue =
     company.book.waiting().map(it => Batch { count: 1.0, expires_on: it.expires_on, is_sold: true })

@@ -1,4 +1,6 @@
-import ./shop { Offer }
+import ./journal { Journal }
+import ./samples { Stretches, moves_of }
+import ./shop { Offer, Validity }
 
 test "the cow flies on July's settled mornings, and on a few of the others" {
   by_hand = 0.62 + 0.20 * 0.9 * 3.0 / 10.0 + 0.18 * 0.15 / 14.0
@@ -62,4 +64,67 @@ test "one cow can't keep up with sales at £200, but can at £340" {
   expect look_ahead(company).at_risk_later > 500
   company.play(:set_offer(Offer { price: 340 }))
   expect look_ahead(company).at_risk_later == 0
+}
+
+// A voucher, or a week's future sales. They can come in `weeks`, and count until `expires_on`.
+data Party { size: F64, weeks: List<Int>, sold_on: Int, expires_on: Int }
+
+fn weeks_between(first: Int, last: Int) -> List<Int> {
+  List.filled_by(136, week => week).filter(week => first <= week <= last)
+}
+
+fn parties(company: Game) -> List<Party> {
+  waiting = company.book.waiting().map(it => {
+    weeks = weeks_between(company.week, it.expires_on)
+      .filter(week => it.free.any(weekend => Int(weekend) == week % 4))
+    Party { size: 1.0, weeks, sold_on: it.sold_on, expires_on: it.expires_on }
+  })
+
+  waiting + weeks_between(company.week, 135).map(sold_on => {
+    expires_on = min(sold_on + 4 * company.offer.validity.months, 135)
+    weeks = weeks_between(sold_on + 1, expires_on)
+    Party { size: company.expected_sales(sold_on), weeks, sold_on, expires_on }
+  })
+}
+
+fn is_nearest(count: Int, exact: F64) -> Bool { (F64(count) - exact).abs() < 0.50001 }
+
+// Goes by party and not by week. Each in turn books the earliest seats that suit it and are left.
+fn expect_slow_outlook(company: Game) {
+  usual = Month.all.map(month => seats_a_weekend(company.herd, company.pilots, month))
+  var seats = List.filled_by(136, week => usual[week / 4 % 12]), backlog = List.filled(136, 0.0)
+  var refunds = 0.0, later_refunds = 0.0
+  for party in parties(company) {
+    var unflown = party.size
+    for week in party.sold_on..=party.expires_on {
+      booked = if party.weeks.has(week) { min(unflown, seats[week]) } else { 0.0 }
+      seats[week] -= booked
+      unflown -= booked
+      if week < party.expires_on { backlog[week] += unflown }
+    }
+
+    if party.sold_on < company.week { refunds += unflown } else { later_refunds += unflown }
+  }
+
+  ahead = look_ahead(company)
+  expect is_nearest(ahead.at_risk, refunds) and is_nearest(ahead.at_risk_later, later_refunds)
+  expect ahead.backlog.size == 136 - company.week
+  for i, count in ahead.backlog { expect is_nearest(count, backlog[company.week + i]) }
+}
+
+test "in any game, the outlook gives each weekend's seats to those who can come, in order" (
+  stretches: Stretches,
+) {
+  expect_slow_outlook(Journal { seed: 1, moves: moves_of(stretches) }.replay())
+}
+
+test "the outlook minds who can come in every week up to closing, on any terms" {
+  var company = Game(1)
+  company.play(:set_offer(Offer { price: 300, validity: each(Validity.all) }))
+  while company.stage is :trading {
+    expect_slow_outlook(company)
+    company.play(:fly)
+  }
+
+  expect company.stage is :retired
 }

@@ -5,6 +5,7 @@ import ../rules/game { Game, Move }
 import ../rules/gauge { tightest_promise }
 import ../rules/journal { Journal }
 import ../rules/outlook { rounded, seats_a_weekend }
+import ../rules/samples { Stretches, moves_of }
 import ../rules/shop { Offer, Validity }
 
 with test_tabs
@@ -172,23 +173,6 @@ test "a queue that has bunched on one weekend is red without being full, on any 
     tab.click(button)
     expect (read_gauge(tab), lines_beneath(tab)) == (bunched, warning)
   }
-}
-
-// The player sets the terms, makes one other move, and then flies for a while.
-type Weeks = Int where 0 <= it <= 30
-data Stretch { offer: Offer, move: Move, weeks: Weeks }
-type Stretches = List<Stretch> where it.size <= 6
-
-// Stops short of the weekend that would end the game, since the panel goes with it.
-fn moves_of(stretches: Stretches) -> List<Move> {
-  moves = stretches.flat_map(it => [Move.set_offer(it.offer), it.move] + weekends(it.weeks))
-  var company = Game(1)
-  for played, move in moves {
-    company.play(move)
-    if company.stage is not :trading { return moves[..played] }
-  }
-
-  moves
 }
 
 // Works out the gauge from the vouchers, one at a time, adding up each one's seats afresh.
