@@ -20,6 +20,10 @@ expect advice_after([:set_offer(Offer { price: 100 })], weeks: 40) == :oversold
 expect advice_after([dear], weeks: 24) == :christmas
 expect advice_after([dear], weeks: 104) == :closing
 
+// There are seats enough for this queue, but too many in it can only come on a 2nd weekend.
+expect advice_after([:set_offer(Offer { price: 300, validity: :year_and_half })], weeks: 104)
+  == :oversold
+
 // An idle company starts with £12,000 and pays £90 a week. Four refunds of £344 fall due in each
 // of its 45th to 48th weeks.
 test "cash is short once it won't cover four weeks of bills and refunds, with their apologies" {

@@ -9,6 +9,8 @@ fn after(moves: [Move], seed: Int = 1) -> Game {
 
 pub fn with_cash(game: Game, cash: Size) -> Game { Game { ..game, cash } }
 
+pub fn with_book(game: Game, book: Ledger) -> Game { Game { ..game, book } }
+
 test "the company opens with a cow, a pilot and sixteen promises" {
   game = Game(1)
   expect (game.herd, game.pilots, game.book.tally().waiting) == ([:cow], 1, 16)

@@ -1,16 +1,12 @@
 // How hard it will be to keep the promises that have already been made.
 import ./dates { Week, closing_week, month_of }
 import ./game { Game }
-import ./outlook { Outlook, rounded, seats_by_month }
+import ./outlook { Outlook, parts_per_seat, seat_parts_by_month }
 import ./shop { Offer }
 import ./vouchers { Voucher }
 
 // Past this share of the likely seats, one bad season means refunds.
 const comfortable_percent = 60
-
-// A weekend's likely seats are always a whole number of these parts. So they add up without a
-// float's error, and equal shares really tie.
-const parts_per_seat = 56_000_000
 
 // A waiting voucher. `count` is it and all those waiting ahead of it, and `seat_parts` is the
 // likely seats from the coming weekend to its last.
@@ -30,7 +26,7 @@ fn Promise.is_tighter_than(self, other: Promise) -> Bool {
 fn seat_parts_by_week(company: Game) -> List<Int> {
   claim result.size == closing_week + 1
 
-  monthly = seats_by_month(company).map(seats => rounded(seats * F64(parts_per_seat)))
+  monthly = seat_parts_by_month(company)
   var totals = List<Int>(), total = 0
   for week in 0..=closing_week {
     if week >= company.week { total += monthly[Int(month_of(week))] }

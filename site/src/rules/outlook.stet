@@ -1,13 +1,18 @@
 // What average weather would bring if the player changed nothing. It never reads the almanac.
 import ./balloons { Balloon }
-import ./dates { Month, Week, closing_week, month_of }
+import ./dates { Month, Week, Weekend, closing_week, month_of, weekend_of }
 import ./game { Game }
+import ./vouchers { Voucher }
 import ./weather { Celsius, Spell, climate }
 
 const average_weight = 80.0
 
 // A full basket usually has about this much lift that nobody is light enough to use.
 const wasted_lift = 25.0
+
+// A weekend's likely seats are always a whole number of these parts. So they add up without a
+// float's error, and equal shares really tie.
+pub const parts_per_seat = 56_000_000
 
 pub fn seats_in(balloon: Balloon, temperature: Celsius) -> F64 {
   (F64(balloon.lift(temperature)) - wasted_lift) / average_weight
@@ -44,8 +49,8 @@ pub fn seats_a_weekend(herd: [Balloon], pilots: Size, month: Month) -> F64 {
 }
 
 // The seats on a weekend of each month, with today's herd and pilots.
-pub fn seats_by_month(company: Game) -> List<F64> {
-  Month.all.map(month => seats_a_weekend(company.herd, company.pilots, month))
+pub fn seat_parts_by_month(company: Game) -> List<Size> {
+  Month.all.map(month => to_parts(seats_a_weekend(company.herd, company.pilots, month)))
 }
 
 pub data Outlook {
@@ -55,55 +60,90 @@ pub data Outlook {
   seats: Int,
   // How many of those who are waiting now would be refunded.
   at_risk: Int,
+  // How many of them have no free weekend left, whatever the weather.
+  stranded: Int,
   // How many of those who are yet to buy would be refunded.
   at_risk_later: Int,
 }
 
-// Averages come in fractions, so a part of a batch may fly.
-type Batch { count: F64, expires_on: Week, is_sold: Bool }
+// Averages come in fractions, so a part of a batch may fly. `parts` is what hasn't yet.
+type Batch { parts: Size, free: List<Weekend>, expires_on: Week }
+
+fn Batch.can_come(self, week: Week) -> Bool { week <= @expires_on and @free.has(weekend_of(week)) }
 
 pub fn look_ahead(company: Game) -> Outlook {
   // No seat is counted on for someone who has no free weekend left.
-  claim result.at_risk >= company.book.waiting().count(it => not it.is_good_from(company.week))
+  claim result.stranded == company.book.waiting().count(it => not it.is_good_from(company.week))
+  claim result.at_risk >= result.stranded
 
-  monthly_seats = seats_by_month(company)
+  (monthly_seats, waiting) = (seat_parts_by_month(company), company.book.waiting())
   var queue =
-    company.book.waiting().map(it => Batch { count: 1.0, expires_on: it.expires_on, is_sold: true })
-  var backlog = List<Int>(), seats = 0.0, at_risk = 0.0, at_risk_later = 0.0
+    waiting.map(it => Batch { parts: parts_per_seat, free: it.free, expires_on: it.expires_on })
+  var backlog = List<Int>(), seats = 0
   for week in company.week..=closing_week {
-    weekend_seats = monthly_seats[Int(month_of(week))]
-    if week <= company.offer.expiry(company.week) { seats += weekend_seats }
-    serve(edit queue, weekend_seats)
-    queue.push(Batch {
-      count: company.expected_sales(week),
-      expires_on: company.offer.expiry(week),
-      is_sold: false,
-    })
-
-    for batch in queue.filter(it => it.expires_on <= week) {
-      if batch.is_sold { at_risk += batch.count } else { at_risk_later += batch.count }
+    invariant queue.size >= waiting.size
+    invariant every i, voucher in waiting {
+      queue[i].free == voucher.free
+        and queue[i].expires_on == voucher.expires_on
+        and (voucher.is_good_from(company.week) or queue[i].parts == parts_per_seat)
     }
 
-    queue.retain(it => it.count > 0.0 and it.expires_on > week)
-    backlog.push(rounded(queue.sum(it => it.count)))
+    weekend_seats = monthly_seats[Int(month_of(week))]
+    if week <= company.offer.expiry(company.week) { seats += weekend_seats }
+    serve(edit queue, week, weekend_seats)
+
+    // Those who are yet to buy are taken to be free on any weekend.
+    queue.push(Batch {
+      parts: to_parts(company.expected_sales(week)),
+      free: Weekend.all,
+      expires_on: company.offer.expiry(week),
+    })
+
+    backlog.push(to_whole(queue.sum(it => if it.expires_on > week { it.parts } else { 0 })))
   }
 
+  proof stranded_stay_whole(waiting, queue[..waiting.size], company.week)
+
+  // Every voucher has expired by now, so all that hasn't flown is refunded.
   Outlook {
     backlog,
-    seats: rounded(seats),
-    at_risk: rounded(at_risk),
-    at_risk_later: rounded(at_risk_later),
+    seats: to_whole(seats),
+    at_risk: to_whole(queue[..waiting.size].sum(it => it.parts)),
+    stranded: waiting.count(it => not it.has_weekend_left(company.week)),
+    at_risk_later: to_whole(queue[waiting.size..].sum(it => it.parts)),
   }
 }
 
-fn serve(edit queue: [Batch], seats: F64) {
-  var left = seats
+fn serve(edit queue: [Batch], week: Week, seat_parts: Size) {
+  claim every i, before in old queue {
+    queue[i] == Batch { ..before, parts: queue[i].parts }
+      and (before.can_come(week) or queue[i].parts == before.parts)
+  }
+
+  var left = seat_parts
   for edit batch in queue {
-    taken = min(batch.count, left)
-    batch.count -= taken
+    if left == 0 { break }
+    if batch.parts == 0 or not batch.can_come(week) { continue }
+    taken = min(batch.parts, left)
+    batch.parts -= taken
     left -= taken
   }
 }
+
+proof fn stranded_stay_whole(waiting: [Voucher], queue: [Batch], week: Week) {
+  require queue.size == waiting.size
+  require every i, voucher in waiting {
+    voucher.is_good_from(week) or queue[i].parts == parts_per_seat
+  }
+
+  claim queue.sum(it => it.parts) >= parts_per_seat * waiting.count(it => not it.is_good_from(week))
+
+  if waiting.size > 0 { stranded_stay_whole(waiting[1..], queue[1..], week) }
+}
+
+fn to_parts(count: F64) -> Size { rounded(count * F64(parts_per_seat)) }
+
+fn to_whole(parts: Int) -> Int { (parts + parts_per_seat / 2) / parts_per_seat }
 
 pub fn rounded(count: F64) -> Int {
   count.round().to_int() else panic("a count is a small number")

@@ -1,3 +1,4 @@
+import ./game { with_book }
 import ./journal { Journal }
 import ./samples { Stretches, moves_of }
 import ./shop { Offer, Validity }
@@ -34,7 +35,8 @@ test "a balloon's flyable mornings are within two points of what the years reall
 }
 
 test "the opening outlook gives away nothing about the weather to come" (seed: Int) {
-  expect look_ahead(Game(seed)) == look_ahead(Game(1))
+  // The seed also draws the first passengers' free weekends, which are no secret.
+  expect look_ahead(with_book(Game(seed), Game(1).book)) == look_ahead(Game(1))
 }
 
 test "with no pilot there are no seats, and everyone who's waiting is at risk" {

@@ -37,7 +37,8 @@ pub type Stretches = List<Stretch> where it.size <= 6
 
 // Stops short of the weekend that would end the game, since the panel goes with it.
 pub fn moves_of(stretches: Stretches) -> List<Move> {
-  moves = stretches.flat_map(it => [Move.set_offer(it.offer), it.move] + List.filled(it.weeks, Move.fly))
+  moves =
+    stretches.flat_map(it => [Move.set_offer(it.offer), it.move] + List.filled(it.weeks, Move.fly))
   var company = Game(1)
   for played, move in moves {
     company.play(move)

@@ -1,5 +1,6 @@
 import test_tabs { css }
 import ../games { open_game, weekends }
+import ../rules/game { Move }
 import ../rules/shop { Offer }
 import ../rules/weather { almanac }
 
@@ -21,6 +22,12 @@ test "every wet morning is marked, and the coming year is sketched in" {
   expect tab.count(css(".week .rain")) == past.sum(week => week.mornings.count(it => it.is_wet))
   expect tab.count(css(".week.wet")) == past.count(week => week.mornings.any(it => it.is_wet))
   expect tab.count(css(".week .expected")) == 48
+}
+
+test "the year ahead keeps waiting those who can't come" {
+  // Of these eight, two are free on the coming weekend, and three of the others expire on it.
+  idle = [Move.dismiss, :set_offer(Offer { is_on_sale: false })] + weekends(46)
+  expect open_game(idle + [:hire]).bounding_box(css(".chosen + .week .expected")).height == 3.0
 }
 
 test "a balloon appears once, in the month that it joins the herd" {

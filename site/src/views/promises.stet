@@ -27,6 +27,9 @@ pub view Promises() {
     if session.ahead.at_risk > 0 {
       <p class="danger">
         "In average weather, {words.passengers(session.ahead.at_risk)} would run out of time."
+        if session.ahead.stranded > 0 {
+          " {session.ahead.stranded.with_noun("has", "have")} no free weekend left."
+        }
       </p>
     } else if session.ahead.at_risk_later > 0 {
       <p class="muted">

@@ -42,6 +42,10 @@ test "the opening gauge runs to the last voucher's expiry, and is full with no p
     percent: 6,
   }
 
+  expect lines_beneath(open_game([])) == [
+    "Average weather has room for them. But keep selling like this to the end, and you'd refund about 613.",
+  ]
+
   expect read_gauge(open_game([:dismiss])) == Reading {
     sentence: "16 waiting for about 0 seats by March, year 2.",
     color: :red,
@@ -136,15 +140,24 @@ test "equal shares tie even where floats would set them apart" {
 }
 
 test "a gauge that's short by under half a seat is full, but not red" {
-  // There are 61.6 seats for these 62.
-  tab = open_game([:set_offer(Offer { price: 250 })] + weekends(75))
+  // There are 47.7 seats for these 48, who are free every weekend.
+  tab = open_game([:set_offer(Offer { price: 220, validity: :season })] + weekends(23))
   expect read_gauge(tab) == Reading {
-    sentence: "The first 62 of 210 waiting, for about 62 seats by April, year 3.",
+    sentence: "48 waiting for about 48 seats by December, year 1.",
     color: :amber,
     percent: 100,
   }
 
   expect not warns_of_running_out(tab)
+}
+
+test "a gauge that's as near is red if its seats fall on the wrong weekends" {
+  // There are 61.6 seats for these 62.
+  expect read_gauge(open_game([:set_offer(Offer { price: 250 })] + weekends(75))) == Reading {
+    sentence: "The first 62 of 210 waiting, for about 62 seats by April, year 3.",
+    color: :red,
+    percent: 100,
+  }
 }
 
 test "there's no room for someone who has no free weekend left" {
@@ -156,6 +169,12 @@ test "there's no room for someone who has no free weekend left" {
 
   expect lines_beneath(open_game([:dismiss] + shut_shop + weekends(44) + [:hire]))
     == ["In average weather, 5 passengers would run out of time. 3 have no free weekend left."]
+}
+
+test "one passenger with no free weekend left is in the singular" {
+  // Voucher 11 expires on the coming weekend, which is a 3rd, and is free on the 1st and 4th.
+  expect lines_beneath(open_game([:dismiss] + shut_shop + weekends(45) + [:hire, :fly]))
+    == ["In average weather, 1 passenger would run out of time. 1 has no free weekend left."]
 }
 
 test "a queue that has bunched on one weekend is red without being full, on any terms" {
