@@ -19,6 +19,19 @@ test "Run flies one weekend after another, until Pause" {
   expect tab.is_visible("3rd weekend of April, year 1")
 }
 
+test "Run pauses when its tab is hidden, until it's started again" {
+  tab = open_tab("/")
+  tab.click("Run")
+  tab.hide()
+  wait(1m)
+  tab.show()
+  wait(1m)
+  expect tab.texts(css(".weekend h2")) == ["1st weekend of April, year 1"] and tab.is_visible("Run")
+  tab.click("Run")
+  wait(2s)
+  expect tab.texts(css(".weekend h2")) == ["3rd weekend of April, year 1"]
+}
+
 test "Run stops by itself before the cash is gone" {
   tab = open_game([:dismiss, :buy(:duck), :hire, :set_offer(Offer { is_on_sale: false })])
   tab.click("Run")
