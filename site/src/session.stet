@@ -1,5 +1,6 @@
 // The game that's being played on this page.
 import storage
+import tab
 import widgets/dialog
 import ./rules/advice { is_short_of_cash }
 import ./rules/dates { Week }
@@ -27,6 +28,9 @@ pub live shown_week = @chosen_week else (@company.week - 1)
 pub live is_running = keep_flying.running
 pub live is_trading = @company.stage is :trading
 pub live ahead = look_ahead(@company)
+
+// A weekend can't be taken back, so Run never plays on where the player can't see it.
+tested claim if not tab.visible { not @is_running }
 
 pub fn play(move: Move) {
   if not @company.allows(move) { return }

@@ -32,6 +32,19 @@ test "Run pauses when its tab is hidden, until it's started again" {
   expect tab.texts(css(".weekend h2")) == ["3rd weekend of April, year 1"]
 }
 
+test "however Run began, and whenever its tab is hidden, it flies no more" {
+  tab = open_tab("/")
+  if each(false, true) { tab.click("Run") } else { tab.press("r") }
+  wait(each(0ms, 1190ms, 3s))
+  flown = tab.texts(css(".weekend h2"))
+  tab.hide()
+  wait(each(0ms, 100ms, 1m))
+  tab.show()
+  expect tab.is_visible("Run")
+  wait(1m)
+  expect tab.texts(css(".weekend h2")) == flown
+}
+
 test "Run stops by itself before the cash is gone" {
   tab = open_game([:dismiss, :buy(:duck), :hire, :set_offer(Offer { is_on_sale: false })])
   tab.click("Run")
