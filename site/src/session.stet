@@ -100,7 +100,8 @@ pub fn show_week(week: Week) {
 action keep_flying() {
   skip if running
 
-  while @is_trading {
+  // This asks the browser, in case the timer comes before the task below has heard.
+  while @is_trading and Window.is_visible() {
     was_short = is_short_of_cash(@company)
     play(:fly)
     if is_short_of_cash(@company) and not was_short { return }
@@ -113,3 +114,9 @@ pub fn run_or_pause() {
 }
 
 pub fn pause() { keep_flying.stop() }
+
+task pause_when_hidden {
+  run while not tab.visible
+
+  pause()
+}
