@@ -1,5 +1,5 @@
 import json
-import test_tabs { BrowserTab, css, open_blank_tab, open_tab, wait }
+import test_tabs { BrowserTab, css, open_blank_tab, open_tab, role, wait }
 import ./games { growing_herd, open_game, weekends }
 import ./rules/shop { Offer }
 import ./words { money }
@@ -134,6 +134,27 @@ test "a damaged save gives a new game" {
   tab.visit("/")
   tab.click("Fly the weekend")
   expect tab.is_visible("1st weekend of April, year 1")
+}
+
+const lost_notice = "Your saved game couldn't be read, so this is a new one."
+
+fn open_damaged(text: Str) -> BrowserTab {
+  tab = open_blank_tab()
+  tab.store(:local, "weather-permitting", text)
+  tab.visit("/")
+  tab
+}
+
+test "a lost save is mentioned until the first move, and its text is kept" {
+  tab = open_damaged("oops")
+  expect tab.is_visible("Opening weekend: the forecast is perfect")
+  expect tab.texts(role(:alert)) == [lost_notice]
+  tab.click("Fly the weekend")
+  expect not tab.is_visible(lost_notice)
+  tab.reload()
+  expect tab.is_visible("1st weekend of April, year 1") and not tab.is_visible(lost_notice)
+  expect tab.stored(:local, "weather-permitting.unread") == "oops"
+  expect not open_tab("/", browser: "first visit").is_visible(lost_notice)
 }
 
 test "the game goes on when it can't be saved" {
