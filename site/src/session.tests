@@ -157,6 +157,59 @@ test "a lost save is mentioned until the first move, and its text is kept" {
   expect not open_tab("/", browser: "first visit").is_visible(lost_notice)
 }
 
+test "whatever is wrong with a save, the player is told until they move, even after a reload" {
+  whole = json.encode(Journal { seed: 1, moves: weekends(2) })
+  text = each(
+    "",
+    "null",
+    whole[..whole.size - 3],
+    whole.replace("fly", "swim"),
+    `{"seed":1,"moves":[{"set_offer":{"price":5}}]}`,
+  )
+  tab = open_damaged(text)
+  tab.click("Herd")
+  tab.click("New game")
+  tab.click("Cancel")
+  wait(1m)
+  expect tab.texts(role(:alert)) == [lost_notice]
+  tab.reload()
+  expect tab.texts(role(:alert)) == [lost_notice]
+  expect tab.stored(:local, "weather-permitting") == text
+}
+
+test "a save that's damaged in the middle of a game is mentioned when the page gives that game up" {
+  tab = open_game(weekends(2))
+  expect not tab.is_visible(lost_notice)
+  is_heard = each(true, false)
+  tab.store(:local, "weather-permitting", "oops", is_heard: is_heard)
+  if not is_heard { tab.click("Fly the weekend") }
+  expect tab.is_visible("Opening weekend: the forecast is perfect")
+  expect tab.texts(role(:alert)) == [lost_notice]
+}
+
+test "any move or new game ends the notice, even one that can't be saved" {
+  tab = open_damaged("oops")
+  tab.click("Herd")
+  expect tab.is_visible(lost_notice)
+  tab.set_storage_full(each(false, true))
+  presses: List<List<Text>> = [
+    ["Run"],
+    ["6 months"],
+    ["Buy Humbug, £7,000"],
+    ["Let one go", "Let go"],
+    ["New game", "Start again"],
+  ]
+  for label in each(presses) { tab.click(label) }
+  expect not tab.is_visible(lost_notice)
+}
+
+test "a move in one tab ends the notice in another" {
+  (first, second) = (open_damaged("oops"), open_tab("/"))
+  expect first.is_visible(lost_notice)
+  second.click("Fly the weekend")
+  expect not first.is_visible(lost_notice)
+}
+
 test "the game goes on when it can't be saved" {
   tab = open_tab("/")
   tab.set_storage_full(true)
