@@ -25,6 +25,7 @@ h2, h3 { font: 700 1.2rem / 1.25 var(--font-heading); }
 .masthead > .emblem { width: 4rem; padding: 0.4rem; border-radius: 14px; background: #8fcbec; }
 
 .tools { display: grid; margin-inline-start: auto; }
+.page > .alert { margin-top: 0.75rem; border: 1px solid var(--waiting); }
 
 main {
   display: grid;

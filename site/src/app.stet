@@ -53,6 +53,9 @@ view Page() {
         <button class="ghost small" on.click={give_up()}>"New game"</button>
       </div>
     </header>
+    if session.has_lost_save {
+      <p class="alert warning" role="alert">"Your saved game couldn't be read, so this is a new one."</p>
+    }
     <main>
       <Weekend/>
       <div class="office">

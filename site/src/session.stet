@@ -21,6 +21,9 @@ var journal = @saved.value
 // This always equals the journal's replay, which would be too slow to work out after every move.
 pub var company = @saved.value.replay()
 
+// Whether this game stands in for a save that couldn't be read, and hasn't been played yet.
+pub var has_lost_save = @saved.is_unreadable
+
 // The weekend that the player has gone back to look at, if any.
 var chosen_week: Week? = none
 
@@ -35,6 +38,7 @@ tested claim if not tab.visible { not @is_running }
 pub fn play(move: Move) {
   if not @company.allows(move) { return }
   if move is :fly { @chosen_week = none }
+  @has_lost_save = false
   before = copy @journal
   @company.play(move)
   @journal.record(move)
@@ -70,6 +74,7 @@ fn load() {
 
 fn switch_to(other: Journal) {
   @chosen_week = none
+  @has_lost_save = false
   pause()
   @journal = other
   @company = @journal.replay()

@@ -177,14 +177,13 @@ test "whatever is wrong with a save, the player is told until they move, even af
   expect tab.stored(:local, "weather-permitting") == text
 }
 
-test "a save that's damaged in the middle of a game is mentioned when the page gives that game up" {
+test "a tab that's open when its save is damaged has lost nothing, and plays on with no notice" {
   tab = open_game(weekends(2))
+  tab.store(:local, "weather-permitting", "oops", is_heard: each(true, false))
   expect not tab.is_visible(lost_notice)
-  is_heard = each(true, false)
-  tab.store(:local, "weather-permitting", "oops", is_heard: is_heard)
-  if not is_heard { tab.click("Fly the weekend") }
-  expect tab.is_visible("Opening weekend: the forecast is perfect")
-  expect tab.texts(role(:alert)) == [lost_notice]
+  tab.click("Fly the weekend")
+  expect not tab.is_visible(lost_notice)
+  expect_to_be_playing(tab, Journal { seed: 1, moves: weekends(3) })
 }
 
 test "any move or new game ends the notice, even one that can't be saved" {
