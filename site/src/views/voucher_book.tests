@@ -1,4 +1,4 @@
-import test_tabs { css }
+import test_tabs { BrowserTab, css, wait }
 import ../games { open_game, weekends }
 import ../rules/shop { Offer }
 
@@ -27,4 +27,19 @@ test "an expired voucher shows its refund, with the apology" {
   tab.click("Vouchers")
   expect tab.count(css("td", text: "Refunded £344")) == 4
   expect tab.texts(css(".tally")) == ["16 sold: 0 flown, 12 waiting, 4 refunded"]
+}
+
+// Returns the numbers of the vouchers that are found.
+fn search(tab: BrowserTab, typed: Str) -> List<Text> {
+  tab.type("Search", typed)
+  wait(1s)
+  tab.texts(css("tbody tr > :first-child:not([colspan])"))
+}
+
+test "a weight or a price is found as it's shown, and by its bare number" {
+  tab = open_game([])
+  tab.click("Vouchers")
+  for typed in ["83 kg", "83"] { expect search(tab, typed) == ["3", "14"] }
+  for typed in ["£200", "200"] { expect search(tab, typed).size == 16 }
+  expect search(tab, "£210") == []
 }
