@@ -1,5 +1,6 @@
 import test_tabs { BrowserTab, css, wait }
 import ../games { open_game, weekends }
+import ../rules/game { Move }
 import ../rules/shop { Offer }
 
 with test_tabs
@@ -42,4 +43,29 @@ test "a weight or a price is found as it's shown, and by its bare number" {
   for typed in ["83 kg", "83"] { expect search(tab, typed) == ["3", "14"] }
   for typed in ["£200", "200"] { expect search(tab, typed).size == 16 }
   expect search(tab, "£210") == []
+}
+
+test "all that a row shows but its dates will find it, whether it's flown, waiting or refunded" {
+  dear = [Move.set_offer(Offer { price: 340, validity: :season }), :fly, :dismiss]
+  tab = open_game(dear + weekends(12))
+  tab.click("Vouchers")
+  (number, status) = each((3, "Flown in Buttercup"), (12, "Waiting"), (17, "Refunded £376"))
+  cells = tab.texts(css("tbody tr:nth-of-type({number}) > *"))
+  expect cells.last() == status
+  for place, title in tab.texts(css("thead th")) {
+    if title is "Sold" | "Expires" { continue }
+    expect search(tab, cells[place]).has("{number}")
+  }
+}
+
+test "weights and prices sort as numbers" {
+  tab = open_game([:set_offer(Offer { price: 190 }), :fly])
+  tab.click("Vouchers")
+  (title, place) = each(("Weight", 3), ("Paid", 5))
+  cells = css("tbody tr > :nth-child({place})")
+  unsorted = tab.texts(cells)
+  tab.click(title)
+  by_number =
+    unsorted.sorted_by(it => it.replace("£", "").cut(' ').0.to_int() else panic("a number"))
+  expect tab.texts(cells) == by_number and by_number != unsorted
 }
