@@ -7,12 +7,15 @@ import ../rules/vouchers { Voucher }
 import ../session
 import ../words { money }
 
+// A column sorts by its number, and the search needs the text that's shown as well.
 pub data Row {
   number: Int,
   name: Text,
   weight: Int,
+  weight_text: Text,
   free: Text,
   price: Int,
+  price_text: Text,
   sold_on: Week,
   expires_on: Week,
   status: Text,
@@ -25,9 +28,9 @@ pub view VoucherBook() {
   live columns = [
     column("number", "No."),
     column("name", "Passenger"),
-    column("weight", "Weight"),
+    column("weight", "Weight", also_shows: ["weight_text"]),
     column("free", "Free weekends"),
-    column("price", "Paid"),
+    column("price", "Paid", also_shows: ["price_text"]),
     column("sold_on", "Sold", searchable: false),
     column("expires_on", "Expires", searchable: false),
     column("status", "Status", filter: true, also_shows: ["detail"]),
@@ -39,8 +42,8 @@ pub view VoucherBook() {
   <DataTable table={@table} label="Vouchers">
     view cell(row, field) {
       match field {
-        "weight" => "{row.weight} kg"
-        "price" => "{money(row.price)}"
+        "weight" => "{row.weight_text}"
+        "price" => "{row.price_text}"
         "sold_on" => "{short_date(row.sold_on)}"
         "expires_on" => "{short_date(row.expires_on)}"
         "status" => "{row.status}{row.detail}"
@@ -79,8 +82,10 @@ fn row_for(place: Size, voucher: Voucher) -> Row {
     number: place + 1,
     name: passenger_name(place),
     weight: voucher.weight,
+    weight_text: "{voucher.weight} kg",
     free: voucher.free.map(it => it.title).join(", "),
     price: voucher.price,
+    price_text: money(voucher.price),
     sold_on: voucher.sold_on,
     expires_on: voucher.expires_on,
     status,
