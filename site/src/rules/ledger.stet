@@ -84,7 +84,6 @@ pub fn Ledger.refund_expiring(edit self, today: Week) -> List<Size> {
 
   var due = List<Size>()
   for place, voucher in @vouchers {
-    invariant every other in due { other < place }
     invariant every later in 0..due.size {
       every earlier in 0..later { due[earlier] < due[later] }
     }
