@@ -54,7 +54,9 @@ view Page() {
       </div>
     </header>
     if session.has_lost_save {
-      <p class="alert warning" role="alert">"Your saved game couldn't be read, so this is a new one."</p>
+      <p class="alert warning" role="alert">
+        "Your saved game couldn't be read, so this is a new one."
+      </p>
     }
     <main>
       <Weekend/>

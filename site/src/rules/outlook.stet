@@ -130,6 +130,7 @@ fn serve(edit queue: [Batch], week: Week, seat_parts: Size) {
   }
 }
 
+// Each passenger who could never be served still counts for one in what's left of the queue.
 proof fn stranded_stay_whole(waiting: [Voucher], queue: [Batch], week: Week) {
   require queue.size == waiting.size
   require every i, voucher in waiting {

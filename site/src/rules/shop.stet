@@ -77,7 +77,7 @@ pub spec fn Offer.is_source_of(self, voucher: Voucher, week: Week) -> Bool {
     and not voucher.free.is_empty()
 }
 
-// So the shop only turns anyone away with under a month to go.
+// The shop only has to turn anyone away with under a month to go.
 pub proof fn a_month_has_a_weekend_to_fly(offer: Offer, voucher: Voucher, week: Week) {
   require offer.is_source_of(voucher, week), week + 4 <= closing_week
   claim any later in week + 1..=week + 4 { voucher.is_good_in(later) }
