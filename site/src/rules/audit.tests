@@ -69,7 +69,7 @@ test "every flight of a whole game had the right weather and the right passenger
     }
   }
 
-  expect unflown.all(it => sold[it].status == :refunded(sold[it].expires_on))
+  expect unflown.all(it => sold[it].status == :expired(sold[it].expires_on))
 }
 
 // A flight loses a star for a plain balloon, and one for a wait of over 24 weeks.
@@ -78,7 +78,7 @@ fn stars_given(was: Voucher, now: Voucher, week: Int) -> Int? {
   waited = week - was.sold_on
   match now.status {
     :waiting => if waited is 24 | 48 { 2 } else { none }
-    :refunded(_) => 1
+    :expired(_) => 1
     :flown(launch) => 5 - [launch.balloon.kind == "Plain balloon", waited > 24].count(it => it)
   }
 }

@@ -240,7 +240,7 @@ fn Game.run_week(edit self) {
   logs = fly_weekend(edit @book, @herd, @pilots, @almanac[week].mornings)
   spec after_flying = @book.vouchers
   sold = sell_vouchers(edit @book, orders)
-  prove every voucher in @book.vouchers { voucher.status != :refunded(week) }
+  prove every voucher in @book.vouchers { voucher.status != :expired(week) }
   prove ledger.refunds_in(@book.vouchers, week) == 0
   prove ledger.paid_back_in(@book.vouchers, week) == 0
   refunded = @book.refund_expiring(week)

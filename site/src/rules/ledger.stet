@@ -74,7 +74,7 @@ pub fn Ledger.refund_expiring(edit self, today: Week) -> List<Size> {
   }
 
   claim every i in 0..before.size {
-    @vouchers[i].status == if result.has(i) { :refunded(today) } else { before[i].status }
+    @vouchers[i].status == if result.has(i) { :expired(today) } else { before[i].status }
   }
 
   // Whoever counts and pays the places that are returned does so once for each new refund.
@@ -97,18 +97,18 @@ pub fn Ledger.refund_expiring(edit self, today: Week) -> List<Size> {
     invariant paid_back_in(@vouchers, today)
       == paid_back_in(before, today) + due[..done].sum(it => before[it].due_back())
 
-    @vouchers[place].status = :refunded(today)
+    @vouchers[place].status = :expired(today)
   }
 
   due
 }
 
 pub spec fn refunds_in(book: [Voucher], week: Week) -> Int {
-  book.count(it => it.status == :refunded(week))
+  book.count(it => it.status == :expired(week))
 }
 
 pub spec fn paid_back_in(book: [Voucher], week: Week) -> Int {
-  book.sum(it => if it.status == :refunded(week) { it.due_back() } else { 0 })
+  book.sum(it => if it.status == :expired(week) { it.due_back() } else { 0 })
 }
 
 pub fn Ledger.refund_total(self, places: [Size]) -> Int {

@@ -12,7 +12,7 @@ test "a voucher is refunded once, in the week that it expires" {
   expect ledger.refund_expiring(19).is_empty()
   expect ledger.refund_expiring(20) == [1]
   expect ledger.refund_expiring(21).is_empty()
-  expect ledger.vouchers.map(it => it.status) == [:waiting, :refunded(20)]
+  expect ledger.vouchers.map(it => it.status) == [:waiting, :expired(20)]
 }
 
 test "a flown voucher isn't refunded, and a refunded one doesn't fly" {

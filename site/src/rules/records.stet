@@ -31,7 +31,7 @@ spec fn was_waiting_at(voucher: Voucher, turn: Int) -> Bool {
   match voucher.status {
     :waiting => true
     :flown(launch) => turn_of(launch.morning, launch.balloon) >= turn
-    :refunded(week) => last_turn(week) >= turn
+    :expired(week) => last_turn(week) >= turn
   }
 }
 

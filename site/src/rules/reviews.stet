@@ -25,7 +25,7 @@ pub fn review(voucher: Voucher, week: Week) -> Review? {
   match voucher.status {
     :flown(launch) if launch.morning.week == week =>
       flight_review(launch.balloon.is_animal(), waited > patience)
-    :refunded(when) if when == week => :refunded
+    :expired(when) if when == week => :refunded
     :waiting if waited > 0 and waited % patience == 0 => :still_waiting
     else => none
   }

@@ -17,7 +17,7 @@ test "a passenger who's still waiting complains every six months" {
 }
 
 test "a refund earns a single one-star review" {
-  refunded = Voucher { ..voucher(80), status: :refunded(30) }
+  refunded = Voucher { ..voucher(80), status: :expired(30) }
   expect review(refunded, 30)?.stars == 1
   expect review(refunded, 31) is none
 }

@@ -24,7 +24,7 @@ test "a voucher is good from the weekend after its sale to the week that it expi
 
 test "a flown or refunded voucher gets no seat" {
   flown = Voucher { ..voucher(80), status: :flown(launch(:cow)) }
-  refunded = Voucher { ..voucher(80), status: :refunded(5) }
+  refunded = Voucher { ..voucher(80), status: :expired(5) }
   expect choose_seats([flown, refunded, voucher(80)], 12, 900) == [2]
 }
 

@@ -6,7 +6,7 @@ pub const apology_per_week = 3
 pub type Weight = Int where 40 <= it <= 130
 
 // A voucher has a single status, so it can't be two of these at once.
-pub type Status = waiting | flown(Launch) | refunded(Week)
+pub type Status = waiting | flown(Launch) | expired(Week)
 
 // `free` has the weekends of each month on which the passenger can come. `expires_on` is the last
 // week in which they can fly.
@@ -23,7 +23,7 @@ pub fn Voucher.is_waiting(self) -> Bool { @status is :waiting }
 
 pub fn Voucher.is_flown(self) -> Bool { @status is :flown(_) }
 
-pub fn Voucher.is_refunded(self) -> Bool { @status is :refunded(_) }
+pub fn Voucher.is_refunded(self) -> Bool { @status is :expired(_) }
 
 // An expired voucher is paid back in full, with an apology for each week of waiting.
 pub spec fn Voucher.due_back(self) -> Int { @price + 3 * (@expires_on - @sold_on) }
@@ -50,7 +50,7 @@ pub spec fn Voucher.is_up_to_date(self, week: Int) -> Bool {
   @sold_on < week and @expires_on <= closing_week and match @status {
     :waiting => week <= @expires_on
     :flown(launch) => launch.morning.week < week and @is_good_in(launch.morning.week)
-    :refunded(when) => when < week and when == @expires_on
+    :expired(when) => when < week and when == @expires_on
   }
 }
 

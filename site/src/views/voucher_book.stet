@@ -75,7 +75,7 @@ fn row_for(place: Size, voucher: Voucher) -> Row {
   (status, detail): (Text, Text) = match voucher.status {
     :waiting => ("Waiting", "")
     :flown(launch) => ("Flown", " in {launch.balloon.title}")
-    :refunded(_) => ("Refunded", " {money(voucher.refund())}")
+    :expired(_) => ("Refunded", " {money(voucher.refund())}")
   }
 
   Row {
