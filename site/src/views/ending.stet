@@ -1,16 +1,10 @@
 import ../art/craft { Emblem }
 import ../rules/dates { month_and_year }
+import ../rules/ranks { Rank, final_rank }
 import ../session
 import ../words { money }
+import ./promises { Broken }
 import ./voucher_book { Shares }
-
-table Rank | title: Str              | least_worth: Int {
-  tethered | "Barely off the ground" | 0
-  village  | "Talk of the village"   | 75_000
-  county   | "Best in show"          | 200_000
-  herd     | "Head of the herd"      | 400_000
-  moon     | "Over the moon"         | 700_000
-}
 
 pub view Ending() {
   <section class="panel ending" aria-label="How it ended" tabindex="-1" autofocus>
@@ -25,6 +19,7 @@ pub view Ending() {
     } else {
       <Award worth={session.company.worth()}/>
     }
+    <Broken/>
     <Shares/>
     <button class="primary" on.click={session.start_afresh()}>"Play again in new weather"</button>
     <button on.click={session.start(session.company.seed)}>"Try the same weather again"</button>
@@ -32,10 +27,16 @@ pub view Ending() {
 }
 
 view Award(worth: Int) {
-  if Rank.all.last_where(it => it.least_worth <= worth) is some(rank) { <h2>{rank.title}</h2> }
+  earned = Rank.all.last_where(it => it.least_worth <= worth)
+    else panic("a company that retires isn't in debt")
+  rank = final_rank(earned, session.company.book)
+
+  <h2>{rank.title}</h2>
   <p>
     "You retire worth "<b>{money(worth)}</b>"."
-    if Rank.all.first_where(it => it.least_worth > worth) is some(next) {
+    if rank != earned {
+      " Broken promises cost you “{earned.title}”."
+    } else if Rank.all.first_where(it => it.least_worth > worth) is some(next) {
       " It takes {money(next.least_worth)} to be “{next.title}”."
     }
   </p>

@@ -1,4 +1,4 @@
-import test_tabs { css, wait }
+import test_tabs { BrowserTab, css, wait }
 import ../games { growing_herd, open_game, weekends }
 import ../rules/game { Move }
 import ../rules/shop { Offer }
@@ -11,8 +11,8 @@ test "Run stops at closing, where nobody is owed a flight and nothing can be cha
   wait(10s)
   [_, owed, _, worth] = tab.texts(css(".figures dd")) else panic("there are four figures")
   expect owed == "0" and tab.is_visible("4th weekend of October, year 3")
-  expect tab.is_visible("Talk of the village")
-  expect tab.is_visible("You retire worth {worth}. It takes £200,000 to be “Best in show”.")
+  expect tab.is_visible("Barely off the ground")
+  expect tab.is_visible("You retire worth {worth}. Broken promises cost you “Talk of the village”.")
   expect not tab.is_visible("Fly the weekend") and not tab.is_visible("Gift vouchers")
   tab.click("Herd")
   expect tab.is_disabled("Buy Puddle, £8,000")
@@ -37,10 +37,40 @@ test "a company with exactly £0 plays on, and isn't in the red until it's below
   expect tab.texts(css(".figures .danger")) == ["−£140"] and tab.is_visible("All hot air")
 }
 
-test "a whole herd earns a higher rank" {
-  tab = open_game(growing_herd() + weekends(64))
-  expect tab.is_visible("Head of the herd")
-  expect tab.has_text(css(".ending"), "It takes £700,000 to be “Over the moon”.")
+fn read_ending(tab: BrowserTab) -> List<Text> {
+  tab.texts(css(".ending h2, .ending p:not(.tally), .ending .broken"))
+}
+
+test "a whole herd earns a higher rank, and loses one for each 5% of its promises that it breaks" {
+  expect read_ending(open_game(growing_herd() + weekends(64))) == [
+    "Best in show",
+    "You retire worth £480,707. Broken promises cost you “Head of the herd”.",
+    "Broken promises: 401 of 5,246 (7%).",
+  ]
+
+  cheaper = growing_herd() + [Move.set_offer(Offer { price: 190 })] + weekends(64)
+  expect read_ending(open_game(cheaper)) == [
+    "Talk of the village",
+    "You retire worth £444,143. Broken promises cost you “Head of the herd”.",
+    "Broken promises: 593 of 5,456 (10%).",
+  ]
+}
+
+test "the lowest rank can't be lost, so the ending still says what the next one takes" {
+  expect read_ending(open_game(weekends(124))) == [
+    "Barely off the ground",
+    "You retire worth £49,439. It takes £75,000 to be “Talk of the village”.",
+    "Broken promises: 431 of 1,127 (38%).",
+  ]
+}
+
+test "a company that's bust is told of its broken promises too" {
+  idle: List<Move> = [:dismiss, :set_offer(Offer { is_on_sale: false })]
+  expect read_ending(open_game(idle + weekends(124))) == [
+    "All hot air",
+    "The cash ran out in October, year 2, and the bank has led the herd away.",
+    "Broken promises: 16 of 16 (100%).",
+  ]
 }
 
 test "a game in progress is only given up once that's confirmed" {

@@ -2,3 +2,4 @@
 .gauge div { height: 100%; background: var(--flown); transition: width 0.4s, background 0.4s; }
 .tight div { background: var(--waiting); }
 .over div { background: var(--refunded); }
+.broken { font-weight: 600; }

@@ -2,6 +2,7 @@
 import ../rules/dates { month_and_year }
 import ../rules/gauge { Promise, level_of, tightest_promise }
 import ../rules/outlook { rounded }
+import ../rules/ranks { broken_promises }
 import ../session
 import ../words
 
@@ -40,7 +41,17 @@ pub view Promises() {
     } else if @tightest is not none {
       <p class="muted">"Average weather has room for them all."</p>
     }
+    <Broken/>
   </section>
+}
+
+pub view Broken() {
+  if broken_promises(session.company.book) is some(broken) {
+    <div class="broken">
+      "Broken promises: {broken.count.with_commas()} of {broken.sold.with_commas()} "
+      "({broken.percent}%)."
+    </div>
+  }
 }
 
 view Sentence(promise: Promise, waiting: Int) {

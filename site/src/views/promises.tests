@@ -194,6 +194,13 @@ test "a queue that has bunched on one weekend is red without being full, on any 
   }
 }
 
+test "broken promises are counted from the first that expires" {
+  tab = open_game([:dismiss] + shut_shop + weekends(44))
+  expect tab.texts(css(".promises .broken")) == []
+  tab.click("Fly the weekend")
+  expect tab.texts(css(".promises .broken")) == ["Broken promises: 4 of 16 (25%)."]
+}
+
 // Works out the gauge from the vouchers, one at a time, adding up each one's seats afresh.
 fn slow_reading(company: Game, is_anyone_out_of_time: Bool) -> Reading {
   queue = company.book.vouchers.filter(it => it.status is :waiting)
