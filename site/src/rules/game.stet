@@ -3,8 +3,9 @@ import random
 import ./balloons { Balloon, is_in_launch_order }
 import ./dates { Week, closing_week, opening_week }
 import ./flights { fly_weekend, gas_burnt }
-import ./ledger { Ledger, keeps_its_word }
+import ./ledger { Ledger, keeps_its_word, only_extended }
 import ./records
+import ./remedies { extension_quote }
 import ./reports { Report }
 import ./reviews { opening_rating, rating_after, review }
 import ./shop { Offer }
@@ -19,17 +20,19 @@ pub const weekly_wage = 260
 const advance_weeks = 4
 const advance_sales = 4
 
-pub type Move = set_offer(Offer) | buy(Balloon) | sell(Balloon) | hire | dismiss | fly
+pub type Move = set_offer(Offer) | buy(Balloon) | sell(Balloon) | hire | dismiss | fly | extend
 
 pub type Stage = trading | retired | bust
 
-// `week` is the one that's about to be played.
+// `week` is the one that's about to be played, and `remedy_costs` is what has been spent on
+// extensions and buy-backs since the last one.
 pub type Game {
   pub readonly seed: Int,
   pub readonly almanac: List<Weather>,
   pub readonly week: Week = opening_week,
   pub readonly stage: Stage = :trading,
   pub readonly cash: Int = opening_cash,
+  pub readonly remedy_costs: Int = 0,
   pub readonly rating: F64 = opening_rating,
   pub readonly offer: Offer = Offer {},
   pub readonly herd: List<Balloon> = [:cow],
@@ -37,7 +40,10 @@ pub type Game {
   pub readonly book: Ledger = Ledger(),
   pub readonly history: List<Report> = [],
 }
-  claim every method { keeps_its_word((old self).book.vouchers, @book.vouchers) }
+  claim every method {
+    keeps_its_word((old self).book.vouchers, @book.vouchers)
+      or only_extended((old self).book.vouchers, @book.vouchers, (old self).week)
+  }
   // There's one of each balloon at most, with the most appealing first, and always Buttercup.
   claim @herd.has(:cow) and is_in_launch_order(@herd)
   // The company is bust exactly when its cash is below zero. At closing, the herd counts too.
@@ -124,12 +130,18 @@ pub fn Game.allows(self, move: Move) -> Bool {
   claim if move is :fly | :set_offer(_) { result == (@stage is :trading) }
   claim if result { @stage is :trading }
 
+  // A remedy is allowed exactly when it would apply to someone, and the cash covers it.
+  claim if move is :extend and @stage is :trading {
+    result == extension_quote(self).can_be_taken(@cash)
+  }
+
   @stage is :trading and match move {
     :set_offer(_) | :fly => true
     :buy(balloon) => not @herd.has(balloon) and balloon.price <= @cash
     :sell(balloon) => @herd.has(balloon) and balloon != :cow
     :hire => @pilots < @herd.size and hiring_fee <= @cash
     :dismiss => @pilots > 0
+    :extend => extension_quote(self).can_be_taken(@cash)
   }
 }
 
@@ -159,7 +171,7 @@ pub fn Game.play(edit self, move: Move) {
   // The shop sells to every buyer who has a weekend to fly, just as they asked, and to nobody else.
   claim if is_weekend { @sold_to_all_who_can_come(old self) }
 
-  // Any other move that's allowed does just what it says, and leaves the vouchers alone.
+  // Any other move that's allowed does just what it says, and only a remedy touches the vouchers.
   claim if move is not :fly and old @allows(move) { @follows_from(old self, move) }
 
   if not @allows(move) { return }
@@ -179,7 +191,15 @@ pub fn Game.play(edit self, move: Move) {
     }
     :dismiss => @pilots -= 1
     :fly => @run_week()
+    :extend => @extend()
   }
+}
+
+fn Game.extend(edit self) {
+  cost = extension_quote(self).cost
+  @book.extend(@week)
+  @cash -= cost
+  @remedy_costs += cost
 }
 
 spec fn Game.follows_from(self, before: Game, move: Move) -> Bool {
@@ -190,12 +210,24 @@ spec fn Game.follows_from(self, before: Game, move: Move) -> Bool {
     else => 0
   }
 
+  remedy_cost = if move is :extend { extension_quote(before).cost } else { 0 }
+  has_right_book = match move {
+    :extend => @book.vouchers == before.book.vouchers.map(it => if it.can_be_extended(before.week) {
+      it.extended()
+    } else {
+      it
+    })
+    else => identical(@book, before.book)
+  }
+
   hired = if move is :hire { 1 } else if move is :dismiss { -1 } else { 0 }
   offer = if move is :set_offer(chosen) { chosen } else { before.offer }
-  @cash == before.cash + gain
+  @cash == before.cash + gain - remedy_cost
+    and @remedy_costs == before.remedy_costs + remedy_cost
     and @pilots == before.pilots + hired
     and @offer == offer
-    and identical((@book, @rating), (before.book, before.rating))
+    and has_right_book
+    and identical(@rating, before.rating)
     and every balloon: Balloon {
       @herd.has(balloon)
         == (move == :buy(balloon) or (before.herd.has(balloon) and move != :sell(balloon)))
@@ -213,6 +245,7 @@ spec fn Game.accounts_for_week(self, before: Game) -> Bool {
     and report.running_costs == overhead + report.logs.sum(log => log.gas_due())
     and @cash == before.cash + report.takings - report.refund_costs - report.running_costs
     and report.cash == @cash
+    and (report.remedy_costs, @remedy_costs) == (before.remedy_costs, 0)
 }
 
 spec fn Game.sold_to_all_who_can_come(self, before: Game) -> Bool {
@@ -272,9 +305,11 @@ fn Game.run_week(edit self) {
     takings,
     refund_costs,
     running_costs,
+    remedy_costs: @remedy_costs,
     cash: @cash,
   })
 
+  @remedy_costs = 0
   @week += 1
   @stage = stage_after(week, @cash, auction_value)
 }

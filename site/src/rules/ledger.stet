@@ -9,13 +9,25 @@ pub type Ledger { pub readonly vouchers: List<Voucher> }
   claim every later in 0..@vouchers.size {
     every earlier in 0..later { @vouchers[earlier].sold_on <= @vouchers[later].sold_on }
   }
-  claim every method { keeps_its_word((old self).vouchers, @vouchers) }
+  claim every method except [extend] { keeps_its_word((old self).vouchers, @vouchers) }
 
 // No voucher is lost or has its terms changed, and one that's been flown or refunded stays so.
 pub spec fn keeps_its_word(before: [Voucher], after: [Voucher]) -> Bool {
   before.size <= after.size and every i in 0..before.size {
     after[i] == Voucher { ..before[i], status: after[i].status }
       and (before[i].status is :waiting or after[i].status == before[i].status)
+  }
+}
+
+// Nothing has changed, except that some who were waiting and due soon have had their one extension.
+pub spec fn only_extended(before: [Voucher], after: [Voucher], week: Week) -> Bool {
+  after.size == before.size and every i in 0..before.size {
+    if after[i] != before[i] {
+      before[i].is_due_soon(week)
+        and not before[i].is_extended
+        and after[i] == before[i].extended()
+        and after[i].expires_on > before[i].expires_on
+    }
   }
 }
 
@@ -116,6 +128,16 @@ pub fn Ledger.refund_total(self, places: [Size]) -> Int {
   claim result == places.sum(place => @vouchers[place].due_back())
 
   places.sum(place => @vouchers[place].refund())
+}
+
+pub fn Ledger.extend(edit self, today: Week) {
+  claim @vouchers
+    == old @vouchers.map(it => if it.can_be_extended(today) { it.extended() } else { it })
+  claim only_extended(old @vouchers, @vouchers, today)
+
+  for edit voucher in @vouchers {
+    if voucher.can_be_extended(today) { voucher = voucher.extended() }
+  }
 }
 
 pub fn Ledger.waiting(self) -> List<Voucher> { @vouchers.filter(it => it.is_waiting()) }

@@ -6,7 +6,8 @@ import ./reviews { Review }
 import ./shop { Offer }
 import ./vouchers { Voucher }
 
-// What happened in one week. `waiting` and `cash` are as they stood at its end.
+// What happened in one week. `waiting` and `cash` are as they stood at its end. `refunded` and
+// `refund_costs` are for the vouchers that expired, and `remedy_costs` was paid before the weekend.
 pub data Report {
   key week: Week,
   herd: List<Balloon>,
@@ -18,6 +19,7 @@ pub data Report {
   takings: Int,
   refund_costs: Int,
   running_costs: Int,
+  remedy_costs: Int,
   cash: Int,
 }
 

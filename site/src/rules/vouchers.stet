@@ -1,7 +1,8 @@
 import ./balloons { Launch }
-import ./dates { Week, Weekend, closing_week, weekend_of }
+import ./dates { Week, Weekend, closing_week, weekend_of, weeks_per_month }
 
 pub const apology_per_week = 3
+pub const extension_weeks = 12
 
 pub type Weight = Int where 40 <= it <= 130
 
@@ -16,6 +17,7 @@ pub data Voucher {
   price: Int,
   sold_on: Week,
   expires_on: Week,
+  is_extended: Bool = false,
   status: Status = :waiting,
 }
 
@@ -69,4 +71,28 @@ pub fn Voucher.has_weekend_left(self, week: Week) -> Bool {
   }
 
   false
+}
+
+// It's waiting, and expires by the fourth weekend from `week` on.
+pub fn Voucher.is_due_soon(self, week: Week) -> Bool {
+  claim result == (@status is :waiting and @expires_on <= week + 3)
+
+  @is_waiting() and @expires_on < week + weeks_per_month
+}
+
+pub fn Voucher.extended(self) -> Voucher {
+  claim result
+    == Voucher { ..self, expires_on: min(@expires_on + 12, closing_week), is_extended: true }
+
+  Voucher { ..self, expires_on: min(@expires_on + extension_weeks, closing_week), is_extended: true }
+}
+
+pub fn Voucher.can_be_extended(self, week: Week) -> Bool {
+  spec gains_a_weekend =
+    any later in @expires_on + 1..=min(@expires_on + 12, closing_week) {
+      later > @sold_on and @free.has(weekend_of(later))
+    }
+  claim result == (@is_due_soon(week) and not @is_extended and gains_a_weekend)
+
+  @is_due_soon(week) and not @is_extended and @extended().has_weekend_left(@expires_on + 1)
 }

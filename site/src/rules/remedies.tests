@@ -1,0 +1,62 @@
+import ./advice { is_short_of_cash }
+import ./dates { closing_week }
+import ./game { Move, with_book, with_cash }
+import ./journal { Journal }
+import ./samples { ledger_of, voucher }
+import ./shop { Offer }
+import ./vouchers { Voucher }
+
+fn played(moves: List<Move>, weeks: Size, then: List<Move> = []) -> Game {
+  Journal { seed: 1, moves: moves + List.filled(weeks, Move.fly) + then }.replay()
+}
+
+const idle: List<Move> = [:dismiss, :set_offer(Offer { is_on_sale: false })]
+
+test "an extension is for those due on the next four weekends, and is only given once" {
+  // The game opens in week 12.
+  book = ledger_of([16, 12, 15].map(week => voucher(80, expires_on: week)))
+  var company = with_book(played(idle, 0), book)
+  expect extension_quote(company) == Quote { count: 2, cost: 40 }
+  company.play(:extend)
+  expect company.book.vouchers.map(it => (it.expires_on, it.is_extended))
+    == [(16, false), (24, true), (27, true)]
+  expect company.cash == 12_000 - 40
+
+  for _ in 0..12 { company.play(:fly) }
+  expect company.book.waiting().count(it => it.is_due_soon(company.week)) == 2
+  expect not company.allows(:extend)
+}
+
+test "an extension stops at closing, and has to gain a weekend on which its holder is free" {
+  late = Voucher { ..voucher(80, expires_on: closing_week - 2), free: [:first, :third] }
+  expect late.can_be_extended(closing_week - 2) and late.extended().expires_on == closing_week
+  expect not Voucher { ..late, expires_on: closing_week - 1 }.can_be_extended(closing_week - 2)
+  expect not voucher(80, expires_on: closing_week).can_be_extended(closing_week)
+}
+
+test "the last pound can go on extensions, but it's all of them or none" {
+  company = played(idle, 46)
+  var short = with_cash(company, 159), enough = with_cash(company, 160)
+  short.play(:extend)
+  enough.play(:extend)
+  expect short == with_cash(company, 159)
+  expect (enough.cash, enough.stage) == (0, :trading)
+}
+
+test "the cash warning and the apology follow the new date" {
+  var company = with_cash(played(idle, 46), 1000)
+  expect is_short_of_cash(company)
+  company.play(:extend)
+  expect not is_short_of_cash(company)
+
+  later = played(idle, 46, then: [Move.extend] + List.filled(13, Move.fly))
+  expect later.history[46..].map(it => it.refund_costs) == List.filled(12, 0) + [4 * 380]
+}
+
+test "an extended voucher keeps its place ahead of later sales" {
+  book = ledger_of([voucher(80, expires_on: 12)] + List.filled(20, voucher(80, sold_on: 5)))
+  var company = with_book(Game(1), book)
+  company.play(:extend)
+  company.play(:fly)
+  expect company.history[0].logs[0].outings[0].passengers[0] == 0
+}
