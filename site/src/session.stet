@@ -7,6 +7,7 @@ import ./rules/dates { Week }
 import ./rules/game { Move }
 import ./rules/journal { Journal }
 import ./rules/outlook { look_ahead }
+import ./rules/remedies { extension_quote }
 
 // Everyone's first game has the same weather, which is on the kind side.
 const first_seed = 1
@@ -31,6 +32,7 @@ pub live shown_week = @chosen_week else (@company.week - 1)
 pub live is_running = keep_flying.running
 pub live is_trading = @company.stage is :trading
 pub live ahead = look_ahead(@company)
+pub live extension = extension_quote(@company)
 
 // A weekend can't be taken back, so Run never plays on where the player can't see it.
 tested claim if not tab.visible { not @is_running }

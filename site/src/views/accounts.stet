@@ -8,7 +8,16 @@ import ../session
 import ../words { gain, money }
 
 // Money that goes out is negative.
-pub data Row { week: Week, sales: Int, running: Int, refunds: Int, investment: Int, cash: Int }
+pub data Row {
+  week: Week,
+  sales: Int,
+  running: Int,
+  refunds: Int,
+  remedies: Int,
+  investment: Int,
+  cash: Int,
+}
+
 pub Row is fields.Fields
 
 pub view Accounts() {
@@ -17,6 +26,7 @@ pub view Accounts() {
     column("sales", "Vouchers sold"),
     column("running", "Wages, upkeep, gas"),
     column("refunds", "Refunds"),
+    column("remedies", "Extensions, buy-backs"),
     column("investment", "Balloons, hiring"),
     column("cash", "Cash left"),
   ]
@@ -38,6 +48,7 @@ pub view Accounts() {
         "sales" => "{gain(row.sales)}"
         "running" => "{gain(row.running)}"
         "refunds" => "{gain(row.refunds)}"
+        "remedies" => "{gain(row.remedies)}"
         "investment" => "{gain(row.investment)}"
         else => "{money(row.cash)}"
       }
@@ -46,7 +57,7 @@ pub view Accounts() {
   <data_table.Footer table={@table}/>
 }
 
-// Whatever changed the cash between two reports was spent on the herd, or raised from it.
+// Whatever else changed the cash between two reports was spent on the herd, or raised from it.
 fn rows(history: [Report]) -> List<Row> {
   var lines = List<Row>()
   for report in history {
@@ -56,7 +67,8 @@ fn rows(history: [Report]) -> List<Row> {
       sales: report.takings,
       running: -report.running_costs,
       refunds: -report.refund_costs,
-      investment: report.cash - report.cash_flow() - cash_before,
+      remedies: -report.remedy_costs,
+      investment: report.cash - report.cash_flow() + report.remedy_costs - cash_before,
       cash: report.cash,
     })
   }

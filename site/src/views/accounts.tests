@@ -12,14 +12,14 @@ test "a week's line accounts for all of the change in cash" {
 
   // That's two wages, £150 of upkeep, and one flight each for the cow and the duck.
   expect tab.texts(css("tbody tr > *"))
-    == ["Apr wk 1, Y1", "£0", "−£1,130", "£0", "−£9,500", "£1,370"]
+    == ["Apr wk 1, Y1", "£0", "−£1,130", "£0", "£0", "−£9,500", "£1,370"]
 }
 
 test "the latest week comes first, with its refunds" {
   tab = open_game([:dismiss, :set_offer(Offer { is_on_sale: false })] + weekends(45))
   tab.click("Accounts")
-  expect tab.texts(css("tbody tr > *"))[..6]
-    == ["Mar wk 1, Y2", "£0", "−£90", "−£1,376", "£0", "£6,574"]
+  expect tab.texts(css("tbody tr > *"))[..7]
+    == ["Mar wk 1, Y2", "£0", "−£90", "−£1,376", "£0", "£0", "£6,574"]
 }
 
 test "a week's sales are its new vouchers, at the price that was set" {

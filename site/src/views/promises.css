@@ -1,3 +1,4 @@
+.promises { outline: none; }
 .gauge { height: 0.75rem; overflow: hidden; border-radius: 1rem; background: var(--rain); }
 .gauge div { height: 100%; background: var(--flown); transition: width 0.4s, background 0.4s; }
 .tight div { background: var(--waiting); }

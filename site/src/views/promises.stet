@@ -5,12 +5,14 @@ import ../rules/outlook { rounded }
 import ../rules/ranks { broken_promises }
 import ../session
 import ../words
+import ./remedies { Remedies }
 
 pub view Promises() {
   live tightest = tightest_promise(session.company)
   live level = level_of(@tightest, session.ahead)
 
-  <section class="panel promises">
+  // A remedy's button goes once it's pressed, and leaves the focus here.
+  <section class="panel promises" tabindex="-1">
     <h2>"Can you keep your promises?"</h2>
     <div
       class="gauge"
@@ -41,6 +43,7 @@ pub view Promises() {
     } else if @tightest is not none {
       <p class="muted">"Average weather has room for them all."</p>
     }
+    <Remedies/>
     <Broken/>
   </section>
 }

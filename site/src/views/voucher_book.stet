@@ -7,7 +7,8 @@ import ../rules/vouchers { Voucher }
 import ../session
 import ../words { money }
 
-// A column sorts by its number, and the search needs the text that's shown as well.
+// A column sorts by its number, and the search needs the text that's shown as well. It skips the
+// dates' columns, so it finds `extension` through the status.
 pub data Row {
   number: Int,
   name: Text,
@@ -18,6 +19,7 @@ pub data Row {
   price_text: Text,
   sold_on: Week,
   expires_on: Week,
+  extension: Text,
   status: Text,
   detail: Text,
 }
@@ -33,7 +35,7 @@ pub view VoucherBook() {
     column("price", "Paid", also_shows: ["price_text"]),
     column("sold_on", "Sold", searchable: false),
     column("expires_on", "Expires", searchable: false),
-    column("status", "Status", filter: true, also_shows: ["detail"]),
+    column("status", "Status", filter: true, also_shows: ["detail", "extension"]),
   ]
   live table =
     data_table.table(rows(session.company.book.vouchers), row => "{row.number}", @columns)
@@ -45,7 +47,7 @@ pub view VoucherBook() {
         "weight" => "{row.weight_text}"
         "price" => "{row.price_text}"
         "sold_on" => "{short_date(row.sold_on)}"
-        "expires_on" => "{short_date(row.expires_on)}"
+        "expires_on" => "{short_date(row.expires_on)}{row.extension}"
         "status" => "{row.status}{row.detail}"
         else => "{@table.cell_text(row, field)}"
       }
@@ -88,6 +90,7 @@ fn row_for(place: Size, voucher: Voucher) -> Row {
     price_text: money(voucher.price),
     sold_on: voucher.sold_on,
     expires_on: voucher.expires_on,
+    extension: if voucher.is_extended { ", extended" } else { "" },
     status,
     detail,
   }
