@@ -9,7 +9,15 @@ test "a weekend's likely seats are a whole number of parts" {
 }
 
 test "a share is tight above 60%, however slightly, and not at it" {
-  all_fly = Outlook { backlog: [], seats: 0, at_risk: 0, stranded: 0, at_risk_later: 0 }
+  all_fly = Outlook {
+    backlog: [],
+    seats: 0,
+    at_risk: 0,
+    unseated: [],
+    stranded: 0,
+    at_risk_later: 0,
+  }
+
   three_in_five = Promise { count: 3, seat_parts: 5 * parts_per_seat, expires_on: 20 }
   expect level_of(three_in_five, all_fly) == :comfortable
   expect level_of(Promise { ..three_in_five, seat_parts: 5 * parts_per_seat - 1 }, all_fly)

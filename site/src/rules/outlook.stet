@@ -60,7 +60,9 @@ pub data Outlook {
   seats: Int,
   // How many of those who are waiting now would be refunded.
   at_risk: Int,
-  // How many of them have no free weekend left, whatever the weather.
+  // The places in the book of all who are waiting now and can't be seated in full.
+  unseated: List<Size>,
+  // How many of those waiting have no free weekend left, whatever the weather.
   stranded: Int,
   // How many of those who are yet to buy would be refunded.
   at_risk_later: Int,
@@ -109,6 +111,7 @@ pub fn look_ahead(company: Game) -> Outlook {
     backlog,
     seats: to_whole(seats),
     at_risk: to_whole(queue[..waiting.size].sum(it => it.parts)),
+    unseated: places_left_over(company.book.vouchers, queue[..waiting.size]),
     stranded: waiting.count(it => not it.has_weekend_left(company.week)),
     at_risk_later: to_whole(queue[waiting.size..].sum(it => it.parts)),
   }
@@ -128,6 +131,18 @@ fn serve(edit queue: [Batch], week: Week, seat_parts: Size) {
     batch.parts -= taken
     left -= taken
   }
+}
+
+// `queue` has a batch for each of the book's waiting vouchers.
+fn places_left_over(book: [Voucher], queue: [Batch]) -> List<Size> {
+  var places = List<Size>(), ahead = 0
+  for place, voucher in book {
+    if not voucher.is_waiting() { continue }
+    if queue[ahead].parts > 0 { places.push(place) }
+    ahead += 1
+  }
+
+  places
 }
 
 // Each passenger who could never be served still counts for one in what's left of the queue.

@@ -95,8 +95,10 @@ fn is_nearest(count: Int, exact: F64) -> Bool { (F64(count) - exact).abs() < 0.5
 fn expect_slow_outlook(company: Game) {
   usual = Month.all.map(month => seats_a_weekend(company.herd, company.pilots, month))
   var seats = List.filled_by(136, week => usual[week / 4 % 12]), backlog = List.filled(136, 0.0)
-  var refunds = 0.0, later_refunds = 0.0
-  for party in parties(company) {
+  var refunds = 0.0, later_refunds = 0.0, unseated = List<Size>()
+  book = company.book.vouchers
+  places = List.filled_by(book.size, it => it).filter(it => book[it].status is :waiting)
+  for turn, party in parties(company) {
     var unflown = party.size
     for week in party.sold_on..=party.expires_on {
       booked = if party.weeks.has(week) { min(unflown, seats[week]) } else { 0.0 }
@@ -106,10 +108,14 @@ fn expect_slow_outlook(company: Game) {
     }
 
     if party.sold_on < company.week { refunds += unflown } else { later_refunds += unflown }
+
+    // The estimate's smallest part is over 1e-8 of a seat, so anything less is a float's error.
+    if turn < places.size and unflown > 1e-9 { unseated.push(places[turn]) }
   }
 
   ahead = look_ahead(company)
   expect is_nearest(ahead.at_risk, refunds) and is_nearest(ahead.at_risk_later, later_refunds)
+  expect ahead.unseated == unseated
   expect ahead.backlog.size == 136 - company.week
   for i, count in ahead.backlog { expect is_nearest(count, backlog[company.week + i]) }
 }
