@@ -77,8 +77,9 @@ fn stars_given(was: Voucher, now: Voucher, week: Int) -> Int? {
   if was.status is not :waiting { return none }
   waited = week - was.sold_on
   match now.status {
-    :waiting => if waited is 24 | 48 { 2 } else { none }
+    :waiting => if waited is 24 | 48 | 72 { 2 } else { none }
     :expired(_) => 1
+    :bought_back(_) => none
     :flown(launch) => 5 - [launch.balloon.kind == "Plain balloon", waited > 24].count(it => it)
   }
 }

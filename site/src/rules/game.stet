@@ -3,9 +3,10 @@ import random
 import ./balloons { Balloon, is_in_launch_order }
 import ./dates { Week, closing_week, opening_week }
 import ./flights { fly_weekend, gas_burnt }
-import ./ledger { Ledger, keeps_its_word, only_extended }
+import ./ledger { Ledger, bought_back_just, keeps_its_word, only_extended }
+import ./outlook { look_ahead }
 import ./records
-import ./remedies { extension_quote }
+import ./remedies { buy_back_quote, extension_quote, places_to_buy_back }
 import ./reports { Report }
 import ./reviews { opening_rating, rating_after, review }
 import ./shop { Offer }
@@ -20,7 +21,15 @@ pub const weekly_wage = 260
 const advance_weeks = 4
 const advance_sales = 4
 
-pub type Move = set_offer(Offer) | buy(Balloon) | sell(Balloon) | hire | dismiss | fly | extend
+pub type Move =
+  | set_offer(Offer)
+  | buy(Balloon)
+  | sell(Balloon)
+  | hire
+  | dismiss
+  | fly
+  | extend
+  | buy_back
 
 pub type Stage = trading | retired | bust
 
@@ -135,6 +144,10 @@ pub fn Game.allows(self, move: Move) -> Bool {
     result == extension_quote(self).can_be_taken(@cash)
   }
 
+  claim if move is :buy_back and @stage is :trading {
+    result == buy_back_quote(self, look_ahead(self)).can_be_taken(@cash)
+  }
+
   @stage is :trading and match move {
     :set_offer(_) | :fly => true
     :buy(balloon) => not @herd.has(balloon) and balloon.price <= @cash
@@ -142,6 +155,7 @@ pub fn Game.allows(self, move: Move) -> Bool {
     :hire => @pilots < @herd.size and hiring_fee <= @cash
     :dismiss => @pilots > 0
     :extend => extension_quote(self).can_be_taken(@cash)
+    :buy_back => buy_back_quote(self, look_ahead(self)).can_be_taken(@cash)
   }
 }
 
@@ -192,12 +206,21 @@ pub fn Game.play(edit self, move: Move) {
     :dismiss => @pilots -= 1
     :fly => @run_week()
     :extend => @extend()
+    :buy_back => @buy_back()
   }
 }
 
 fn Game.extend(edit self) {
   cost = extension_quote(self).cost
   @book.extend(@week)
+  @cash -= cost
+  @remedy_costs += cost
+}
+
+fn Game.buy_back(edit self) {
+  ahead = look_ahead(self)
+  (places, cost) = (places_to_buy_back(self, ahead), buy_back_quote(self, ahead).cost)
+  @book.buy_back(places, @week)
   @cash -= cost
   @remedy_costs += cost
 }
@@ -210,13 +233,22 @@ spec fn Game.follows_from(self, before: Game, move: Move) -> Bool {
     else => 0
   }
 
-  remedy_cost = if move is :extend { extension_quote(before).cost } else { 0 }
+  remedy_cost = match move {
+    :extend => extension_quote(before).cost
+    :buy_back => buy_back_quote(before, look_ahead(before)).cost
+    else => 0
+  }
+
   has_right_book = match move {
     :extend => @book.vouchers == before.book.vouchers.map(it => if it.can_be_extended(before.week) {
       it.extended()
     } else {
       it
     })
+    :buy_back => {
+      places = places_to_buy_back(before, look_ahead(before))
+      bought_back_just(before.book.vouchers, @book.vouchers, places, before.week)
+    }
     else => identical(@book, before.book)
   }
 

@@ -133,8 +133,17 @@ test "the reports agree with the ledger, whatever the player does" (seed: Int, m
   sold = game.book.vouchers
   expect game.history.sum(it => it.flown()) == sold.count(it => it.is_flown())
   expect game.history.sum(it => it.takings) == sold.sum(it => it.price) - 16 * 200
+  expired = sold.filter(it => it.status is :expired(_))
   expect game.history.sum(it => it.refund_costs)
-    == sold.filter(it => it.is_refunded()).sum(it => it.price + 3 * (it.expires_on - it.sold_on))
+    == expired.sum(it => it.price + 3 * (it.expires_on - it.sold_on))
+  buy_backs = sold.sum(it => if it.status is :bought_back(week) {
+    it.price + 3 * (week - it.sold_on) + 100
+  } else {
+    0
+  })
+
+  expect game.history.sum(it => it.remedy_costs)
+    == buy_backs + 20 * sold.count(it => it.is_extended)
   expect game.book.waiting().all(it => it.expires_on >= game.week)
   expect Set.of(game.herd).size == game.herd.size
 }

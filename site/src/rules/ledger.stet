@@ -43,6 +43,13 @@ pub spec fn only_flew(before: [Voucher], after: [Voucher], week: Week) -> Bool {
   }
 }
 
+// Nothing has changed, except that those at these places have been bought back.
+pub spec fn bought_back_just(before: [Voucher], after: [Voucher], places: [Size], week: Week) -> Bool {
+  after.size == before.size and every i in 0..before.size {
+    after[i] == if places.has(i) { Voucher { ..before[i], status: :bought_back(week) } } else { before[i] }
+  }
+}
+
 pub fn Ledger.new() -> Ledger { Ledger { vouchers: [] } }
 
 pub fn Ledger.sell(edit self, voucher: Voucher) {
@@ -138,6 +145,13 @@ pub fn Ledger.extend(edit self, today: Week) {
   for edit voucher in @vouchers {
     if voucher.can_be_extended(today) { voucher = voucher.extended() }
   }
+}
+
+pub fn Ledger.buy_back(edit self, places: [Size], today: Week) {
+  proved require every place in places { place < @vouchers.size and @vouchers[place].is_waiting() }
+  claim bought_back_just(old @vouchers, @vouchers, places, today)
+
+  for place in places { @vouchers[place].status = :bought_back(today) }
 }
 
 pub fn Ledger.waiting(self) -> List<Voucher> { @vouchers.filter(it => it.is_waiting()) }

@@ -10,7 +10,7 @@ import ./vouchers { Voucher }
 import ./weather { Morning }
 
 // Time is counted in turns. A week has one for each balloon on Saturday, the same on Sunday, and a
-// last one for its sales and refunds.
+// last one for its sales and refunds, and for the moves that come before the next weekend.
 const turns_per_morning = Balloon.all.size
 const turns_per_week = 2 * turns_per_morning + 1
 
@@ -32,6 +32,7 @@ spec fn was_waiting_at(voucher: Voucher, turn: Int) -> Bool {
     :waiting => true
     :flown(launch) => turn_of(launch.morning, launch.balloon) >= turn
     :expired(week) => last_turn(week) >= turn
+    :bought_back(week) => last_turn(week - 1) >= turn
   }
 }
 

@@ -2,6 +2,7 @@ import ./advice { is_short_of_cash }
 import ./dates { closing_week }
 import ./game { Move, with_book, with_cash }
 import ./journal { Journal }
+import ./outlook { look_ahead }
 import ./samples { ledger_of, voucher }
 import ./shop { Offer }
 import ./vouchers { Voucher }
@@ -59,4 +60,39 @@ test "an extended voucher keeps its place ahead of later sales" {
   company.play(:extend)
   company.play(:fly)
   expect company.history[0].logs[0].outings[0].passengers[0] == 0
+}
+
+fn quote_now(company: Game) -> Quote { buy_back_quote(company, look_ahead(company)) }
+
+test "a buy-back leaves those who are due soon, and its holders neither fly nor write a review" {
+  book = ledger_of([15, 16].map(week => voucher(80, sold_on: 2, expires_on: week, price: 250)))
+  var company = with_book(played(idle, 0), book)
+  expect quote_now(company) == Quote { count: 1, cost: 250 + 3 * 10 + 100 }
+  company.play(:buy_back)
+  expect company.book.vouchers.map(it => it.status) == [:waiting, :bought_back(12)]
+  expect company.cash == 12_000 - 380 and not company.allows(:buy_back)
+
+  company.play(:hire)
+  for _ in 0..30 { company.play(:fly) }
+  expect company.book.vouchers[1].status == :bought_back(12)
+  expect company.history.flat_map(it => it.reviews) == [:delighted]
+  expect company.history.all(it => (it.refunded, it.refund_costs) == (0, 0))
+}
+
+test "nobody is bought back unless the gauge is red, even one who's short of a whole seat" {
+  // There are 47.7 seats for these 48.
+  company = played([:set_offer(Offer { price: 220, validity: :season })], 23)
+  ahead = look_ahead(company)
+  expect ahead.at_risk == 0
+  expect ahead.unseated.any(it => not company.book.vouchers[it].is_due_soon(company.week))
+  expect not company.allows(:buy_back)
+}
+
+test "the last pound can go on a buy-back, but it's all of them or none" {
+  company = played(idle, 46, then: [:extend])
+  var short = with_cash(company, 3539), enough = with_cash(company, 3540)
+  short.play(:buy_back)
+  enough.play(:buy_back)
+  expect short == with_cash(company, 3539)
+  expect (enough.cash, enough.stage, enough.book.tally().waiting) == (0, :trading, 0)
 }

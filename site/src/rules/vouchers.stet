@@ -3,11 +3,13 @@ import ./dates { Week, Weekend, closing_week, weekend_of, weeks_per_month }
 
 pub const apology_per_week = 3
 pub const extension_weeks = 12
+pub const buy_back_premium = 100
 
 pub type Weight = Int where 40 <= it <= 130
 
-// A voucher has a single status, so it can't be two of these at once.
-pub type Status = waiting | flown(Launch) | expired(Week)
+// A voucher has a single status, so it can't be two of these at once. The last two are the ways of
+// being refunded, and a buy-back comes before its week's flights.
+pub type Status = waiting | flown(Launch) | expired(Week) | bought_back(Week)
 
 // `free` has the weekends of each month on which the passenger can come. `expires_on` is the last
 // week in which they can fly.
@@ -25,7 +27,7 @@ pub fn Voucher.is_waiting(self) -> Bool { @status is :waiting }
 
 pub fn Voucher.is_flown(self) -> Bool { @status is :flown(_) }
 
-pub fn Voucher.is_refunded(self) -> Bool { @status is :expired(_) }
+pub fn Voucher.is_refunded(self) -> Bool { @status is :expired(_) | :bought_back(_) }
 
 // An expired voucher is paid back in full, with an apology for each week of waiting.
 pub spec fn Voucher.due_back(self) -> Int { @price + 3 * (@expires_on - @sold_on) }
@@ -34,6 +36,13 @@ pub fn Voucher.refund(self) -> Int {
   claim result == @due_back()
 
   @price + apology_per_week * (@expires_on - @sold_on)
+}
+
+// `week` is the coming weekend's.
+pub fn Voucher.buy_back_cost(self, week: Week) -> Int {
+  claim result == @price + 3 * (week - @sold_on) + 100
+
+  @price + apology_per_week * (week - @sold_on) + buy_back_premium
 }
 
 // A voucher is good from the weekend after its sale, on the weekends that its holder has free.
@@ -46,13 +55,14 @@ pub spec fn Voucher.is_good_from(self, week: Week) -> Bool {
   any later in week..=@expires_on { @is_good_in(later) }
 }
 
-// How a voucher may stand as `week` begins: waiting and still in date, flown when it was good, or
-// refunded in the very week that it expired.
+// How a voucher may stand as `week` begins: waiting and still in date, flown when it was good,
+// refunded in the very week that it expired, or bought back before it was due soon.
 pub spec fn Voucher.is_up_to_date(self, week: Int) -> Bool {
   @sold_on < week and @expires_on <= closing_week and match @status {
     :waiting => week <= @expires_on
     :flown(launch) => launch.morning.week < week and @is_good_in(launch.morning.week)
     :expired(when) => when < week and when == @expires_on
+    :bought_back(when) => when <= week and when + 4 <= @expires_on
   }
 }
 

@@ -78,6 +78,7 @@ fn row_for(place: Size, voucher: Voucher) -> Row {
     :waiting => ("Waiting", "")
     :flown(launch) => ("Flown", " in {launch.balloon.title}")
     :expired(_) => ("Refunded", " {money(voucher.refund())}")
+    :bought_back(week) => ("Refunded", " {money(voucher.buy_back_cost(week))}, bought back")
   }
 
   Row {
