@@ -12,9 +12,9 @@ import ./views/help { Help }
 import ./views/promises { Promises }
 import ./views/weekend { Weekend }
 
-// A balloon is only sold, and a pilot only let go, once the player has said yes.
+// A balloon is only sold, a pilot let go or a voucher bought back once the player has said yes.
 claim before session.play(move) {
-  if move is :sell(_) | :dismiss { dialog.confirm returned true }
+  if move is :sell(_) | :dismiss | :buy_back { dialog.confirm returned true }
 }
 
 // There's one way to save and one way to ask, so only those two have to mind the other tabs.

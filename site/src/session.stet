@@ -7,7 +7,7 @@ import ./rules/dates { Week }
 import ./rules/game { Move }
 import ./rules/journal { Journal }
 import ./rules/outlook { look_ahead }
-import ./rules/remedies { extension_quote }
+import ./rules/remedies { buy_back_quote, extension_quote }
 
 // Everyone's first game has the same weather, which is on the kind side.
 const first_seed = 1
@@ -33,6 +33,7 @@ pub live is_running = keep_flying.running
 pub live is_trading = @company.stage is :trading
 pub live ahead = look_ahead(@company)
 pub live extension = extension_quote(@company)
+pub live buy_back = buy_back_quote(@company, @ahead)
 
 // A weekend can't be taken back, so Run never plays on where the player can't see it.
 tested claim if not tab.visible { not @is_running }

@@ -1,5 +1,5 @@
-import test_tabs { BrowserTab, css, wait }
-import ../games { open_game, weekends }
+import test_tabs { BrowserTab, css, open_tab, wait }
+import ../games { growing_herd, open_game, weekends }
 import ../names { passenger_name }
 import ../rules/game { Move }
 import ../rules/shop { Offer, Validity }
@@ -78,4 +78,121 @@ test "Extend is disabled if the cash won't cover it" {
   // Puddle's £8,000, 37 weeks at £90 and four at £150 leave £70.
   tab = open_game(idle + weekends(37) + [:buy(:duck)] + weekends(4))
   expect cash(tab) == "£70" and tab.is_disabled("Extend 4 for £80")
+}
+
+test "extended vouchers can be bought back, and if they're left they expire on their new date" {
+  tab = open_game(idle + weekends(46))
+  tab.click("Extend 8 for £160")
+  expect buttons(tab) == ["Buy back 8 for £3,540"]
+  fly(tab, 12)
+  expect buttons(tab) == [] and tab.texts(css(".figures dd"))[1] == "8"
+  fly(tab, 1)
+  for number in 9..=12 {
+    expect look_up(tab, number) == ["Jun wk 3, Y2, extended", "Refunded £380"]
+  }
+
+  expect look_up(tab, 13) == ["Jun wk 4, Y2, extended", "Waiting"]
+}
+
+// Too many in this queue can only come on a 2nd weekend.
+const bunched: List<Move> =
+  [Move.set_offer(Offer { price: 300, validity: :year_and_half })] + weekends(104)
+
+test "saying no to a buy-back changes nothing" {
+  tab = open_game(bunched)
+  expect buttons(tab) == ["Buy back 25 for £11,146"]
+  before = (tab.screen(), tab.stored(:local, "weather-permitting"))
+  tab.click("Buy back 25 for £11,146")
+  tab.click("Cancel")
+  expect (tab.screen(), tab.stored(:local, "weather-permitting")) == before
+}
+
+test "a buy-back refunds at once, outlasts a reload, and isn't in the news" {
+  tab = open_game(bunched)
+  rating = tab.texts(css(".figures dd"))[2]
+  tab.click("Buy back 25 for £11,146")
+  tab.click("Buy back")
+  if each(false, true) { tab.reload() }
+  expect tab.texts(css(".figures dd")) == ["£116,494", "109", rating, "£94,594"]
+  expect tab.is_visible("109 waiting for about 154 seats by October, year 3.")
+  expect tab.count(css(".gauge.tight")) == 1 and buttons(tab) == []
+  expect look_up(tab, 414)[1] == "Refunded £487, bought back"
+  expect look_up(tab, 580)[1] == "Refunded £403, bought back"
+  expect look_up(tab, 579)[1] == "Waiting"
+
+  fly(tab, 1)
+  expect tab.has_text(css(".weekend header"), " · 0 refunded · ")
+  tab.click("Accounts")
+  expect tab.texts(css("tbody tr:first-of-type > *"))[3..6] == ["£0", "−£11,146", "£0"]
+  tab.click("Calendar")
+  expect tab.count(css(".chosen .waiting")) == 1 and tab.count(css(".chosen .refunded")) == 0
+}
+
+fn read_ending(moves: List<Move>) -> List<Text> {
+  open_game(moves).texts(css(".ending h2, .ending p, .ending .broken"))
+}
+
+test "a buy-back costs some worth, and saves a rank" {
+  expect read_ending(bunched + [:buy_back] + weekends(20)) == [
+    "Talk of the village",
+    "You retire worth £132,702. It takes £200,000 to be “Best in show”.",
+    "Broken promises: 18 of 664 (2%).",
+    "664 sold: 621 flown, 0 waiting, 43 refunded",
+  ]
+
+  expect read_ending(bunched + weekends(20))[..3] == [
+    "Barely off the ground",
+    "You retire worth £135,148. Broken promises cost you “Talk of the village”.",
+    "Broken promises: 43 of 664 (6%).",
+  ]
+}
+
+test "a whole herd that buys back in time breaks no promise" {
+  tab = open_game(growing_herd() + weekends(59))
+  tab.click("Buy back 517 for £163,980")
+  tab.click("Buy back")
+  tab.click("On sale")
+  fly(tab, 5)
+  expect tab.is_visible("You retire worth £377,020. It takes £400,000 to be “Head of the herd”.")
+  expect not tab.has_text(css(".ending"), "Broken promises")
+}
+
+test "both remedies can be taken, in either order" {
+  tab = open_game(choose(:season) + weekends(23))
+  expect tab.is_visible("In average weather, 18 passengers would run out of time.")
+  (extend, buy_back) = ("Extend 11 for £220", "Buy back 20 for £6,132")
+  expect buttons(tab) == [extend, buy_back]
+  for label in each([extend, buy_back, "Buy back"], [buy_back, "Buy back", extend]) {
+    tab.click(label)
+  }
+
+  expect tab.texts(css(".figures dd"))[..2] == ["£26,058", "46"]
+  expect tab.count(css(".gauge.tight")) == 1
+}
+
+test "a buy-back that the cash won't cover is disabled, and does nothing in a save" {
+  moves = choose(:season) + weekends(25) + [:buy(:elephant)]
+  tab = open_game(each(moves, moves + [:buy_back]))
+  expect cash(tab) == "£6,510" and tab.is_disabled("Buy back 29 for £8,994")
+  tab.click("Extend 22 for £440")
+  expect cash(tab) == "£6,070"
+}
+
+test "neither Run nor a key changes a buy-back's cost while the page is asking" {
+  tab = open_game(bunched[..bunched.size - 1])
+  tab.click("Run")
+  tab.click("Buy back 25 for £11,146")
+  tab.press("f")
+  tab.press("r")
+  wait(1m)
+  tab.click("Buy back")
+  expect cash(tab) == "£116,494"
+}
+
+test "the question about a buy-back goes away if another tab flies on" {
+  tab = open_game(bunched)
+  tab.click("Buy back 25 for £11,146")
+  expect tab.is_visible("Buy back 25 vouchers?")
+  fly(open_tab("/"), 1)
+  expect not tab.is_visible("Buy back 25 vouchers?")
 }
