@@ -104,15 +104,16 @@ pub fn show_week(week: Week) {
   pause()
 }
 
-// Time stops when cash first runs short, so that the player has a chance to act.
+// Time stops when cash first runs short or the gauge turns red, so that the player can act.
 action keep_flying() {
   skip if running
 
   // This asks the browser, in case the timer comes before the task below has heard.
   while @is_trading and Window.is_visible() {
-    was_short = is_short_of_cash(@company)
+    (was_short, was_red) = (is_short_of_cash(@company), @ahead.at_risk > 0)
     play(:fly)
     if is_short_of_cash(@company) and not was_short { return }
+    if @ahead.at_risk > 0 and not was_red { return }
     await sleep(time_per_weekend)
   }
 }

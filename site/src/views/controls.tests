@@ -52,3 +52,31 @@ test "Run stops by itself before the cash is gone" {
   expect tab.is_visible("Run") and tab.has_text(css(".advice"), "Cash won't cover")
   expect tab.texts(css(".figures dd"))[0].starts_with("£")
 }
+
+test "Run pauses as a weekend turns the gauge red, and goes on when it's pressed again" {
+  tab = open_tab("/")
+  tab.click("3 months")
+  tab.click("Run")
+  wait(1m)
+
+  // That's the 22nd weekend.
+  expect tab.texts(css(".weekend h2")) == ["2nd weekend of September, year 1"]
+  expect tab.count(css(".gauge.over")) == 1
+  tab.click("Run")
+  wait(3s)
+  expect tab.texts(css(".weekend h2")) == ["1st weekend of October, year 1"]
+  expect tab.count(css(".gauge.over")) == 1 and tab.is_visible("Pause")
+}
+
+test "Run pauses again when a gauge that was rescued turns red once more" {
+  tab = open_game([:set_offer(Offer { validity: :season })] + weekends(22))
+  tab.click("Run")
+  tab.click("Extend 11 for £220")
+  tab.click("Buy back 20 for £6,132")
+  tab.click("Buy back")
+  expect tab.count(css(".gauge.over")) == 0
+  tab.click("Run")
+  wait(1m)
+  expect tab.count(css(".gauge.over")) == 1 and tab.is_visible("Run")
+  expect tab.texts(css(".weekend h2")) == ["4th weekend of September, year 1"]
+}
