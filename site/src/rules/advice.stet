@@ -3,12 +3,13 @@ import ./balloons { Balloon }
 import ./dates { closing_week, month_of, weeks_per_month }
 import ./game { Game }
 import ./outlook { Outlook }
+import ./remedies { buy_back_quote, extension_quote }
 
 pub table Advice  | is_warning: Bool | text: Str {
   welcome         | false            | "Sell vouchers, spend the cash on more balloons, and be worth all you can by October of year 3. Anyone you don't fly in time gets a refund."
   low_cash        | true             | "Cash won't cover the next month's bills and refunds without new sales. If it drops below zero, you're bust."
   short_of_pilots | true             | "A balloon without a pilot stays on the grass. Hire one under Herd."
-  oversold        | true             | "You've promised more than the mornings can deliver. Raise the price, stop selling, or add a hardy balloon."
+  oversold        | true             | "You've promised more than the mornings can deliver."
   spare_pilots    | false            | "You're paying more pilots than you have balloons."
   closing         | false            | "Every voucher expires when you close at the end of October. Stop selling in time to fly them."
   christmas       | false            | "Christmas sells three times the vouchers, just as the calm mornings run out."
@@ -39,5 +40,22 @@ pub fn advise(company: Game, ahead: Outlook) -> Advice {
     return :shop_shut
   }
 
-  if Balloon.all.any(it => company.allows(:buy(it))) { :can_grow } else { :steady }
+  if can_buy_a_balloon(company) { :can_grow } else { :steady }
+}
+
+fn can_buy_a_balloon(company: Game) -> Bool { Balloon.all.any(it => company.allows(:buy(it))) }
+
+// The advice on overselling goes on to suggest what the player can do now, if anything.
+pub fn Advice.in_full(self, company: Game, ahead: Outlook) -> Text {
+  if self is not :oversold { return @text }
+
+  var ways = List<Text>()
+  if extension_quote(company).can_be_taken(company.cash) { ways.push("extend") }
+  if buy_back_quote(company, ahead).can_be_taken(company.cash) { ways.push("buy back") }
+  if company.expected_sales(company.week) > 0.0 { ways.push("sell less") }
+  if can_buy_a_balloon(company) { ways.push("add a balloon") }
+
+  last = ways.pop() else return @text
+  choices = if ways.is_empty() { last } else { "{ways.join(", ")} or {last}" }
+  "{@text} You could {choices}."
 }

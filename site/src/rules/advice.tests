@@ -92,3 +92,32 @@ test "in every week, the warning asks for just what the game would, beyond a mon
 
   expect open.stage is :retired
 }
+
+fn suggestions(company: Game) -> Text {
+  text = Advice.oversold.in_full(company, outlook.look_ahead(company))
+  text.strip_prefix("You've promised more than the mornings can deliver.")
+    else panic("it begins so")
+}
+
+// Here extending costs £220, buying back £6,132, and Humbug £7,000.
+test "the advice on overselling suggests only what the cash covers, and selling less if it's open" {
+  short_dates = Offer { validity: :season }
+  var company =
+    Journal { seed: 1, moves: [Move.set_offer(short_dates)] + List.filled(23, Move.fly) }.replay()
+  expect [7000, 6999, 6131, 219].map(cash => suggestions(with_cash(company, cash))) == [
+    " You could extend, buy back, sell less or add a balloon.",
+    " You could extend, buy back or sell less.",
+    " You could extend or sell less.",
+    " You could sell less.",
+  ]
+
+  company.play(:set_offer(Offer { ..short_dates, is_on_sale: false }))
+  expect suggestions(with_cash(company, 219)) == ""
+  company.play(:extend)
+  expect suggestions(company) == " You could buy back or add a balloon."
+}
+
+test "in the last week the shop is shut, whatever its switch says, and no remedy applies" {
+  company = Journal { seed: 1, moves: List.filled(123, Move.fly) }.replay()
+  expect suggestions(company) == " You could add a balloon."
+}

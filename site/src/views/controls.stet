@@ -30,7 +30,9 @@ pub view Controls() {
         }
       </button>
     </div>
-    <p class="advice" class.danger={@hint.is_warning} role="status">{@hint.text}</p>
+    <p class="advice" class.danger={@hint.is_warning} role="status">
+      {@hint.in_full(session.company, session.ahead)}
+    </p>
   </section>
 }
 

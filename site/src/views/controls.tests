@@ -80,3 +80,12 @@ test "Run pauses again when a gauge that was rescued turns red once more" {
   expect tab.count(css(".gauge.over")) == 1 and tab.is_visible("Run")
   expect tab.texts(css(".weekend h2")) == ["4th weekend of September, year 1"]
 }
+
+test "the advice on overselling drops each thing that has been done" {
+  tab = open_game([:set_offer(Offer { validity: :season })] + weekends(23))
+  oversold = "You've promised more than the mornings can deliver. You could"
+  expect tab.texts(css(".advice")) == ["{oversold} extend, buy back, sell less or add a balloon."]
+  tab.click("On sale")
+  tab.click("Extend 11 for £220")
+  expect tab.texts(css(".advice")) == ["{oversold} buy back or add a balloon."]
+}
