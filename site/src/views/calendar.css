@@ -5,7 +5,8 @@ h3 { rotate: 180deg; font-size: 0.9rem; text-align: center; writing-mode: vertic
 .month {
   position: relative;
   display: grid;
-  grid-template: auto 70px / repeat(4, minmax(0, 1fr));
+  /* A week has 12px for its mornings, 56px for the tallest bar, and 14px of sky that no bar hides. */
+  grid-template: auto 82px / repeat(4, minmax(0, 1fr));
   overflow: hidden;
   border: 1px solid var(--border);
   border-radius: 6px;
@@ -21,6 +22,7 @@ header b { color: #8f5400; }
 
 .week { display: flex; flex-direction: column; align-items: stretch; justify-content: end; gap: 0; min-width: 0; border-radius: 0; }
 .week.wet { background: var(--rain); }
+.wet > i { background-image: repeating-linear-gradient(110deg, transparent 0 4px, #4670a866 4px 5.5px); }
 button.week { cursor: pointer; }
 button.week:hover, .week.chosen { outline: 1.5px solid var(--foreground); outline-offset: -1.5px; border-radius: 3px; }
 .mornings { display: flex; align-items: center; justify-content: center; gap: 1px; height: 12px; background: var(--card); }

@@ -24,6 +24,16 @@ test "every wet morning is marked, and the coming year is sketched in" {
   expect tab.count(css(".week .expected")) == 48
 }
 
+test "a wet spell shows above the tallest bar, on a phone too" {
+  // The backlog peaks in this game's second December.
+  tab = open_game(weekends(110))
+  tab.resize(each(1280, 375), 800)
+  week = `.year:nth-of-type(2) .month:nth-of-type(12) .week.wet:nth-of-type(3)`
+  (sky, bar) = (tab.bounding_box(css(week)), tab.bounding_box(css("{week} .refunded")))
+  expect tab.bounding_box(css("{week} .waiting")).height + bar.height >= 56.0
+  expect bar.y - sky.y >= 12.0
+}
+
 test "the year ahead keeps waiting those who can't come" {
   // Of these eight, two are free on the coming weekend, and three of the others expire on it.
   idle = [Move.dismiss, :set_offer(Offer { is_on_sale: false })] + weekends(46)
