@@ -8,7 +8,9 @@
   background: var(--card);
 }
 
-/* The voucher book's eight columns only fit if they're closer than usual. */
+/* The books' columns only fit if they're closer than usual, and the longest text wraps. */
 @media (width >= 760px) {
   .books :global(td), .books :global(th) { padding-inline: 0.5rem; font-size: 0.82rem; }
+  .books :global(td.wrap) { min-width: 7.25rem; }
+  .accounts :global(th button) { height: auto; padding-block: 0.25rem; text-align: end; white-space: normal; }
 }

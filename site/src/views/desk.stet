@@ -32,7 +32,7 @@ pub view Desk() {
         :herd => <Herd/>
         :flights => <Manifest/>
         :vouchers => <div class="books"><VoucherBook/></div>
-        :accounts => <div class="books"><Accounts/></div>
+        :accounts => <div class="books accounts"><Accounts/></div>
       }
     </tabs.Panel>
   </div>

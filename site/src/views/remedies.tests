@@ -196,3 +196,16 @@ test "the question about a buy-back goes away if another tab flies on" {
   fly(open_tab("/"), 1)
   expect not tab.is_visible("Buy back 25 vouchers?")
 }
+
+test "the books' longest rows fit a laptop, and both buttons fit a phone" {
+  books = open_game(idle + weekends(46) + [:extend, :buy_back, :fly])
+  books.resize(1280, 800)
+  for title in ["Vouchers", "Accounts"] {
+    books.click(title)
+    expect books.bounding_box(css("table")).width < books.bounding_box(css(".books")).width
+  }
+
+  phone = open_game(choose(:season) + weekends(40))
+  phone.resize(320, 800)
+  expect buttons(phone).size == 2 and not phone.overflows_horizontally(css(".promises"))
+}
