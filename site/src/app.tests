@@ -23,6 +23,18 @@ test "the keys fly and run, and the help stops the clock" {
   expect tab.is_visible("2nd weekend of April, year 1") and tab.is_visible("Run")
 }
 
+test "the help explains the remedies and the rank, with their figures" {
+  tab = open_tab("/")
+  tab.click("How to play")
+  for words in [
+    "For £20 each, they get 12 more weekends",
+    "their price, £3 for each week of waiting and £100",
+    "one rank lower for each full 5%",
+  ] {
+    expect tab.has_text(css("dialog"), words)
+  }
+}
+
 test "holding R doesn't race a company past its cash warning, into ruin" {
   tab = open_game([:buy(:duck), :set_offer(Offer { is_on_sale: false })])
   tab.key_down("r")

@@ -1,7 +1,7 @@
 // The title that the player retires with.
 import ./ledger { Ledger }
 
-const percent_per_rank = 5
+pub const percent_per_rank = 5
 
 pub table Rank | title: Str              | least_worth: Int {
   tethered     | "Barely off the ground" | 0

@@ -1,5 +1,7 @@
 import widgets/dialog
-import ../rules/vouchers { apology_per_week }
+import ../rules/ranks { percent_per_rank }
+import ../rules/remedies { extension_fee }
+import ../rules/vouchers { apology_per_week, buy_back_premium, extension_weeks }
 import ../words { money }
 
 // `children` lists the keyboard shortcuts.
@@ -26,6 +28,24 @@ pub view Help(children: view(), on.close) {
         <b>"The longest wait boards first, "</b>
         "among those who are free that weekend and fit the lift that's left. Warm air lifts less, so "
         "July's baskets hold fewer people than March's."
+      </p>
+      <p>
+        <b>"Extend the vouchers that are due soon, "</b>
+        "which expire on one of the next four weekends. For {money(extension_fee)} each, they get "
+        "{extension_weeks} more weekends, but never past closing, and keep their place in the queue. "
+        "A voucher is only extended once, and only if it gains a weekend that its holder has free."
+      </p>
+      <p>
+        <b>"Buy back while the gauge is red. "</b>
+        "That refunds everyone who isn't due soon, and whom average weather can't seat in full. "
+        "Each costs their price, {money(apology_per_week)} for each week of waiting and "
+        "{money(buy_back_premium)}, and writes no review. Either remedy is for all of them or none, "
+        "and takes cash that you have. Run pauses when a weekend turns the gauge red."
+      </p>
+      <p>
+        <b>"Broken promises cost you rank. "</b>
+        "A voucher that expires unflown is one, and a voucher that's bought back isn't. You retire "
+        "one rank lower for each full {percent_per_rank}% of all that you sold."
       </p>
       children()
       <button class="primary" on.click={on.close()}>"Back to the field"</button>
