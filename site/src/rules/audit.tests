@@ -7,19 +7,21 @@ import ./vouchers { Voucher }
 import ./weather { Morning, almanac }
 
 // The dates keep changing, so that vouchers expire out of the order in which they were sold.
-fn prepare_weekend(edit company: Game) {
+fn prepare_weekend(edit company: Game, has_remedies: Bool) {
   company.play(:set_offer(Offer { validity: Validity.all[company.week % 4] }))
   for balloon in Balloon.all {
     if company.cash > balloon.price + 9000 { company.play(:buy(balloon)) }
   }
 
   if company.week % 5 == 0 { company.play(:hire) }
+  if has_remedies and company.week % 7 == 0 { company.play(:extend) }
+  if has_remedies and company.week % 17 == 0 { company.play(:buy_back) }
 }
 
-fn busy_game(seed: Int) -> Game {
+fn busy_game(seed: Int, has_remedies: Bool) -> Game {
   var company = Game(seed)
   while company.stage is :trading {
-    prepare_weekend(edit company)
+    prepare_weekend(edit company, has_remedies)
     company.play(:fly)
   }
 
@@ -27,6 +29,7 @@ fn busy_game(seed: Int) -> Game {
 }
 
 fn could_come(voucher: Voucher, week: Int) -> Bool {
+  if voucher.status is :bought_back(when) and when <= week { return false }
   voucher.sold_on < week <= voucher.expires_on and voucher.free.any(it => Int(it) == week % 4)
 }
 
@@ -53,8 +56,8 @@ fn fill_slowly(
 
 test "every flight of a whole game had the right weather and the right passengers" {
   set_time_limit(120s)
-  seed = each(2, 3)
-  company = busy_game(seed)
+  (seed, has_remedies) = each((2, false), (3, false), (2, true))
+  company = busy_game(seed, has_remedies)
   (sold, weeks) = (company.book.vouchers, almanac(seed))
   expect company.book.tally().flown > 1000 and company.book.tally().refunded > 0
 
@@ -69,7 +72,10 @@ test "every flight of a whole game had the right weather and the right passenger
     }
   }
 
-  expect unflown.all(it => sold[it].status == :expired(sold[it].expires_on))
+  expired = unflown.filter(it => not (has_remedies and sold[it].status is :bought_back(_)))
+  expect expired.all(it => sold[it].status == :expired(sold[it].expires_on))
+  expect (expired != unflown) == has_remedies
+  expect sold.any(it => it.is_extended and it.is_flown()) == has_remedies
 }
 
 // A flight loses a star for a plain balloon, and one for a wait of over 24 weeks.
@@ -85,9 +91,10 @@ fn stars_given(was: Voucher, now: Voucher, week: Int) -> Int? {
 }
 
 test "every week of a whole game sells what its rating earns, and is rated by its passengers" {
-  var company = Game(each(2, 3))
+  (seed, has_remedies) = each((2, false), (3, false), (2, true))
+  var company = Game(seed)
   while company.stage is :trading {
-    prepare_weekend(edit company)
+    prepare_weekend(edit company, has_remedies)
     before = copy company
     company.play(:fly)
     report = company.report(before.week) else panic("the week was played")

@@ -3,8 +3,8 @@ import ./dates { closing_week }
 import ./game { Move, with_book, with_cash }
 import ./journal { Journal }
 import ./outlook { look_ahead }
-import ./samples { ledger_of, voucher }
-import ./shop { Offer }
+import ./samples { Stretches, ledger_of, moves_of, voucher }
+import ./shop { Offer, Validity }
 import ./vouchers { Voucher }
 
 fn played(moves: List<Move>, weeks: Size, then: List<Move> = []) -> Game {
@@ -95,4 +95,66 @@ test "the last pound can go on a buy-back, but it's all of them or none" {
   enough.play(:buy_back)
   expect short == with_cash(company, 3539)
   expect (enough.cash, enough.stage, enough.book.tally().waiting) == (0, :trading, 0)
+}
+
+// The ticket's words, a voucher at a time. It returns the book after the remedy, and the cost.
+fn slow_remedy(company: Game, move: Move) -> (List<Voucher>, Int) {
+  (week, ahead) = (company.week, look_ahead(company))
+  var book = copy company.book.vouchers, cost = 0
+  for place, was in company.book.vouchers {
+    if was.status is not :waiting { continue }
+    is_due_soon = [week, week + 1, week + 2, week + 3].has(was.expires_on)
+    gained = List.filled_by(12, it => was.expires_on + 1 + it).filter(it => it <= 135)
+    gains_a_free_weekend = gained.any(later => was.free.any(it => Int(it) == later % 4))
+    if move is :extend and is_due_soon and not was.is_extended and gains_a_free_weekend {
+      book[place] = Voucher { ..was, expires_on: was.expires_on + gained.size, is_extended: true }
+      cost += 20
+    }
+
+    if move is :buy_back and ahead.at_risk > 0 and not is_due_soon and ahead.unseated.has(place) {
+      book[place].status = :bought_back(week)
+      cost += was.price + 3 * (week - was.sold_on) + 100
+    }
+  }
+
+  (book, cost)
+}
+
+fn expect_slow_remedy(before: Game, move: Move) {
+  (book, cost) = slow_remedy(before, move)
+  quote = if move is :extend { extension_quote(before) } else { quote_now(before) }
+  changed = List.filled_by(book.size, it => book[it] != before.book.vouchers[it]).count(it => it)
+  expect quote == Quote { count: changed, cost }
+
+  var after = copy before
+  after.play(move)
+  if cost == 0 or cost > before.cash {
+    expect after == before
+    return
+  }
+
+  expect (after.book.vouchers, after.cash, after.rating)
+    == (book, before.cash - cost, before.rating)
+  if move is :buy_back {
+    expect look_ahead(after).unseated.all(place => book[place].expires_on < after.week + 4)
+  }
+}
+
+test "in any game, a remedy does what the ticket says for what its button says" (
+  stretches: Stretches,
+) {
+  company = played(moves_of(stretches), 0)
+  for move in [Move.extend, :buy_back] { expect_slow_remedy(company, move) }
+}
+
+test "both remedies are right in every week of a game that uses them, on any terms" {
+  var company = played([:set_offer(Offer { validity: each(Validity.all) })], 0)
+  while company.stage is :trading {
+    for move in [Move.extend, :buy_back] { expect_slow_remedy(company, move) }
+    if company.week % 3 == 0 { company.play(:extend) }
+    if company.week % 40 == 0 { company.play(:buy_back) }
+    company.play(:fly)
+  }
+
+  expect company.history.size == 124 and company.history.any(it => it.remedy_costs > 0)
 }
