@@ -141,11 +141,13 @@ pub fn Game.allows(self, move: Move) -> Bool {
 
   // A remedy is allowed exactly when it would apply to someone, and the cash covers it.
   claim if move is :extend and @stage is :trading {
-    result == extension_quote(self).can_be_taken(@cash)
+    quote = extension_quote(self)
+    result == (quote.count > 0 and quote.cost <= @cash)
   }
 
   claim if move is :buy_back and @stage is :trading {
-    result == buy_back_quote(self, look_ahead(self)).can_be_taken(@cash)
+    quote = buy_back_quote(self, look_ahead(self))
+    result == (quote.count > 0 and quote.cost <= @cash)
   }
 
   @stage is :trading and match move {
@@ -211,16 +213,32 @@ pub fn Game.play(edit self, move: Move) {
 }
 
 fn Game.extend(edit self) {
+  proved require @allows(:extend)
+
   cost = extension_quote(self).cost
   @book.extend(@week)
+  proof records.history_stays_right(
+    @history,
+    old @book.vouchers,
+    @book.vouchers,
+    records.last_turn(@week - 1),
+  )
   @cash -= cost
   @remedy_costs += cost
 }
 
 fn Game.buy_back(edit self) {
+  proved require @allows(:buy_back)
+
   ahead = look_ahead(self)
   (places, cost) = (places_to_buy_back(self, ahead), buy_back_quote(self, ahead).cost)
   @book.buy_back(places, @week)
+  proof records.history_stays_right(
+    @history,
+    old @book.vouchers,
+    @book.vouchers,
+    records.last_turn(@week - 1),
+  )
   @cash -= cost
   @remedy_costs += cost
 }

@@ -23,10 +23,11 @@ pub spec fn keeps_its_word(before: [Voucher], after: [Voucher]) -> Bool {
 pub spec fn only_extended(before: [Voucher], after: [Voucher], week: Week) -> Bool {
   after.size == before.size and every i in 0..before.size {
     if after[i] != before[i] {
-      before[i].is_due_soon(week)
+      before[i].status is :waiting
+        and before[i].expires_on <= week + 3
         and not before[i].is_extended
-        and after[i] == before[i].extended()
-        and after[i].expires_on > before[i].expires_on
+        and after[i] == Voucher { ..before[i], expires_on: after[i].expires_on, is_extended: true }
+        and before[i].expires_on < after[i].expires_on <= before[i].expires_on + 12
     }
   }
 }
@@ -44,9 +45,15 @@ pub spec fn only_flew(before: [Voucher], after: [Voucher], week: Week) -> Bool {
 }
 
 // Nothing has changed, except that those at these places have been bought back.
-pub spec fn bought_back_just(before: [Voucher], after: [Voucher], places: [Size], week: Week) -> Bool {
+pub spec fn bought_back_just(
+  before: [Voucher],
+  after: [Voucher],
+  places: [Size],
+  week: Week,
+) -> Bool {
   after.size == before.size and every i in 0..before.size {
-    after[i] == if places.has(i) { Voucher { ..before[i], status: :bought_back(week) } } else { before[i] }
+    after[i]
+      == if places.has(i) { Voucher { ..before[i], status: :bought_back(week) } } else { before[i] }
   }
 }
 

@@ -77,6 +77,9 @@ pub fn look_ahead(company: Game) -> Outlook {
   // No seat is counted on for someone who has no free weekend left.
   claim result.stranded == company.book.waiting().count(it => not it.is_good_from(company.week))
   claim result.at_risk >= result.stranded
+  claim every place in result.unseated {
+    place < company.book.vouchers.size and company.book.vouchers[place].status is :waiting
+  }
 
   (monthly_seats, waiting) = (seat_parts_by_month(company), company.book.waiting())
   var queue =

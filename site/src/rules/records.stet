@@ -103,9 +103,22 @@ pub spec fn ends_before(book: [Voucher], turn: Int) -> Bool {
   }
 }
 
+// The only difference is a later expiry for some whose last weekend hadn't been flown by this turn.
+spec fn extends_from(before: [Voucher], after: [Voucher], turn: Int) -> Bool {
+  after.size == before.size and every i in 0..before.size {
+    after[i] == Voucher {
+      ..before[i],
+      expires_on: after[i].expires_on,
+      is_extended: after[i].is_extended,
+    }
+      and (after[i].expires_on == before[i].expires_on
+        or (after[i].expires_on > before[i].expires_on and last_turn(before[i].expires_on) >= turn))
+  }
+}
+
 // Every difference between the books dates from this turn or later.
 pub spec fn changes_from(before: [Voucher], after: [Voucher], turn: Int) -> Bool {
-  keeps_its_word(before, after)
+  (keeps_its_word(before, after) or extends_from(before, after, turn))
     and (every i in 0..before.size {
       if before[i].status is :waiting { was_waiting_at(after[i], turn) }
     })

@@ -8,11 +8,7 @@ pub const extension_fee = 20
 pub data Quote { count: Size, cost: Int }
 
 // It's all of them or none.
-pub fn Quote.can_be_taken(self, cash: Int) -> Bool {
-  claim result == (@count > 0 and @cost <= cash)
-
-  @count > 0 and @cost <= cash
-}
+pub fn Quote.can_be_taken(self, cash: Int) -> Bool { @count > 0 and @cost <= cash }
 
 pub fn extension_quote(company: Game) -> Quote {
   claim result.count == company.book.vouchers.count(it => it.can_be_extended(company.week))

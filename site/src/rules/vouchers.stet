@@ -94,14 +94,15 @@ pub fn Voucher.extended(self) -> Voucher {
   claim result
     == Voucher { ..self, expires_on: min(@expires_on + 12, closing_week), is_extended: true }
 
-  Voucher { ..self, expires_on: min(@expires_on + extension_weeks, closing_week), is_extended: true }
+  expires_on = min(@expires_on + extension_weeks, closing_week)
+  Voucher { ..copy self, expires_on, is_extended: true }
 }
 
 pub fn Voucher.can_be_extended(self, week: Week) -> Bool {
-  spec gains_a_weekend =
-    any later in @expires_on + 1..=min(@expires_on + 12, closing_week) {
-      later > @sold_on and @free.has(weekend_of(later))
-    }
+  spec gains_a_weekend = any later in @expires_on + 1..=min(@expires_on + 12, closing_week) {
+    later > @sold_on and @free.has(weekend_of(later))
+  }
+
   claim result == (@is_due_soon(week) and not @is_extended and gains_a_weekend)
 
   @is_due_soon(week) and not @is_extended and @extended().has_weekend_left(@expires_on + 1)

@@ -35,7 +35,9 @@ pub view VoucherBook() {
     column("price", "Paid", also_shows: ["price_text"]),
     column("sold_on", "Sold", searchable: false),
     column("expires_on", "Expires", cell_class: "wrap", searchable: false),
-    column("status", "Status", filter: true, cell_class: "wrap", also_shows: ["detail", "extension"]),
+    column("status", "Status", filter: true, cell_class: "wrap", also_shows: [
+      "detail", "extension",
+    ]),
   ]
   live table =
     data_table.table(rows(session.company.book.vouchers), row => "{row.number}", @columns)
