@@ -187,6 +187,11 @@ pub fn Game.play(edit self, move: Move) {
   // The shop sells to every buyer who has a weekend to fly, just as they asked, and to nobody else.
   claim if is_weekend { @sold_to_all_who_can_come(old self) }
 
+  // Straight after a buy-back, the estimate seats in full everyone waiting who isn't due soon.
+  claim if move is :buy_back and old @allows(move) and look_ahead(self) returns now {
+    remedies.seats_all_who_can_wait(self, now)
+  }
+
   // Any other move that's allowed does just what it says, and only a remedy touches the vouchers.
   claim if move is not :fly and old @allows(move) { @follows_from(old self, move) }
 
@@ -229,6 +234,7 @@ fn Game.extend(edit self) {
 
 fn Game.buy_back(edit self) {
   proved require @allows(:buy_back)
+  claim if look_ahead(self) returns now { remedies.seats_all_who_can_wait(self, now) }
 
   ahead = look_ahead(self)
   (places, cost) = (places_to_buy_back(self, ahead), buy_back_quote(self, ahead).cost)
@@ -241,6 +247,7 @@ fn Game.buy_back(edit self) {
   )
   @cash -= cost
   @remedy_costs += cost
+  proof remedies.buying_back_is_enough(old self, ahead, self)
 }
 
 spec fn Game.follows_from(self, before: Game, move: Move) -> Bool {

@@ -2,6 +2,7 @@
 import ./balloons { Balloon }
 import ./dates { Month, Week, Weekend, closing_week, month_of, weekend_of }
 import ./game { Game }
+import ./shortfall { Supply, falls_short, unseated_parts, wanted_ahead }
 import ./vouchers { Voucher }
 import ./weather { Celsius, Spell, climate }
 
@@ -77,20 +78,38 @@ pub fn look_ahead(company: Game) -> Outlook {
   // No seat is counted on for someone who has no free weekend left.
   claim result.stranded == company.book.waiting().count(it => not it.is_good_from(company.week))
   claim result.at_risk >= result.stranded
-  claim every place in result.unseated {
-    place < company.book.vouchers.size and company.book.vouchers[place].status is :waiting
+
+  // Each weekend's seats go in the order of the queue to those who can come, and the rest are
+  // named.
+  spec book = company.book.vouchers
+  spec supply = Supply { first_week: company.week, seats: seat_parts_by_month(company) }
+  claim every place in 0..book.size {
+    result.unseated.has(place) == falls_short(book, supply, place)
   }
+
+  claim every place in result.unseated { place < book.size }
+  claim every i in 1..result.unseated.size { result.unseated[i - 1] < result.unseated[i] }
 
   (monthly_seats, waiting) = (seat_parts_by_month(company), company.book.waiting())
   var queue =
     waiting.map(it => Batch { parts: parts_per_seat, free: it.free, expires_on: it.expires_on })
   var backlog = List<Int>(), seats = 0
-  for week in company.week..=closing_week {
+  for week in company.week..closing_week + 1 {
     invariant queue.size >= waiting.size
     invariant every i, voucher in waiting {
       queue[i].free == voucher.free
         and queue[i].expires_on == voucher.expires_on
         and (voucher.is_good_from(company.week) or queue[i].parts == parts_per_seat)
+    }
+
+    invariant every i in 0..waiting.size {
+      queue[i].parts == unseated_parts(waiting, supply, week, i)
+    }
+
+    prove every i in 0..waiting.size {
+      parts_wanted(queue[..i], week) == wanted_ahead(waiting, supply, week, i)
+    } by {
+      queue_wants_as_the_book_does(waiting, queue, supply, week, i)
     }
 
     weekend_seats = monthly_seats[Int(month_of(week))]
@@ -108,6 +127,14 @@ pub fn look_ahead(company: Game) -> Outlook {
   }
 
   proof stranded_stay_whole(waiting, queue[..waiting.size], company.week)
+  prove every place in 0..book.size {
+    if book[place].is_waiting() {
+      falls_short(book, supply, place)
+        == (queue[book[..place].count(it => it.is_waiting())].parts > 0)
+    }
+  } by {
+    shortfall.only_the_waiting_count(book, supply, closing_week + 1, place)
+  }
 
   // Every voucher has expired by now, so all that hasn't flown is refunded.
   Outlook {
@@ -126,8 +153,17 @@ fn serve(edit queue: [Batch], week: Week, seat_parts: Size) {
       and (before.can_come(week) or queue[i].parts == before.parts)
   }
 
+  claim every i, before in old queue {
+    if before.can_come(week) {
+      queue[i].parts
+        == max(0, before.parts - max(0, seat_parts - parts_wanted((old queue)[..i], week)))
+    }
+  }
+
   var left = seat_parts
-  for edit batch in queue {
+  for at, edit batch in queue {
+    invariant left == max(0, seat_parts - parts_wanted((old queue)[..at], week))
+
     if left == 0 { break }
     if batch.parts == 0 or not batch.can_come(week) { continue }
     taken = min(batch.parts, left)
@@ -136,10 +172,46 @@ fn serve(edit queue: [Batch], week: Week, seat_parts: Size) {
   }
 }
 
+spec fn parts_wanted(queue: [Batch], week: Week) -> Int {
+  queue.sum(it => if it.can_come(week) { it.parts } else { 0 })
+}
+
+proof fn queue_wants_as_the_book_does(
+  waiting: [Voucher],
+  queue: [Batch],
+  supply: Supply,
+  week: Week,
+  place: Size,
+) {
+  require place <= waiting.size <= queue.size
+  require every i, voucher in waiting {
+    voucher.is_waiting()
+      and (queue[i].free, queue[i].expires_on) == (voucher.free, voucher.expires_on)
+      and queue[i].parts == unseated_parts(waiting, supply, week, i)
+  }
+
+  claim parts_wanted(queue[..place], week) == wanted_ahead(waiting, supply, week, place)
+
+  if place > 0 {
+    queue_wants_as_the_book_does(waiting, queue, supply, week, place - 1)
+  }
+}
+
 // `queue` has a batch for each of the book's waiting vouchers.
 fn places_left_over(book: [Voucher], queue: [Batch]) -> List<Size> {
+  claim every place in 0..book.size {
+    ahead_of_it = book[..place].count(it => it.is_waiting())
+    result.has(place)
+      == (book[place].is_waiting() and ahead_of_it < queue.size and queue[ahead_of_it].parts > 0)
+  }
+
+  claim every place in result { place < book.size }
+  claim every i in 1..result.size { result[i - 1] < result[i] }
+
   var places = List<Size>(), ahead = 0
   for place, voucher in book {
+    invariant ahead == book[..place].count(it => it.is_waiting())
+
     if not voucher.is_waiting() { continue }
     if queue[ahead].parts > 0 { places.push(place) }
     ahead += 1

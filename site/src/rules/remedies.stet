@@ -1,6 +1,9 @@
 // What can be done about a promise before it's broken, and what that would cost.
+import ./dates { closing_week }
 import ./game { Game }
-import ./outlook { Outlook }
+import ./ledger { bought_back_just }
+import ./outlook { Outlook, look_ahead, seat_parts_by_month }
+import ./shortfall { Supply, falls_short }
 
 pub const extension_fee = 20
 
@@ -28,4 +31,49 @@ pub fn buy_back_quote(company: Game, ahead: Outlook) -> Quote {
   places = places_to_buy_back(company, ahead)
   cost = places.sum(place => company.book.vouchers[place].buy_back_cost(company.week))
   Quote { count: places.size, cost }
+}
+
+// Everyone whom the estimate can't seat in full is due soon.
+pub spec fn seats_all_who_can_wait(company: Game, ahead: Outlook) -> Bool {
+  every place in ahead.unseated { company.book.vouchers[place].expires_on <= company.week + 3 }
+}
+
+pub proof fn buying_back_is_enough(before: Game, ahead: Outlook, after: Game) {
+  require identical(
+    (after.herd, after.pilots, after.week),
+    (before.herd, before.pilots, before.week),
+  )
+  require look_ahead(before) returns _
+    and identical(look_ahead(before), ahead)
+    and ahead.at_risk > 0
+  require seat_parts_by_month(before) returns _
+  require bought_back_just(
+    before.book.vouchers,
+    after.book.vouchers,
+    places_to_buy_back(before, ahead),
+    before.week,
+  )
+  claim if look_ahead(after) returns now { seats_all_who_can_wait(after, now) }
+
+  spec supply = Supply { first_week: before.week, seats: seat_parts_by_month(before) }
+  prove seat_parts_by_month(after) returns _ and identical(seat_parts_by_month(after), supply.seats)
+  prove every place in 0..after.book.vouchers.size {
+    if falls_short(after.book.vouchers, supply, place) {
+      falls_short(before.book.vouchers, supply, place)
+    }
+  } by {
+    shortfall.leaving_harms_nobody(
+      before.book.vouchers,
+      after.book.vouchers,
+      supply,
+      closing_week + 1,
+      place,
+    )
+  }
+
+  if look_ahead(after) returns now {
+    prove every place in now.unseated { falls_short(after.book.vouchers, supply, place) }
+    prove every place in now.unseated { ahead.unseated.has(place) }
+    prove every place in now.unseated { not places_to_buy_back(before, ahead).has(place) }
+  }
 }

@@ -1,0 +1,101 @@
+// How much of each waiting voucher the estimate seats. None of this is run. It's the words of the
+// outlook's claims, and the lemmas about them.
+import ./dates { Week, closing_week, month_of, weekend_of }
+import ./outlook { parts_per_seat }
+import ./vouchers { Voucher }
+
+// The estimate begins in `first_week`, and `seats` has a weekend's likely seats for each month.
+pub spec data Supply { first_week: Week, seats: List<Size> } where seats.size == 12
+
+pub spec fn wants_seat(voucher: Voucher, week: Week) -> Bool {
+  voucher.status is :waiting and week <= voucher.expires_on and voucher.free.has(weekend_of(week))
+}
+
+// The parts of this passenger that have no seat yet, as `week` begins. Each weekend that they can
+// come, they get what's left by those ahead of them.
+pub spec fn unseated_parts(book: [Voucher], supply: Supply, week: Week, place: Size) -> Int {
+  claim result >= 0
+  decreases week + place
+
+  if week <= supply.first_week or place >= book.size { return parts_per_seat }
+  before = unseated_parts(book, supply, week - 1, place)
+  if not wants_seat(book[place], week - 1) { return before }
+  seats = supply.seats[Int(month_of(week - 1))]
+  max(0, before - max(0, seats - wanted_ahead(book, supply, week - 1, place)))
+}
+
+// The parts of a seat that those ahead of `place` would like in this week.
+pub spec fn wanted_ahead(book: [Voucher], supply: Supply, week: Week, place: Size) -> Int {
+  claim result >= 0
+  decreases week + place
+
+  if place == 0 or place > book.size { return 0 }
+  wanted = if wants_seat(book[place - 1], week) {
+    unseated_parts(book, supply, week, place - 1)
+  } else {
+    0
+  }
+
+  wanted_ahead(book, supply, week, place - 1) + wanted
+}
+
+// The voucher is waiting, and some of it still has no seat after closing.
+pub spec fn falls_short(book: [Voucher], supply: Supply, place: Size) -> Bool {
+  book[place].status is :waiting and unseated_parts(book, supply, closing_week + 1, place) > 0
+}
+
+// When some leave the queue, nobody who stays in it is any worse off.
+pub proof fn leaving_harms_nobody(
+  before: [Voucher],
+  after: [Voucher],
+  supply: Supply,
+  week: Week,
+  place: Size,
+) {
+  require after.size == before.size, place < after.size
+  require every i in 0..after.size { after[i] == before[i] or after[i].status is not :waiting }
+  claim wanted_ahead(after, supply, week, place) <= wanted_ahead(before, supply, week, place)
+  claim if after[place].status is :waiting {
+    unseated_parts(after, supply, week, place) <= unseated_parts(before, supply, week, place)
+  }
+
+  decreases week + place
+
+  if week > 0 { leaving_harms_nobody(before, after, supply, week - 1, place) }
+  if place > 0 { leaving_harms_nobody(before, after, supply, week, place - 1) }
+}
+
+// Those who aren't waiting can be left out of the book.
+pub proof fn only_the_waiting_count(book: [Voucher], supply: Supply, week: Week, place: Size) {
+  require place < book.size
+
+  spec queue = book.filter(it => it.is_waiting())
+  spec ahead = book[..place].count(it => it.is_waiting())
+  claim wanted_ahead(book, supply, week, place) == wanted_ahead(queue, supply, week, ahead)
+  claim if book[place].is_waiting() {
+    ahead < queue.size
+      and unseated_parts(book, supply, week, place) == unseated_parts(queue, supply, week, ahead)
+  }
+
+  decreases week + place
+
+  prove if book[place].is_waiting() { ahead < queue.size and queue[ahead] == book[place] } by {
+    place_in_queue(book, place)
+  }
+
+  if place > 0 { place_in_queue(book, place - 1) }
+  if week > 0 { only_the_waiting_count(book, supply, week - 1, place) }
+  if place > 0 { only_the_waiting_count(book, supply, week, place - 1) }
+}
+
+proof fn place_in_queue(book: [Voucher], place: Size) {
+  require place < book.size
+
+  spec queue = book.filter(it => it.is_waiting())
+  spec ahead = book[..place].count(it => it.is_waiting())
+  claim book[..place + 1].count(it => it.is_waiting())
+    == ahead + if book[place].is_waiting() { 1 } else { 0 }
+  claim if book[place].is_waiting() { ahead < queue.size and identical(queue[ahead], book[place]) }
+
+  filter_join(book[..place], book[place..], it => it.is_waiting())
+}
