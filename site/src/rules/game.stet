@@ -187,6 +187,12 @@ pub fn Game.play(edit self, move: Move) {
   // The shop sells to every buyer who has a weekend to fly, just as they asked, and to nobody else.
   claim if is_weekend { @sold_to_all_who_can_come(old self) }
 
+  // Each voucher that a remedy changes is paid for once, and no other is.
+  claim if move is :extend | :buy_back {
+    old @cash - @cash
+      == ledger.spent_on_remedies(@book.vouchers) - ledger.spent_on_remedies(old @book.vouchers)
+  }
+
   // Straight after a buy-back, the estimate seats in full everyone waiting who isn't due soon.
   claim if move is :buy_back and old @allows(move) and look_ahead(self) returns now {
     remedies.seats_all_who_can_wait(self, now)

@@ -57,6 +57,13 @@ pub spec fn bought_back_just(
   }
 }
 
+// The places go up, so none is there twice.
+pub spec fn is_in_order(places: [Size]) -> Bool {
+  every later in 0..places.size {
+    every earlier in 0..later { places[earlier] < places[later] }
+  }
+}
+
 pub fn Ledger.new() -> Ledger { Ledger { vouchers: [] } }
 
 pub fn Ledger.sell(edit self, voucher: Voucher) {
@@ -148,6 +155,8 @@ pub fn Ledger.extend(edit self, today: Week) {
   claim @vouchers
     == old @vouchers.map(it => if it.can_be_extended(today) { it.extended() } else { it })
   claim only_extended(old @vouchers, @vouchers, today)
+  claim spent_on_remedies(@vouchers)
+    == spent_on_remedies(old @vouchers) + 20 * old @vouchers.count(it => it.can_be_extended(today))
 
   for edit voucher in @vouchers {
     if voucher.can_be_extended(today) { voucher = voucher.extended() }
@@ -156,9 +165,27 @@ pub fn Ledger.extend(edit self, today: Week) {
 
 pub fn Ledger.buy_back(edit self, places: [Size], today: Week) {
   proved require every place in places { place < @vouchers.size and @vouchers[place].is_waiting() }
-  claim bought_back_just(old @vouchers, @vouchers, places, today)
+  proved require is_in_order(places)
+  spec before = old @vouchers
+  claim bought_back_just(before, @vouchers, places, today)
+  claim spent_on_remedies(@vouchers)
+    == spent_on_remedies(before) + places.sum(place => before[place].due_if_bought_back(today))
 
-  for place in places { @vouchers[place].status = :bought_back(today) }
+  for done, place in places {
+    invariant every i in done..places.size { @vouchers[places[i]].status is :waiting }
+    invariant spent_on_remedies(@vouchers)
+      == spent_on_remedies(before) + places[..done].sum(it => before[it].due_if_bought_back(today))
+
+    @vouchers[place].status = :bought_back(today)
+  }
+}
+
+// What the book's extensions and buy-backs have cost, going by the vouchers alone.
+pub spec fn spent_on_remedies(book: [Voucher]) -> Int {
+  book.sum(it => {
+    refund = if it.status is :bought_back(week) { it.due_if_bought_back(week) } else { 0 }
+    refund + if it.is_extended { 20 } else { 0 }
+  })
 }
 
 pub fn Ledger.waiting(self) -> List<Voucher> { @vouchers.filter(it => it.is_waiting()) }

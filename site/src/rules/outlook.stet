@@ -2,6 +2,7 @@
 import ./balloons { Balloon }
 import ./dates { Month, Week, Weekend, closing_week, month_of, weekend_of }
 import ./game { Game }
+import ./ledger { is_in_order }
 import ./shortfall { Supply, falls_short, unseated_parts, wanted_ahead }
 import ./vouchers { Voucher }
 import ./weather { Celsius, Spell, climate }
@@ -88,7 +89,8 @@ pub fn look_ahead(company: Game) -> Outlook {
   }
 
   claim every place in result.unseated { place < book.size }
-  claim every i in 1..result.unseated.size { result.unseated[i - 1] < result.unseated[i] }
+  claim is_in_order(result.unseated)
+  claim seat_parts_by_month(company) returns _
 
   (monthly_seats, waiting) = (seat_parts_by_month(company), company.book.waiting())
   var queue =
@@ -206,7 +208,7 @@ fn places_left_over(book: [Voucher], queue: [Batch]) -> List<Size> {
   }
 
   claim every place in result { place < book.size }
-  claim every i in 1..result.size { result[i - 1] < result[i] }
+  claim is_in_order(result)
 
   var places = List<Size>(), ahead = 0
   for place, voucher in book {

@@ -1,7 +1,7 @@
 // What can be done about a promise before it's broken, and what that would cost.
 import ./dates { closing_week }
 import ./game { Game }
-import ./ledger { bought_back_just }
+import ./ledger { bought_back_just, is_in_order }
 import ./outlook { Outlook, look_ahead, seat_parts_by_month }
 import ./shortfall { Supply, falls_short }
 
@@ -23,11 +23,23 @@ pub fn extension_quote(company: Game) -> Quote {
 
 // The gauge is red when anyone is at risk. `ahead` is the company's own outlook.
 pub fn places_to_buy_back(company: Game, ahead: Outlook) -> List<Size> {
+  claim every place, voucher in company.book.vouchers {
+    is_due_soon = voucher.status is :waiting and voucher.expires_on <= company.week + 3
+    result.has(place) == (ahead.at_risk > 0 and ahead.unseated.has(place) and not is_due_soon)
+  }
+
+  claim if is_in_order(ahead.unseated) { is_in_order(result) }
+
   if ahead.at_risk <= 0 { return [] }
   ahead.unseated.filter(place => not company.book.vouchers[place].is_due_soon(company.week))
 }
 
 pub fn buy_back_quote(company: Game, ahead: Outlook) -> Quote {
+  spec chosen = places_to_buy_back(company, ahead)
+  claim result.count == chosen.size
+  claim result.cost
+    == chosen.sum(place => company.book.vouchers[place].due_if_bought_back(company.week))
+
   places = places_to_buy_back(company, ahead)
   cost = places.sum(place => company.book.vouchers[place].buy_back_cost(company.week))
   Quote { count: places.size, cost }

@@ -38,9 +38,13 @@ pub fn Voucher.refund(self) -> Int {
   @price + apology_per_week * (@expires_on - @sold_on)
 }
 
-// `week` is the coming weekend's.
+// A buy-back pays the apology up to the coming weekend, which is in `week`, and a premium.
+pub spec fn Voucher.due_if_bought_back(self, week: Week) -> Int {
+  @price + 3 * (week - @sold_on) + 100
+}
+
 pub fn Voucher.buy_back_cost(self, week: Week) -> Int {
-  claim result == @price + 3 * (week - @sold_on) + 100
+  claim result == @due_if_bought_back(week)
 
   @price + apology_per_week * (week - @sold_on) + buy_back_premium
 }
