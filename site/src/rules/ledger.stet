@@ -171,13 +171,7 @@ pub fn Ledger.buy_back(edit self, places: [Size], today: Week) {
   claim spent_on_remedies(@vouchers)
     == spent_on_remedies(before) + places.sum(place => before[place].due_if_bought_back(today))
 
-  for done, place in places {
-    invariant every i in done..places.size { @vouchers[places[i]].status is :waiting }
-    invariant spent_on_remedies(@vouchers)
-      == spent_on_remedies(before) + places[..done].sum(it => before[it].due_if_bought_back(today))
-
-    @vouchers[place].status = :bought_back(today)
-  }
+  for place in places { @vouchers[place].status = :bought_back(today) }
 }
 
 // What the book's extensions and buy-backs have cost, going by the vouchers alone.

@@ -68,7 +68,6 @@ pub proof fn buying_back_is_enough(before: Game, ahead: Outlook, after: Game) {
   claim if look_ahead(after) returns now { seats_all_who_can_wait(after, now) }
 
   spec supply = Supply { first_week: before.week, seats: seat_parts_by_month(before) }
-  prove seat_parts_by_month(after) returns _ and identical(seat_parts_by_month(after), supply.seats)
   prove every place in 0..after.book.vouchers.size {
     if falls_short(after.book.vouchers, supply, place) {
       falls_short(before.book.vouchers, supply, place)
@@ -81,11 +80,5 @@ pub proof fn buying_back_is_enough(before: Game, ahead: Outlook, after: Game) {
       closing_week + 1,
       place,
     )
-  }
-
-  if look_ahead(after) returns now {
-    prove every place in now.unseated { falls_short(after.book.vouchers, supply, place) }
-    prove every place in now.unseated { ahead.unseated.has(place) }
-    prove every place in now.unseated { not places_to_buy_back(before, ahead).has(place) }
   }
 }

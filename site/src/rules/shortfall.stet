@@ -96,6 +96,4 @@ proof fn place_in_queue(book: [Voucher], place: Size) {
   claim book[..place + 1].count(it => it.is_waiting())
     == ahead + if book[place].is_waiting() { 1 } else { 0 }
   claim if book[place].is_waiting() { ahead < queue.size and identical(queue[ahead], book[place]) }
-
-  filter_join(book[..place], book[place..], it => it.is_waiting())
 }
