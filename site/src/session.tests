@@ -97,6 +97,16 @@ test "whatever is pressed in a tab that's behind, it takes up the saved game and
   expect_to_be_playing(tab, newer)
 }
 
+test "a remedy that's pressed in a tab that's behind is dropped, as its cost may have changed" {
+  oversold = [Move.set_offer(Offer { validity: :season })] + weekends(23)
+  tab = open_game(oversold)
+  newer = Journal { seed: 1, moves: oversold + [Move.fly] }
+  tab.store(:local, "weather-permitting", json.encode(newer), is_heard: false)
+  presses: List<List<Text>> = [["Extend 11 for £220"], ["Buy back 20 for £6,132", "Buy back"]]
+  for label in each(presses) { tab.click(label) }
+  expect_to_be_playing(tab, newer)
+}
+
 test "an old game's ending can't start again over a game in progress" {
   tab = open_game([:buy(:duck), :hire, :set_offer(Offer { is_on_sale: false })] + weekends(9))
   newer = Journal { seed: 2, moves: weekends(3) }
