@@ -3,7 +3,7 @@ import random
 import ./balloons { Balloon, is_in_launch_order }
 import ./dates { Week, closing_week, opening_week }
 import ./flights { fly_weekend, gas_burnt }
-import ./ledger { Ledger, bought_back_just, keeps_its_word, only_extended }
+import ./ledger { Ledger, bought_back_just, buys_none_back, keeps_its_word, only_extended }
 import ./outlook { look_ahead }
 import ./records
 import ./remedies { buy_back_quote, extension_quote, places_to_buy_back }
@@ -187,6 +187,10 @@ pub fn Game.play(edit self, move: Move) {
   // The shop sells to every buyer who has a weekend to fly, just as they asked, and to nobody else.
   claim if is_weekend { @sold_to_all_who_can_come(old self) }
 
+  // No other move extends a voucher or buys one back.
+  claim if move is not :extend { keeps_its_word(old @book.vouchers, @book.vouchers) }
+  claim if move is not :buy_back { buys_none_back(old @book.vouchers, @book.vouchers) }
+
   // Each voucher that a remedy changes is paid for once, and no other is.
   claim if move is :extend | :buy_back {
     old @cash - @cash
@@ -331,6 +335,8 @@ fn join_herd(edit herd: List<Balloon>, balloon: Balloon) {
 fn Game.run_week(edit self) {
   claim @accounts_for_week(old self)
   claim @sold_to_all_who_can_come(old self)
+  claim keeps_its_word(old @book.vouchers, @book.vouchers)
+  claim buys_none_back(old @book.vouchers, @book.vouchers)
 
   (week, orders, overhead, auction_value) = (@week, @orders(), @weekly_overhead(), @herd_value())
   logs = fly_weekend(edit @book, @herd, @pilots, @almanac[week].mornings)

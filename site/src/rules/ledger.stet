@@ -57,6 +57,14 @@ pub spec fn bought_back_just(
   }
 }
 
+pub spec fn buys_none_back(before: [Voucher], after: [Voucher]) -> Bool {
+  every i in 0..after.size {
+    if after[i].status is :bought_back(_) {
+      i < before.size and after[i].status == before[i].status
+    }
+  }
+}
+
 // The places go up, so none is there twice.
 pub spec fn is_in_order(places: [Size]) -> Bool {
   every later in 0..places.size {

@@ -71,6 +71,7 @@ pub fn Offer.share_who_can_come(self, week: Week) -> F64 {
 // The voucher was sold in this week, on this offer's terms, to someone who's sometimes free.
 pub spec fn Offer.is_source_of(self, voucher: Voucher, week: Week) -> Bool {
   voucher.status is :waiting
+    and not voucher.is_extended
     and voucher.price == @price
     and voucher.sold_on == week
     and voucher.expires_on == min(week + 4 * @validity.months, closing_week)
