@@ -32,7 +32,8 @@ pub view Help(children: view(), on.close) {
       <p>
         <b>"Extend the vouchers that are due soon, "</b>
         "which expire on one of the next four weekends. For {money(extension_fee)} each, they get "
-        "{extension_weeks} more weekends, but never past closing, and keep their place in the queue. "
+        "{extension_weeks} more weekends, but never past closing. They keep their place in the "
+        "queue, and the apology runs to the new date. "
         "A voucher is only extended once, and only if it gains a weekend that its holder has free."
       </p>
       <p>
@@ -40,7 +41,8 @@ pub view Help(children: view(), on.close) {
         "That refunds everyone who isn't due soon, and whom average weather can't seat in full. "
         "Each costs their price, {money(apology_per_week)} for each week of waiting and "
         "{money(buy_back_premium)}, and writes no review. Either remedy is for all of them or none, "
-        "and takes cash that you have. Run pauses when a weekend turns the gauge red."
+        "needs the cash now, and goes in the next weekend's accounts. Run pauses when a weekend "
+        "turns the gauge red."
       </p>
       <p>
         <b>"Broken promises cost you rank. "</b>
