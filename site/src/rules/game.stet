@@ -275,11 +275,7 @@ spec fn Game.follows_from(self, before: Game, move: Move) -> Bool {
   }
 
   has_right_book = match move {
-    :extend => @book.vouchers == before.book.vouchers.map(it => if it.can_be_extended(before.week) {
-      it.extended()
-    } else {
-      it
-    })
+    :extend => ledger.extended_all_it_could(before.book.vouchers, @book.vouchers, before.week)
     :buy_back => {
       places = places_to_buy_back(before, look_ahead(before))
       bought_back_just(before.book.vouchers, @book.vouchers, places, before.week)

@@ -32,6 +32,10 @@ pub spec fn only_extended(before: [Voucher], after: [Voucher], week: Week) -> Bo
   }
 }
 
+pub spec fn extended_all_it_could(before: [Voucher], after: [Voucher], week: Week) -> Bool {
+  after == before.map(it => if it.can_be_extended(week) { it.extended() } else { it })
+}
+
 // Nothing has changed, except that some who were available in this week have flown in it.
 pub spec fn only_flew(before: [Voucher], after: [Voucher], week: Week) -> Bool {
   after.size == before.size and every i in 0..before.size {
@@ -160,8 +164,7 @@ pub fn Ledger.refund_total(self, places: [Size]) -> Int {
 }
 
 pub fn Ledger.extend(edit self, today: Week) {
-  claim @vouchers
-    == old @vouchers.map(it => if it.can_be_extended(today) { it.extended() } else { it })
+  claim extended_all_it_could(old @vouchers, @vouchers, today)
   claim only_extended(old @vouchers, @vouchers, today)
   claim spent_on_remedies(@vouchers)
     == spent_on_remedies(old @vouchers) + 20 * old @vouchers.count(it => it.can_be_extended(today))

@@ -80,8 +80,7 @@ pub fn look_ahead(company: Game) -> Outlook {
   claim result.stranded == company.book.waiting().count(it => not it.is_good_from(company.week))
   claim result.at_risk >= result.stranded
 
-  // Each weekend's seats go in the order of the queue to those who can come, and the rest are
-  // named.
+  // Each weekend's seats go down the queue to those who can come, and all left short are named.
   spec book = company.book.vouchers
   spec supply = Supply { first_week: company.week, seats: seat_parts_by_month(company) }
   claim every place in 0..book.size {
