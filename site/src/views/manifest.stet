@@ -25,6 +25,7 @@ pub view Manifest() {
 view Flight(outing: Outing, morning: Morning) {
   vouchers = session.company.book.vouchers
   lift = outing.balloon.lift(morning.temperature)
+  load = outing.passengers.sum(place => vouchers[place].weight)
 
   <article>
     <header>
@@ -32,7 +33,7 @@ view Flight(outing: Outing, morning: Morning) {
       <b>{outing.balloon.title}</b>
       <span class="verdict">
         match outing.outcome {
-          :flew => "{outing.passengers.sum(place => vouchers[place].weight)} of {lift} kg"
+          :flew => "{load.with_commas()} of {lift.with_commas()} kg"
           :wind => "{morning.wind} kn is over its limit of {outing.balloon.wind_limit}"
           :rain | :no_pilot | :no_passengers => "{outing.outcome.title}"
         }

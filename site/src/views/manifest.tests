@@ -44,3 +44,11 @@ test "a whole herd's flights show just those whom the voucher book has flying in
 
   expect (tab.count(css(".aloft")), tab.count(css(".passenger"))) == (15, heads)
 }
+
+test "the news and the flights give their thousands commas" {
+  tab = open_game(growing_herd() + weekends(50))
+  tab.click("Flights")
+  expect tab.texts(css(".saturday .verdict"))[0] == "989 of 1,008 kg"
+  for _ in 0..14 { tab.click("Earlier weekend") }
+  expect tab.has_text(css(".weekend header p"), " · 1,073 waiting · ")
+}

@@ -43,8 +43,9 @@ view Heading(report: Report) {
     </button>
     <h2>{long_date(report.week)}</h2>
     <p class.danger={report.refunded > 0}>
-      "{report.sold} sold · {report.flown()} flown · {report.refunded} refunded · "
-      "{report.waiting} waiting · {words.gain(report.cash_flow())}"
+      "{report.sold.with_commas()} sold · {report.flown().with_commas()} flown · "
+      "{report.refunded.with_commas()} refunded · {report.waiting.with_commas()} waiting · "
+      {words.gain(report.cash_flow())}
     </p>
   </header>
 }
