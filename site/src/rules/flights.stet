@@ -5,6 +5,7 @@ import ./records {
   changes_from, ends_before, first_turn, is_log_right, is_right, turn_after, turn_of,
 }
 import ./seating
+import ./vouchers { Voucher }
 import ./weather { Morning, is_weekend }
 
 pub table Outcome | title: Str {
@@ -17,6 +18,10 @@ pub table Outcome | title: Str {
 
 // `passengers` are places in the ledger.
 pub data Outing { key balloon: Balloon, outcome: Outcome, passengers: List<Size> = [] }
+
+pub fn Outing.passenger_weight(self, book: [Voucher]) -> Int {
+  @passengers.sum(place => book[place].weight)
+}
 
 pub type FlightLog { pub readonly morning: Morning, pub readonly outings: List<Outing> }
   claim every outing in @outings {

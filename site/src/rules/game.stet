@@ -1,12 +1,13 @@
 // The company, and the moves that the player can make with it.
 import random
 import ./balloons { Balloon, is_in_launch_order }
-import ./dates { Week, closing_week, opening_week }
+import ./dates { Week, closing_week, opening_week, year_of }
 import ./flights { fly_weekend, gas_burnt }
 import ./ledger { Ledger, bought_back_just, buys_none_back, keeps_its_word, only_extended }
 import ./outlook { look_ahead }
 import ./records
 import ./remedies { buy_back_quote, extension_quote, places_to_buy_back }
+import ./reporter { find_ride }
 import ./reports { Report }
 import ./reviews { opening_rating, rating_after, review }
 import ./shop { Offer }
@@ -30,11 +31,13 @@ pub type Move =
   | fly
   | extend
   | buy_back
+  | invite_reporter
 
 pub type Stage = trading | retired | bust
 
 // `week` is the one that's about to be played, and `remedy_costs` is what has been spent on
-// extensions and buy-backs since the last one.
+// extensions and buy-backs since the last one. `invited_years` has the year of each invitation to
+// the reporter, and `is_reporter_invited` says that the latest still stands.
 pub type Game {
   pub readonly seed: Int,
   pub readonly almanac: List<Weather>,
@@ -48,6 +51,8 @@ pub type Game {
   pub readonly pilots: Size = 1,
   pub readonly book: Ledger = Ledger(),
   pub readonly history: List<Report> = [],
+  pub readonly invited_years: List<Int> = [],
+  pub readonly is_reporter_invited: Bool = false,
 }
   claim every method {
     keeps_its_word((old self).book.vouchers, @book.vouchers)
@@ -134,6 +139,9 @@ pub fn Game.report(self, week: Int) -> read Report? {
   @history.get(week - opening_week)
 }
 
+// An invitation counts toward the year of the coming weekend.
+pub fn Game.has_invitation_left(self) -> Bool { not @invited_years.has(year_of(@week)) }
+
 pub fn Game.allows(self, move: Move) -> Bool {
   // A game never gets stuck, and one that's over stays over.
   claim if move is :fly | :set_offer(_) { result == (@stage is :trading) }
@@ -158,6 +166,7 @@ pub fn Game.allows(self, move: Move) -> Bool {
     :dismiss => @pilots > 0
     :extend => extension_quote(self).can_be_taken(@cash)
     :buy_back => buy_back_quote(self, look_ahead(self)).can_be_taken(@cash)
+    :invite_reporter => not @is_reporter_invited and @has_invitation_left()
   }
 }
 
@@ -224,6 +233,10 @@ pub fn Game.play(edit self, move: Move) {
     :fly => @run_week()
     :extend => @extend()
     :buy_back => @buy_back()
+    :invite_reporter => {
+      @invited_years.push(year_of(@week))
+      @is_reporter_invited = true
+    }
   }
 }
 
@@ -352,6 +365,9 @@ fn Game.run_week(edit self) {
     records.log_stays_right(log, after_flying, @book.vouchers, records.last_turn(week))
   }
 
+  reporter_ride = if @is_reporter_invited { find_ride(logs, @book.vouchers) } else { none }
+  if reporter_ride is not none { @is_reporter_invited = false }
+
   written = @book.vouchers.filter_map(it => review(it, week))
   @rating = rating_after(@rating, written)
 
@@ -363,6 +379,7 @@ fn Game.run_week(edit self) {
     week,
     herd: @herd,
     logs,
+    reporter_ride,
     reviews: written,
     sold,
     refunded: refunded.size,

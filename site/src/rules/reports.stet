@@ -2,6 +2,7 @@ import ./balloons { Balloon }
 import ./dates { Week }
 import ./flights { FlightLog }
 import ./ledger { paid_back_in, refunds_in }
+import ./reporter { Ride }
 import ./reviews { Review }
 import ./shop { Offer }
 import ./vouchers { Voucher }
@@ -12,6 +13,7 @@ pub data Report {
   key week: Week,
   herd: List<Balloon>,
   logs: List<FlightLog>,
+  reporter_ride: Ride?,
   reviews: List<Review>,
   sold: Int,
   refunded: Int,

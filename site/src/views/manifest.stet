@@ -25,7 +25,7 @@ pub view Manifest() {
 view Flight(outing: Outing, morning: Morning) {
   vouchers = session.company.book.vouchers
   lift = outing.balloon.lift(morning.temperature)
-  load = outing.passengers.sum(place => vouchers[place].weight)
+  load = outing.passenger_weight(vouchers)
 
   <article>
     <header>
