@@ -9,7 +9,7 @@ import ./records
 import ./remedies { buy_back_quote, extension_quote, places_to_buy_back }
 import ./reporter { find_ride }
 import ./reports { Report }
-import ./reviews { opening_rating, rating_after, review }
+import ./reviews { opening_rating, rating_after, review, reviews_per_story }
 import ./shop { Offer }
 import ./vouchers { Voucher }
 import ./weather { Weather }
@@ -365,10 +365,13 @@ fn Game.run_week(edit self) {
     records.log_stays_right(log, after_flying, @book.vouchers, records.last_turn(week))
   }
 
+  var written = @book.vouchers.filter_map(it => review(it, week))
   reporter_ride = if @is_reporter_invited { find_ride(logs, @book.vouchers) } else { none }
-  if reporter_ride is not none { @is_reporter_invited = false }
+  if reporter_ride is not none {
+    @is_reporter_invited = false
+    written.grow_by(reviews_per_story, :story)
+  }
 
-  written = @book.vouchers.filter_map(it => review(it, week))
   @rating = rating_after(@rating, written)
 
   takings = sold * @offer.price

@@ -43,3 +43,11 @@ test "an invitation that stands into a new year neither uses that year's, nor is
   expect company.is_reporter_invited and not company.allows(:invite_reporter)
   expect company.has_invitation_left()
 }
+
+test "the story counts as 40 five-star reviews, in the weekend of the ride alone" {
+  var company = opening_weekend([80], [:invite_reporter])
+  rating = (160.0 * 4.2 + 205.0) / 201.0
+  expect company.rating == rating
+  company.play(:fly)
+  expect company.history[1].reviews == [] and (company.rating - rating).abs() < 1e-12
+}

@@ -1,11 +1,12 @@
 import ./balloons { Balloon }
 import ./dates { Week }
-import ./flights { FlightLog }
+import ./flights { FlightLog, Outing }
 import ./ledger { paid_back_in, refunds_in }
-import ./reporter { Ride }
+import ./reporter { Ride, reporter_weight }
 import ./reviews { Review }
 import ./shop { Offer }
 import ./vouchers { Voucher }
+import ./weather { Morning }
 
 // What happened in one week. `waiting` and `cash` are as they stood at its end. `refunded` and
 // `refund_costs` are for the vouchers that expired, and `remedy_costs` was paid before the weekend.
@@ -26,6 +27,15 @@ pub data Report {
 }
 
 pub fn Report.flown(self) -> Int { @logs.sum(it => it.passenger_count()) }
+
+pub fn Report.has_reporter_in(self, outing: Outing, morning: Morning) -> Bool {
+  @reporter_ride == Ride { day: morning.day, balloon: outing.balloon }
+}
+
+// The weight of everyone in the basket, including the reporter.
+pub fn Report.load(self, outing: Outing, morning: Morning, book: [Voucher]) -> Int {
+  outing.passenger_weight(book) + if @has_reporter_in(outing, morning) { reporter_weight } else { 0 }
+}
 
 pub fn Report.cash_flow(self) -> Int { @takings - @refund_costs - @running_costs }
 

@@ -10,7 +10,11 @@ pub const patience = 6 * weeks_per_month
 // The rating so far counts for as much as this many new reviews.
 const memory = 160.0
 
+// The local paper's story counts for as much as this many reviews.
+pub const reviews_per_story = 40
+
 pub table Review | stars: Int | quote: Str {
+  story          | 5          | "Worth getting up for."
   delighted      | 5          | "We waved at the real cows, and they looked so proud."
   worth_the_wait | 4          | "Glorious. I'd forgotten who gave me the voucher."
   plain          | 4          | "Lovely views, but the brochure had a cow on it."

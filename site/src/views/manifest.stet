@@ -2,6 +2,8 @@
 import ../art/craft { Emblem }
 import ../names { passenger_name }
 import ../rules/flights { Outing }
+import ../rules/reporter { reporter_weight }
+import ../rules/reports { Report }
 import ../rules/reviews { Review }
 import ../rules/weather { Morning }
 import ../session
@@ -13,7 +15,9 @@ pub view Manifest() {
       for log in report.logs key log.morning.day {
         <section class="panel {log.morning.day.name}">
           <h3>"{log.morning.day.title}, {log.morning.temperature}°C"</h3>
-          for outing in log.outings { <Flight outing={outing} morning={log.morning}/> }
+          for outing in log.outings {
+            <Flight report={report} outing={outing} morning={log.morning}/>
+          }
         </section>
       }
     </div>
@@ -22,10 +26,11 @@ pub view Manifest() {
   }
 }
 
-view Flight(outing: Outing, morning: Morning) {
+view Flight(report: Report, outing: Outing, morning: Morning) {
   vouchers = session.company.book.vouchers
   lift = outing.balloon.lift(morning.temperature)
-  load = outing.passenger_weight(vouchers)
+  load = report.load(outing, morning, vouchers)
+  has_reporter = report.has_reporter_in(outing, morning)
 
   <article>
     <header>
@@ -44,6 +49,9 @@ view Flight(outing: Outing, morning: Morning) {
         for place in outing.passengers {
           <i style.width="{100.0 * F64(vouchers[place].weight) / F64(lift)}%"></i>
         }
+        if has_reporter {
+          <i style.width="{100.0 * F64(reporter_weight) / F64(lift)}%"></i>
+        }
       </div>
       <ol>
         for place in outing.passengers {
@@ -52,6 +60,9 @@ view Flight(outing: Outing, morning: Morning) {
             <span>{passenger_name(place)}</span>
             <small>"{vouchers[place].weight} kg, waited {waited}"</small>
           </li>
+        }
+        if has_reporter {
+          <li><span>"The reporter"</span><small>"{reporter_weight} kg"</small></li>
         }
       </ol>
     }
@@ -69,7 +80,13 @@ view Reviews(written: [Review]) {
           {"★".repeat(review.stars)}
         </span>
         <q>{review.quote}</q>
-        <small>" {count.with_noun("review", "reviews")} like this"</small>
+        <small>
+          if review is :story {
+            " the local paper"
+          } else {
+            " {count.with_noun("review", "reviews")} like this"
+          }
+        </small>
       </p>
     }
   </section>

@@ -2,7 +2,9 @@ import test_tabs { css }
 import ../games { growing_herd, open_game, weekends }
 import ../rules/balloons { Balloon }
 import ../rules/dates { Day }
+import ../rules/game { Move }
 import ../rules/journal { Journal }
+import ../rules/shop { Offer }
 
 with test_tabs
 
@@ -51,4 +53,30 @@ test "the news and the flights give their thousands commas" {
   expect tab.texts(css(".saturday .verdict"))[0] == "989 of 1,008 kg"
   for _ in 0..14 { tab.click("Earlier weekend") }
   expect tab.has_text(css(".weekend header p"), " · 1,073 waiting · ")
+}
+
+test "the reporter is listed last in a plain balloon, and still gives it five stars" {
+  start = [Move.buy(:humbug), :hire, :set_offer(Offer { price: 340 })] + weekends(13)
+  tab = open_game(start + [:invite_reporter, :fly])
+  tab.click("Flights")
+  [cow, humbug] = tab.texts(css(".saturday .verdict")) else panic("there are two balloons")
+  expect cow.ends_with("is over its limit of 7") and humbug == "126 of 345 kg"
+  expect tab.texts(css(".manifest li span")) == ["Edith Iqbal", "The reporter"]
+  expect tab.texts(css(".manifest li small"))[1] == "70 kg" and tab.count(css(".load i")) == 2
+  expect tab.texts(css(".reviews .stars")) == ["★★★★★", "★★★★"]
+  expect tab.texts(css(".reviews q"))[0] == "Worth getting up for."
+  expect tab.texts(css(".reviews small")) == ["the local paper", "1 review like this"]
+  expect tab.texts(css(".figures dd"))[2] == "4.4 ★"
+  expect open_game(start + [:fly]).texts(css(".figures dd"))[2] == "4.3 ★"
+}
+
+test "the reporter can fill a basket to the last kilogram, and isn't counted as a passenger" {
+  start = [Move.set_offer(Offer { price: 360 })] + weekends(111)
+  tab = open_game(start + [:invite_reporter] + weekends(6))
+  tab.click("Flights")
+  expect tab.texts(css(".verdict")) == ["537 of 537 kg", "71 of 601 kg"]
+  expect tab.texts(css(".saturday li span"))[6..] == ["The reporter"]
+  expect tab.texts(css(".sunday li span")) == ["Agnes Jolly"]
+  expect tab.has_text(css(".weekend header p"), " · 7 flown · ")
+  expect tab.texts(css(".result")) == ["6 passengers flown", "1 passenger flown"]
 }
