@@ -107,6 +107,15 @@ test "a remedy that's pressed in a tab that's behind is dropped, as its cost may
   expect_to_be_playing(tab, newer)
 }
 
+test "a tab that slept through the reporter's ride can't invite again that year" {
+  tab = open_game([])
+  newer = Journal { seed: 1, moves: [:invite_reporter, :fly] }
+  tab.store(:local, "weather-permitting", json.encode(newer), is_heard: false)
+  tab.click("Invite the reporter")
+  expect_to_be_playing(tab, newer)
+  expect tab.count(css(".invitation")) == 0
+}
+
 test "an old game's ending can't start again over a game in progress" {
   tab = open_game([:buy(:duck), :hire, :set_offer(Offer { is_on_sale: false })] + weekends(9))
   newer = Journal { seed: 2, moves: weekends(3) }

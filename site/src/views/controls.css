@@ -10,3 +10,5 @@ li { display: grid; justify-items: center; gap: 0.15rem; margin: 0; padding: 0.3
 .buttons { display: grid; grid-template-columns: 1fr 6rem; gap: 0.5rem; }
 button { min-height: 2.6rem; font-size: 1rem; }
 .advice { min-height: 3lh; font-size: 0.85rem; line-height: 1.35; }
+
+.invitation { display: grid; gap: 0.25rem; text-align: center; }

@@ -2,6 +2,7 @@
 import icons { Icon }
 import ../rules/advice { advise }
 import ../rules/dates { month_and_week }
+import ../rules/reporter { reporter_weight }
 import ../rules/weather { Spell, forecast }
 import ../session
 
@@ -33,7 +34,22 @@ pub view Controls() {
     <p class="advice" class.danger={@hint.is_warning} role="status">
       {@hint.in_full(session.company, session.ahead)}
     </p>
+    <Invitation/>
   </section>
+}
+
+view Invitation() {
+  is_invited = session.company.is_reporter_invited
+
+  if is_invited or session.company.has_invitation_left() {
+    <div class="invitation">
+      <button disabled={is_invited} on.click={session.play(:invite_reporter)}>
+        <Icon name={icons.newspaper}/>
+        if is_invited { "Reporter invited" } else { "Invite the reporter" }
+      </button>
+      <small class="muted">"Rides in the next basket with {reporter_weight} kg to spare."</small>
+    </div>
+  }
 }
 
 view SpellIcon(spell: Spell) {

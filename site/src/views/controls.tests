@@ -1,5 +1,7 @@
-import test_tabs { css, open_tab, wait }
+import test_tabs { BrowserTab, css, open_tab, wait }
 import ../games { open_game, weekends }
+import ../rules/game { Move }
+import ../rules/journal { Journal }
 import ../rules/shop { Offer }
 
 with test_tabs
@@ -88,4 +90,92 @@ test "the advice on overselling drops each thing that has been done" {
   tab.click("On sale")
   tab.click("Extend 11 for £220")
   expect tab.texts(css(".advice")) == ["{oversold} buy back or add a balloon."]
+}
+
+const shut: List<Move> = [:set_offer(Offer { is_on_sale: false })]
+const dear: List<Move> = [:set_offer(Offer { price: 360 })]
+
+fn fly(tab: BrowserTab, count: Size) {
+  for _ in 0..count { tab.click("Fly the weekend") }
+}
+
+fn invitation(tab: BrowserTab) -> List<Text> { tab.texts(css(".invitation button")) }
+
+fn cash_and_rating(tab: BrowserTab) -> List<Text> {
+  tab.texts(css(".figures div:nth-child(odd) dd"))
+}
+
+test "an invitation outlasts bad weather and a reload, and ends with the ride" {
+  tab = open_game(shut + weekends(1))
+  tab.click("Invite the reporter")
+  fly(tab, 5)
+  expect tab.is_disabled("Reporter invited")
+  tab.reload()
+  expect tab.is_disabled("Reporter invited")
+
+  fly(tab, 1)
+  tab.click("Flights")
+  expect tab.texts(css(".saturday li span"))
+    == ["Bertie Hughes", "Femi Evans", "Lottie Patel", "The reporter"]
+  expect tab.texts(css(".saturday .verdict")) == ["309 of 576 kg"]
+  expect tab.has_text(css(".weekend header p"), " · 3 flown · ")
+  expect cash_and_rating(tab) == ["£8,770", "4.4 ★"]
+  expect tab.texts(css(".reviews small")) == ["the local paper", "3 reviews like this"]
+  expect invitation(tab) == []
+  expect cash_and_rating(open_game(shut + weekends(7))) == ["£8,770", "4.3 ★"]
+}
+
+test "with nobody waiting, the reporter stays invited and nothing launches" {
+  tab = open_game(shut + weekends(10))
+  tab.click("Invite the reporter")
+  for _ in 0..7 {
+    fly(tab, 1)
+    expect tab.count(css(".aloft")) == 0
+  }
+
+  expect tab.texts(css(".result")) == ["Nobody free to fly", "Nobody free to fly"]
+  expect cash_and_rating(tab) == ["£5,010", "4.3 ★"] and tab.is_disabled("Reporter invited")
+}
+
+test "there's one invitation a year, and the next comes with January's first weekend" {
+  ridden = dear + weekends(15) + [:invite_reporter, :fly]
+  tab = open_game(ridden)
+  tab.click("Flights")
+  expect tab.texts(css(".verdict")).has("177 of 537 kg")
+  fly(tab, 19)
+  expect invitation(tab) == []
+
+  twice = ridden + weekends(19) + [:invite_reporter]
+  expect Journal { seed: 1, moves: twice }.replay()
+    == Journal { seed: 1, moves: ridden + weekends(19) }.replay()
+
+  fly(tab, 1)
+  expect tab.texts(css(".forecast small"))[0] == "Jan wk 1"
+  expect not tab.is_disabled("Invite the reporter")
+}
+
+test "a ride on last year's invitation leaves this year's to use" {
+  tab = open_game(dear + weekends(79))
+  tab.click("Flights")
+  tab.click("Invite the reporter")
+  fly(tab, 7)
+  expect invitation(tab) == ["Reporter invited"]
+  fly(tab, 1)
+  expect tab.texts(css(".saturday .verdict")) == ["526 of 755 kg"]
+
+  tab.click("Invite the reporter")
+  fly(tab, 5)
+  expect tab.texts(css(".saturday .verdict")) == ["669 of 780 kg"] and invitation(tab) == []
+
+  fly(tab, 32)
+  expect tab.texts(css(".figures dd"))[2..] == ["4.8 ★", "£25,900"]
+  expect tab.texts(css(".tally")) == ["182 sold: 182 flown, 0 waiting, 0 refunded"]
+}
+
+test "two tabs share one invitation" {
+  (first, second) = (open_tab("/"), open_tab("/"))
+  first.click("Invite the reporter")
+  expect second.is_disabled("Reporter invited")
+  fly(second, 1)
+  expect invitation(first) == [] and invitation(second) == []
 }
