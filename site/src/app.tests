@@ -35,6 +35,14 @@ test "the help explains the remedies and the rank, with their figures" {
   }
 }
 
+test "the help explains the reporter" {
+  tab = open_tab("/")
+  tab.click("How to play")
+  for words in ["once a year", "counts as 40 five-star reviews", "goes up with 70 kg to spare"] {
+    expect tab.has_text(css("dialog"), words)
+  }
+}
+
 test "holding R doesn't race a company past its cash warning, into ruin" {
   tab = open_game([:buy(:duck), :set_offer(Offer { is_on_sale: false })])
   tab.key_down("r")
@@ -63,6 +71,16 @@ test "every tab fits a phone" {
     tab.click(title)
     expect not tab.overflows_horizontally(css("html"))
   }
+}
+
+test "the invitation fits a small phone, with each of its labels on one line" {
+  tab = open_tab("/")
+  tab.resize(320, 800)
+  height = tab.bounding_box("Fly the weekend").height
+  expect tab.bounding_box("Invite the reporter").height == height
+  tab.click("Invite the reporter")
+  expect tab.bounding_box("Reporter invited").height == height
+  expect not tab.overflows_horizontally(css(".office"))
 }
 
 test "clicking about at random breaks nothing" {

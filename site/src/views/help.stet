@@ -1,6 +1,8 @@
 import widgets/dialog
 import ../rules/ranks { percent_per_rank }
 import ../rules/remedies { extension_fee }
+import ../rules/reporter { reporter_weight }
+import ../rules/reviews { reviews_per_story }
 import ../rules/vouchers { apology_per_week, buy_back_premium, extension_weeks }
 import ../words { money }
 
@@ -48,6 +50,13 @@ pub view Help(children: view(), on.close) {
         <b>"Broken promises cost you rank. "</b>
         "A voucher that expires unflown is one, and a voucher that's bought back isn't. You retire "
         "one rank lower for each full {percent_per_rank}% of all that you sold."
+      </p>
+      <p>
+        <b>"Invite the reporter to lift your rating. "</b>
+        "It's free, once a year, and the local paper's story counts as {reviews_per_story} five-star "
+        "reviews. The reporter takes nobody's seat, and rides in the next basket that goes up with "
+        "{reporter_weight} kg to spare, so a long queue can mean a long wait. The invitation stands "
+        "until then, and no balloon launches for the reporter alone."
       </p>
       children()
       <button class="primary" on.click={on.close()}>"Back to the field"</button>
