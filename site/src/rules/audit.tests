@@ -2,6 +2,7 @@
 import random
 import ./balloons { Balloon }
 import ./game { Game }
+import ./reporter { Ride }
 import ./shop { Offer, Validity }
 import ./vouchers { Voucher }
 import ./weather { Morning, almanac }
@@ -126,4 +127,60 @@ test "every week of a whole game sells what its rating earns, and is rated by it
   }
 
   expect company.history.any(it => it.sold > 130)
+}
+
+// Weighs each basket by the vouchers that are marked as flown in it, and never reads a log.
+fn find_ride_slowly(company: Game, week: Int) -> Ride? {
+  for morning in company.almanac[week].mornings {
+    for balloon in Balloon.all {
+      aboard = company.book.vouchers.filter(it => {
+        it.status is :flown(launch) and (launch.morning, launch.balloon) == (morning, balloon)
+      })
+
+      if not aboard.is_empty()
+          and aboard.sum(it => it.weight) + 70 <= balloon.lift(morning.temperature) {
+        return Ride { day: morning.day, balloon }
+      }
+    }
+  }
+
+  none
+}
+
+test "a whole game that keeps inviting the reporter gets just the rides and stories that it's due" {
+  set_time_limit(120s)
+  (seed, interval) = each((1, 1), (2, 9), (3, 23))
+  var company = Game(seed), is_standing = false, last_year = 0, rides = 0
+  while company.stage is :trading {
+    prepare_weekend(edit company, false)
+    (week, year, rating) = (company.week, company.week / 48 + 1, company.rating)
+    expect company.allows(:invite_reporter) == (not is_standing and year > last_year)
+    if week % interval == 0 {
+      company.play(:invite_reporter)
+      if not is_standing and year > last_year {
+        is_standing = true
+        last_year = year
+      }
+    }
+
+    before = copy company.book.vouchers
+    company.play(:fly)
+    ride = if is_standing { find_ride_slowly(company, week) } else { none }
+    expect company.report(week)?.reporter_ride == ride
+
+    var stars = List<Int>()
+    for place, was in before {
+      if stars_given(was, company.book.vouchers[place], week) is some(given) { stars.push(given) }
+    }
+
+    if ride is not none {
+      stars += List.filled(40, 5)
+      is_standing = false
+      rides += 1
+    }
+
+    expect company.rating == (160.0 * rating + F64(stars.sum())) / F64(160 + stars.size)
+  }
+
+  expect rides > 0
 }
