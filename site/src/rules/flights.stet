@@ -19,7 +19,13 @@ pub table Outcome | title: Str {
 // `passengers` are places in the ledger.
 pub data Outing { key balloon: Balloon, outcome: Outcome, passengers: List<Size> = [] }
 
+pub spec fn Outing.weight_seated(self, book: [Voucher]) -> Int {
+  seating.weight_ahead(book, @passengers, book.size)
+}
+
 pub fn Outing.passenger_weight(self, book: [Voucher]) -> Int {
+  claim result == @weight_seated(book)
+
   @passengers.sum(place => book[place].weight)
 }
 

@@ -7,9 +7,9 @@ import ./ledger { Ledger, bought_back_just, buys_none_back, keeps_its_word, only
 import ./outlook { look_ahead }
 import ./records
 import ./remedies { buy_back_quote, extension_quote, places_to_buy_back }
-import ./reporter { find_ride }
+import ./reporter { find_ride, is_first_with_room, overloads_no_basket }
 import ./reports { Report }
-import ./reviews { opening_rating, rating_after, review, reviews_per_story }
+import ./reviews { opening_rating, rating_after, written_in }
 import ./shop { Offer }
 import ./vouchers { Voucher }
 import ./weather { Weather }
@@ -83,6 +83,12 @@ pub type Game {
   // Every flight on record kept the seating rule, and the book agrees about who flew in it.
   claim records.is_history_right(@history, @book.vouchers)
   claim records.has_every_flight(@history, @book.vouchers)
+  // Each invitation has had exactly one ride, unless it still stands, and no year has two.
+  claim @invited_years.size
+    == @history.count(it => it.reporter_ride is not none) + if @is_reporter_invited { 1 } else { 0 }
+  claim every later in 0..@invited_years.size {
+    every earlier in 0..later { @invited_years[earlier] != @invited_years[later] }
+  }
 
 pub fn Game.new(seed: Int) -> Game {
   var game = Game { seed, almanac: weather.almanac(seed) }, rng = random.stream(seed, 1)
@@ -158,6 +164,10 @@ pub fn Game.allows(self, move: Move) -> Bool {
     result == (quote.count > 0 and quote.cost <= @cash)
   }
 
+  claim if move is :invite_reporter and @stage is :trading {
+    result == (not @is_reporter_invited and not @invited_years.has(@week / 48 + 1))
+  }
+
   @stage is :trading and match move {
     :set_offer(_) | :fly => true
     :buy(balloon) => not @herd.has(balloon) and balloon.price <= @cash
@@ -195,6 +205,22 @@ pub fn Game.play(edit self, move: Move) {
 
   // The shop sells to every buyer who has a weekend to fly, just as they asked, and to nobody else.
   claim if is_weekend { @sold_to_all_who_can_come(old self) }
+
+  // Only its own move makes an invitation, which counts toward the year of the coming weekend.
+  spec is_invitation = move is :invite_reporter and old @allows(move)
+  claim if is_invitation {
+    @invited_years == old @invited_years + [@week / 48 + 1]
+  } else {
+    @invited_years == old @invited_years
+  }
+
+  claim if is_weekend { @gave_reporter_due(old self) }
+
+  // No basket is overloaded, counting the reporter.
+  claim if is_weekend {
+    report = @history[old @history.size]
+    overloads_no_basket(report.reporter_ride, report.logs, @book.vouchers)
+  }
 
   // No other move extends a voucher or buys one back.
   claim if move is not :extend { keeps_its_word(old @book.vouchers, @book.vouchers) }
@@ -329,6 +355,20 @@ spec fn Game.sold_to_all_who_can_come(self, before: Game) -> Bool {
     == before.orders().filter(it => it.is_good_from(it.sold_on))
 }
 
+// The reporter rides only if invited, and there's a story only if there's a ride.
+spec fn Game.gave_reporter_due(self, before: Game) -> Bool {
+  report = @history.last() else return false
+  has_right_ride = if before.is_reporter_invited {
+    is_first_with_room(report.reporter_ride, report.logs, @book.vouchers)
+  } else {
+    report.reporter_ride is none
+  }
+
+  has_right_ride
+    and report.reviews.count(it => it is :story)
+      == if report.reporter_ride is none { 0 } else { 40 }
+}
+
 fn join_herd(edit herd: List<Balloon>, balloon: Balloon) {
   proved require is_in_launch_order(herd) and not herd.has(balloon)
   claim is_in_launch_order(herd)
@@ -344,6 +384,9 @@ fn join_herd(edit herd: List<Balloon>, balloon: Balloon) {
 fn Game.run_week(edit self) {
   claim @accounts_for_week(old self)
   claim @sold_to_all_who_can_come(old self)
+  claim @gave_reporter_due(old self)
+  claim @history.last() is some(report)
+    and overloads_no_basket(report.reporter_ride, report.logs, @book.vouchers)
   claim keeps_its_word(old @book.vouchers, @book.vouchers)
   claim buys_none_back(old @book.vouchers, @book.vouchers)
 
@@ -365,13 +408,11 @@ fn Game.run_week(edit self) {
     records.log_stays_right(log, after_flying, @book.vouchers, records.last_turn(week))
   }
 
-  var written = @book.vouchers.filter_map(it => review(it, week))
   reporter_ride = if @is_reporter_invited { find_ride(logs, @book.vouchers) } else { none }
-  if reporter_ride is not none {
-    @is_reporter_invited = false
-    written.grow_by(reviews_per_story, :story)
-  }
+  proof reporter.everyone_fits(reporter_ride, logs, @book.vouchers, @herd, @pilots)
+  if reporter_ride is not none { @is_reporter_invited = false }
 
+  written = written_in(week, @book.vouchers, reporter_ride is not none)
   @rating = rating_after(@rating, written)
 
   takings = sold * @offer.price

@@ -34,7 +34,12 @@ pub fn Report.has_reporter_in(self, outing: Outing, morning: Morning) -> Bool {
 
 // The weight of everyone in the basket, including the reporter.
 pub fn Report.load(self, outing: Outing, morning: Morning, book: [Voucher]) -> Int {
-  outing.passenger_weight(book) + if @has_reporter_in(outing, morning) { reporter_weight } else { 0 }
+  spec is_aboard =
+    @reporter_ride is some(ride) and (ride.day, ride.balloon) == (morning.day, outing.balloon)
+  claim result == outing.weight_seated(book) + if is_aboard { 70 } else { 0 }
+
+  outing.passenger_weight(book)
+    + if @has_reporter_in(outing, morning) { reporter_weight } else { 0 }
 }
 
 pub fn Report.cash_flow(self) -> Int { @takings - @refund_costs - @running_costs }

@@ -35,6 +35,14 @@ pub fn review(voucher: Voucher, week: Week) -> Review? {
   }
 }
 
+pub fn written_in(week: Week, book: [Voucher], has_story: Bool) -> List<Review> {
+  claim result.count(it => it is :story) == if has_story { 40 } else { 0 }
+
+  var written = book.filter_map(it => review(it, week))
+  if has_story { written += List.filled(reviews_per_story, Review.story) }
+  written
+}
+
 table flight_review(is_animal: Bool, is_late: Bool) -> Review {
   true  | false => :delighted
   true  | true  => :worth_the_wait
