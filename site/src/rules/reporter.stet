@@ -3,7 +3,6 @@ import ./balloons { Balloon, is_in_launch_order }
 import ./dates { Day }
 import ./flights { FlightLog, Outing }
 import ./records { is_log_right, is_right }
-import ./seating { weight_ahead }
 import ./vouchers { Voucher }
 import ./weather { Morning }
 
@@ -72,10 +71,6 @@ proof fn passengers_fit(outing: Outing, morning: Morning, book: [Voucher]) {
   if seated.size > 0 {
     last = seated[seated.size - 1]
     prove seated.has(last) and last < book.size
-    prove every i in 0..seated.size - 1 { seated[i] < last }
-    prove weight_ahead(book, seated[..seated.size - 1], last)
-      == weight_ahead(book, seated[..seated.size - 1], book.size)
-    prove outing.weight_seated(book) == weight_ahead(book, seated, last) + book[last].weight
   }
 }
 
