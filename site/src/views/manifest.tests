@@ -51,7 +51,9 @@ test "the news and the flights give their thousands commas" {
   tab = open_game(growing_herd() + weekends(50))
   tab.click("Flights")
   expect tab.texts(css(".saturday .verdict"))[0] == "989 of 1,008 kg"
-  for _ in 0..14 { tab.click("Earlier weekend") }
+  for _ in 0..2 { tab.click("Earlier weekend") }
+  expect tab.texts(css(".sunday .verdict"))[0] == "1,056 of 1,056 kg"
+  for _ in 0..12 { tab.click("Earlier weekend") }
   expect tab.has_text(css(".weekend header p"), " · 1,073 waiting · ")
 }
 
