@@ -16,8 +16,9 @@ pub fn growing_herd() -> List<Move> {
   waits.flat_map(((wait, balloon)) => weekends(wait) + [Move.buy(balloon), :hire])
 }
 
-pub fn open_game(moves: List<Move>) -> BrowserTab {
+pub fn open_game(moves: List<Move>, has_touch_screen: Bool = false) -> BrowserTab {
   tab = open_blank_tab()
+  if has_touch_screen { tab.add_touch_screen() }
   tab.store(:local, "weather-permitting", json.encode(Journal { seed: 1, moves }))
   tab.visit("/")
   tab

@@ -84,3 +84,42 @@ test "a game in progress is only given up once that's confirmed" {
   tab.click("Start again")
   expect tab.is_visible("Opening weekend: the forecast is perfect")
 }
+
+// Presses the middle of "Fly the weekend", and then whatever comes to be at that spot in the
+// window.
+fn keep_pressing(tab: BrowserTab, times: Size, by_finger: Bool) {
+  button = tab.bounding_box("Fly the weekend")
+  (x, y) = (button.x + button.width / 2.0, button.y + button.height / 2.0)
+  for _ in 0..times {
+    page = tab.bounding_box(css("html"))
+    if by_finger {
+      tab.finger_down(css("html"), x - page.x, y - page.y)
+      tab.finger_up()
+    } else {
+      tab.point_at(css("html"), x - page.x, y - page.y)
+      tab.pointer_down()
+      tab.pointer_up()
+    }
+
+    wait(500ms)
+  }
+}
+
+test "a few presses too many on the last weekend don't wipe the ending" {
+  (width, height, by_finger) = each((375, 553, true), (1000, 700, false))
+  tab = open_game(weekends(123), has_touch_screen: by_finger)
+  tab.resize(width, height)
+  keep_pressing(tab, 5, by_finger)
+  tab.reload()
+  expect tab.has_text(css(".office"), "You retire worth £49,439")
+}
+
+test "a tap too many on going bust doesn't wipe the ending" {
+  idle: List<Move> = [:dismiss, :buy(:duck), :set_offer(Offer { is_on_sale: false })]
+  tab = open_game(idle + weekends(26), has_touch_screen: true)
+  tab.resize(375, 553)
+  keep_pressing(tab, 2, by_finger: true)
+  tab.reload()
+  expect tab.texts(css(".ending h2")) == ["All hot air"]
+  expect tab.texts(css(".figures dd"))[0] == "−£50"
+}
