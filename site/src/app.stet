@@ -17,6 +17,10 @@ claim before session.play(move) {
   if move is :sell(_) | :dismiss | :buy_back { dialog.confirm returned true }
 }
 
+// A game is only thrown away once the player has said yes. Any other save is of one more move.
+claim before session.start(_) { dialog.confirm returned true }
+claim never uses session.save except [session.play, session.start]
+
 // There's one way to save and one way to ask, so only those two have to mind the other tabs.
 claim never uses Storage.set except [session.save]
 claim never uses dialog.confirm except [session.confirm]
