@@ -17,9 +17,11 @@ claim before session.play(move) {
   if move is :sell(_) | :dismiss | :buy_back { dialog.confirm returned true }
 }
 
-// A game is only thrown away once the player has said yes. Any other save is of one more move.
+// A game is only thrown away once the player has said yes. Otherwise it can only gain a move, or
+// give way to what another tab has saved.
 claim before session.start(_) { dialog.confirm returned true }
 claim never uses session.save except [session.play, session.start]
+claim never uses session.switch_to except [session.start, session.load]
 
 // There's one way to save and one way to ask, so only those two have to mind the other tabs.
 claim never uses Storage.set except [session.save]
@@ -98,5 +100,5 @@ fn open_help() {
 
 fn give_up() {
   detail = "This company and its herd will be gone for good."
-  session.confirm(:give_up, "Start a new game?", detail, "Start again")
+  session.confirm(:start_in_new_weather, "Start a new game?", detail, "Start again")
 }

@@ -48,13 +48,11 @@ pub fn play(move: Move) {
   save(before)
 }
 
-pub fn start(seed: Int) {
+fn start(seed: Int) {
   before = copy @journal
   switch_to(Journal { seed })
   save(before)
 }
-
-pub fn start_afresh() { start(Random.below(1_000_000_000)) }
 
 // A sleeping tab doesn't hear the others save. So if what's saved isn't `before`, the player was
 // acting on a game that's gone, and gets the saved one. Call this last, as a panic doesn't undo it.
@@ -84,17 +82,18 @@ fn switch_to(other: Journal) {
 }
 
 // A step that the player is asked about first.
-pub type Decision = play(Move) | give_up
+pub type Decision = play(Move) | start_in_new_weather | start_in_same_weather
 
 pub action confirm(decision: Decision, title: Text, detail: Text, accept: Text) {
   skip if running
 
   pause()
-  is_destructive = decision is :give_up
+  is_destructive = decision is not :play(_)
   if await dialog.confirm(title, detail: detail, accept: accept, is_destructive: is_destructive) {
     match decision {
       :play(move) => play(move)
-      :give_up => start_afresh()
+      :start_in_new_weather => start(Random.below(1_000_000_000))
+      :start_in_same_weather => start(@company.seed)
     }
   }
 }

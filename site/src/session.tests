@@ -121,6 +121,7 @@ test "an old game's ending can't start again over a game in progress" {
   newer = Journal { seed: 2, moves: weekends(3) }
   tab.store(:local, "weather-permitting", json.encode(newer), is_heard: false)
   tab.click(each("Play again in new weather", "Try the same weather again"))
+  tab.click("Start again")
   expect_to_be_playing(tab, newer)
 }
 

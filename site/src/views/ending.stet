@@ -1,7 +1,7 @@
 import ../art/craft { Emblem }
 import ../rules/dates { month_and_year }
 import ../rules/ranks { Rank, final_rank }
-import ../session
+import ../session { Decision }
 import ../words { money }
 import ./promises { Broken }
 import ./voucher_book { Shares }
@@ -21,9 +21,21 @@ pub view Ending() {
     }
     <Broken/>
     <Shares/>
-    <button class="primary" on.click={session.start_afresh()}>"Play again in new weather"</button>
-    <button on.click={session.start(session.company.seed)}>"Try the same weather again"</button>
+    <button
+      class="primary"
+      on.click={start_again(:start_in_new_weather, "Play again in new weather?")}
+    >
+      "Play again in new weather"
+    </button>
+    <button on.click={start_again(:start_in_same_weather, "Try the same weather again?")}>
+      "Try the same weather again"
+    </button>
   </section>
+}
+
+fn start_again(decision: Decision, title: Text) {
+  detail = "This ending and its accounts will be gone for good."
+  session.confirm(decision, title, detail, "Start again")
 }
 
 view Award(worth: Int) {

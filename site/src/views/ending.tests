@@ -1,6 +1,8 @@
+import json
 import test_tabs { BrowserTab, css, wait }
 import ../games { growing_herd, open_game, weekends }
 import ../rules/game { Move }
+import ../rules/journal { Journal }
 import ../rules/shop { Offer }
 
 with test_tabs
@@ -25,6 +27,7 @@ test "a company that sells nothing goes bust, and can start again" {
   expect tab.has_text(css(".ending"), "The cash ran out in October, year 1")
   expect tab.texts(css(".figures dd"))[0] == "−£50"
   tab.click(each("Try the same weather again", "Play again in new weather"))
+  tab.click("Start again")
   tab.reload()
   expect tab.texts(css(".figures dd")) == ["£12,000", "16", "4.2 ★", "£19,600"]
 }
@@ -85,18 +88,40 @@ test "a game in progress is only given up once that's confirmed" {
   expect tab.is_visible("Opening weekend: the forecast is perfect")
 }
 
+fn saved_game(tab: BrowserTab) -> Journal {
+  json.decode<Journal>(tab.stored(:local, "weather-permitting") else panic("a game is saved"))
+}
+
+test "a finished game stays if the answer is no, and gives way to the chosen weather if it's yes" {
+  tab = open_game(weekends(124))
+  (button, is_same) =
+    each(("Try the same weather again", true), ("Play again in new weather", false))
+  ending = tab.screen()
+  tab.click(button)
+  expect tab.has_text(css("dialog"), "{button}?")
+  if each(false, true) { tab.click("Cancel") } else { tab.press("escape") }
+  expect tab.screen() == ending and saved_game(tab) == Journal { seed: 1, moves: weekends(124) }
+
+  tab.click(button)
+  tab.click("Start again")
+  expect tab.texts(css(".figures dd"))[0] == "£12,000"
+  expect saved_game(tab).moves == [] and (saved_game(tab).seed == 1) == is_same
+}
+
 // Presses the middle of "Fly the weekend", and then whatever comes to be at that spot in the
 // window.
 fn keep_pressing(tab: BrowserTab, times: Size, by_finger: Bool) {
   button = tab.bounding_box("Fly the weekend")
   (x, y) = (button.x + button.width / 2.0, button.y + button.height / 2.0)
   for _ in 0..times {
-    page = tab.bounding_box(css("html"))
+    // While a dialog is open, its backdrop covers the page.
+    front = css(if tab.is_visible(css("dialog")) { "dialog" } else { "html" })
+    corner = tab.bounding_box(front)
     if by_finger {
-      tab.finger_down(css("html"), x - page.x, y - page.y)
+      tab.finger_down(front, x - corner.x, y - corner.y)
       tab.finger_up()
     } else {
-      tab.point_at(css("html"), x - page.x, y - page.y)
+      tab.point_at(front, x - corner.x, y - corner.y)
       tab.pointer_down()
       tab.pointer_up()
     }

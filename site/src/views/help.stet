@@ -14,7 +14,8 @@ pub view Help(children: view(), on.close) {
       <p>
         <b>"Be worth all you can by the end of October, year 3. "</b>
         "Vouchers bring in cash at once, to spend on balloons and pilots. If a weekend leaves your "
-        "cash below zero before then, you're bust."
+        "cash below zero before then, you're bust. Starting again throws your game away, finished or "
+        "not, so you're asked first."
       </p>
       <p>
         <b>"Each voucher is a flight you owe. "</b>
