@@ -105,6 +105,70 @@ fn cash_and_rating(tab: BrowserTab) -> List<Text> {
   tab.texts(css(".figures div:nth-child(odd) dd"))
 }
 
+fn fly_by_hand(tab: BrowserTab) {
+  if each(false, true) { tab.click("Fly the weekend") } else { tab.press("f") }
+}
+
+fn has_cash_warning(tab: BrowserTab) -> Bool { tab.has_text(css(".advice"), "Cash won't cover") }
+
+test "Run pauses when a weekend that's flown by hand turns the gauge red" {
+  tab = open_game([:set_offer(Offer { validity: :season })] + weekends(20))
+  tab.click("Run")
+  fly_by_hand(tab)
+  wait(10s)
+  expect tab.texts(css(".weekend h2")) == ["2nd weekend of September, year 1"]
+  expect tab.texts(css(".figures dd"))[1] == "59" and tab.count(css(".broken")) == 0
+  expect tab.is_visible("Run")
+}
+
+test "Run goes on after a weekend that's flown by hand and brings no warning" {
+  tab = open_tab("/")
+  tab.click("Run")
+  fly_by_hand(tab)
+  wait(3s)
+  expect tab.texts(css(".weekend h2")) == ["4th weekend of April, year 1"]
+  expect tab.is_visible("Pause")
+}
+
+test "Run pauses when a weekend that's flown by hand brings on the cash warning" {
+  tab = open_game([Move.buy(:duck)] + shut + weekends(3))
+  tab.click("Run")
+  fly_by_hand(tab)
+  wait(10s)
+  expect cash_and_rating(tab)[0] == "£1,430" and has_cash_warning(tab) and tab.is_visible("Run")
+}
+
+test "Run pauses when spending brings on the cash warning, and goes on when it's pressed again" {
+  tab = open_game(shut)
+  tab.click("Herd")
+  tab.click("Run")
+  tab.click("Buy Puddle, £8,000")
+  expect cash_and_rating(tab)[0] == "£3,130" and tab.is_visible("Pause")
+  tab.click("Hire for £1,500")
+  wait(10s)
+  expect cash_and_rating(tab)[0] == "£1,630" and has_cash_warning(tab) and tab.is_visible("Run")
+
+  tab.click("Run")
+  wait(10s)
+  expect cash_and_rating(tab)[0] == "−£380" and tab.is_visible("All hot air")
+  expect tab.texts(css(".weekend h2")) == ["4th weekend of April, year 1"]
+}
+
+// Extend can only bring on the warning in the last month, when it can't put off the refunds.
+const nearly_closed: List<Move> = [:set_offer(Offer { price: 190, validity: :half_year })]
+  + weekends(85)
+  + [:dismiss]
+  + weekends(35)
+
+test "Run pauses when Extend brings on the cash warning" {
+  tab = open_game(nearly_closed)
+  tab.click("Run")
+  expect not has_cash_warning(tab) and tab.is_visible("Pause")
+  tab.click("Extend 8 for £160")
+  wait(10s)
+  expect cash_and_rating(tab)[0] == "£16,374" and has_cash_warning(tab) and tab.is_visible("Run")
+}
+
 test "an invitation outlasts bad weather and a reload, and ends with the ride" {
   tab = open_game(shut + weekends(1))
   tab.click("Invite the reporter")
