@@ -2,6 +2,8 @@ import widgets/dialog
 import widgets/shortcuts { Command }
 import widgets/tooltips
 import ./art/craft { Emblem }
+import ./rules/game { Game }
+import ./rules/journal { Journal }
 import ./session
 import ./views/controls { Controls }
 import ./views/desk { Desk }
@@ -22,6 +24,9 @@ claim before session.play(move) {
 claim before session.start(_) { dialog.confirm returned true }
 claim never uses session.save except [session.play, session.start]
 claim never uses session.switch_to except [session.start, session.load]
+
+// Every new move goes through session.advance, whose claims say when Run has to pause.
+claim never uses Game.play except [session.advance, Journal.replay]
 
 // There's one way to save and one way to ask, so only those two have to mind the other tabs.
 claim never uses Storage.set except [session.save]

@@ -43,9 +43,19 @@ pub fn play(move: Move) {
   if move is :fly { @chosen_week = none }
   @has_lost_save = false
   before = copy @journal
-  @company.play(move)
+  advance(move)
   @journal.record(move)
   save(before)
+}
+
+fn advance(move: Move) {
+  // Run never flies on past a new cash warning, or a weekend that turned the gauge red.
+  claim if is_short_of_cash(@company) { is_short_of_cash(old @company) or pause called }
+  claim if move is :fly and look_ahead(@company).at_risk > 0 {
+    look_ahead(old @company).at_risk > 0 or pause called
+  }
+
+  @company.play(move)
 }
 
 fn start(seed: Int) {
