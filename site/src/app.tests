@@ -43,6 +43,14 @@ test "the help explains the reporter" {
   }
 }
 
+test "the help says when Run pauses, and that starting again asks first" {
+  tab = open_tab("/")
+  tab.click("How to play")
+  for words in ["turns the gauge red", "brings on the cash warning", "you're asked first"] {
+    expect tab.has_text(css("dialog"), words)
+  }
+}
+
 test "holding R doesn't race a company past its cash warning, into ruin" {
   tab = open_game([:buy(:duck), :set_offer(Offer { is_on_sale: false })])
   tab.key_down("r")

@@ -55,7 +55,10 @@ fn advance(move: Move) {
     look_ahead(old @company).at_risk > 0 or pause called
   }
 
+  (was_short, was_red) = (is_short_of_cash(@company), @ahead.at_risk > 0)
   @company.play(move)
+  if is_short_of_cash(@company) and not was_short { pause() }
+  if move is :fly and @ahead.at_risk > 0 and not was_red { pause() }
 }
 
 fn start(seed: Int) {
@@ -113,16 +116,12 @@ pub fn show_week(week: Week) {
   pause()
 }
 
-// Time stops when cash first runs short or the gauge turns red, so that the player can act.
 action keep_flying() {
   skip if running
 
   // This asks the browser, in case the timer comes before the task below has heard.
   while @is_trading and Window.is_visible() {
-    (was_short, was_red) = (is_short_of_cash(@company), @ahead.at_risk > 0)
     play(:fly)
-    if is_short_of_cash(@company) and not was_short { return }
-    if @ahead.at_risk > 0 and not was_red { return }
     await sleep(time_per_weekend)
   }
 }

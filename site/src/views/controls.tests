@@ -121,6 +121,14 @@ test "Run pauses when a weekend that's flown by hand turns the gauge red" {
   expect tab.is_visible("Run")
 }
 
+test "the weekend that pauses Run is saved, even if it's the first that Run flies" {
+  tab = open_game([:set_offer(Offer { validity: :season })] + weekends(each(20, 21)))
+  tab.click("Run")
+  wait(10s)
+  tab.reload()
+  expect tab.texts(css(".weekend h2")) == ["2nd weekend of September, year 1"]
+}
+
 test "Run goes on after a weekend that's flown by hand and brings no warning" {
   tab = open_tab("/")
   tab.click("Run")
@@ -167,6 +175,20 @@ test "Run pauses when Extend brings on the cash warning" {
   tab.click("Extend 8 for £160")
   wait(10s)
   expect cash_and_rating(tab)[0] == "£16,374" and has_cash_warning(tab) and tab.is_visible("Run")
+}
+
+test "Run doesn't pause for a gauge that a purchase turns red" {
+  // The only pilot leaves Humbug for Puddle, whose basket is smaller.
+  tab = open_game(
+    [:set_offer(Offer { price: 260, validity: :season }), :buy(:humbug)] + weekends(33)
+  )
+  tab.click("Herd")
+  tab.click("Run")
+  expect tab.count(css(".gauge.over")) == 0
+  tab.click("Buy Puddle, £8,000")
+  expect tab.count(css(".gauge.over")) == 1 and tab.is_visible("Pause")
+  wait(2s)
+  expect tab.texts(css(".weekend h2")) == ["3rd weekend of December, year 1"]
 }
 
 test "an invitation outlasts bad weather and a reload, and ends with the ride" {

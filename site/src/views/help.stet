@@ -44,8 +44,12 @@ pub view Help(children: view(), on.close) {
         "That refunds everyone who isn't due soon, and whom average weather can't seat in full. "
         "Each costs their price, {money(apology_per_week)} for each week of waiting and "
         "{money(buy_back_premium)}, and writes no review. Either remedy is for all of them or none, "
-        "needs the cash now, and goes in the next weekend's accounts. Run pauses when a weekend "
-        "turns the gauge red."
+        "needs the cash now, and goes in the next weekend's accounts."
+      </p>
+      <p>
+        <b>"Run pauses for a warning. "</b>
+        "That's whenever a weekend turns the gauge red, even one that you fly by hand, and whenever "
+        "a weekend or a move of yours brings on the cash warning. Press Run again to carry on."
       </p>
       <p>
         <b>"Broken promises cost you rank. "</b>
