@@ -1,5 +1,8 @@
-import test_tabs { css, open_tab }
+import json
+import test_tabs { BoundingBox, BrowserTab, css, open_tab }
 import ../games { open_game, weekends }
+import ../rules/game { Move }
+import ../rules/journal { Journal }
 import ../rules/shop { Offer }
 
 with test_tabs
@@ -69,4 +72,45 @@ test "buyers who are free every weekend are never turned away" {
   tab = open_game([:set_offer(Offer { price: 340, validity: :season })] + weekends(124))
   expect tab.texts(css(".tally")) == ["254 sold: 240 flown, 0 waiting, 14 refunded"]
   expect tab.texts(css(".figures dd"))[3] == "£38,936"
+}
+
+fn open_on_phone() -> BrowserTab {
+  tab = open_game([], has_touch_screen: true)
+  tab.resize(390, 844)
+  tab
+}
+
+// The price in figures, and where the slider's knob is.
+fn shown_price(tab: BrowserTab) -> (List<Text>, Text) {
+  (tab.texts(css(".price b")), tab.value("Price"))
+}
+
+fn has_scrolled(tab: BrowserTab) -> Bool { tab.bounding_box(css("html")).y < 0.0 }
+
+fn saved_moves(tab: BrowserTab) -> List<Move> {
+  json.decode<Journal>(tab.stored(:local, "weather-permitting") else panic("a game is saved")).moves
+}
+
+test "a swipe up from the slider's track scrolls the page, and leaves the price alone" {
+  tab = open_on_phone()
+  slider = tab.bounding_box("Price")
+  (x, y) = (slider.width / 2.0 + each(-95.0, 100.0), slider.height / 2.0)
+  tab.finger_down("Price", x, y)
+  tab.finger_move("Price", x, y - 200.0)
+  tab.finger_up()
+  expect has_scrolled(tab)
+  expect shown_price(tab) == (["£200"], "200") and saved_moves(tab) == []
+}
+
+// At £200, the knob is a little over a third of the way along.
+fn knob_x(slider: BoundingBox) -> F64 { 0.39 * slider.width }
+
+test "a finger can drag the knob to the slider's end" {
+  tab = open_on_phone()
+  slider = tab.bounding_box("Price")
+  tab.finger_down("Price", knob_x(slider), slider.height / 2.0)
+  tab.finger_move("Price", slider.width, slider.height / 2.0)
+  expect shown_price(tab) == (["£360"], "360")
+  tab.finger_up()
+  expect saved_moves(tab) == [:set_offer(Offer { price: 360 })]
 }
