@@ -1,5 +1,5 @@
 import json
-import test_tabs { BoundingBox, BrowserTab, css, open_tab }
+import test_tabs { BoundingBox, BrowserTab, css, open_tab, wait }
 import ../games { open_game, weekends }
 import ../rules/game { Move }
 import ../rules/journal { Journal }
@@ -113,4 +113,64 @@ test "a finger can drag the knob to the slider's end" {
   expect shown_price(tab) == (["£360"], "360")
   tab.finger_up()
   expect saved_moves(tab) == [:set_offer(Offer { price: 360 })]
+}
+
+// Each is the points that a finger passes through, measured from where it lands.
+const scrolling_swipes: List<List<(F64, F64)>> = [
+  [(0.0, -200.0)],
+  [(-80.0, -80.0)],
+  [(60.0, -120.0)],
+  [(8.0, 0.0), (8.0, -120.0)],
+  [(0.0, -40.0), (120.0, -40.0)],
+  [(40.0, -40.0), (120.0, -40.0)],
+]
+
+test "no swipe that scrolls the page changes the price, even for a moment during Run" {
+  set_time_limit(180s)
+  tab = open_on_phone()
+  slider = tab.bounding_box("Price")
+  (x, y) = (knob_x(slider) + each(-70.0, 0.0, 8.0, 110.0), slider.height / 2.0)
+  tab.click("Run")
+  always(
+    () => shown_price(tab) == (["£200"], "200"),
+    () => {
+      tab.finger_down("Price", x, y)
+      wait(1300ms)
+      for (across, down) in each(scrolling_swipes) {
+        // The slider moves up with the page, and the finger's path is in the window.
+        scrolled = slider.y - tab.bounding_box("Price").y
+        tab.finger_move("Price", x + across, y + down + scrolled)
+      }
+
+      tab.finger_up()
+    },
+  )
+
+  expect has_scrolled(tab) and saved_moves(tab).all(it => it is :fly)
+}
+
+test "after a swipe, the mouse, the arrow keys and a finger can all still set the price" {
+  tab = open_on_phone()
+  slider = tab.bounding_box("Price")
+  y = slider.height / 2.0
+  tab.finger_down("Price", 20.0, y)
+  tab.finger_move("Price", 20.0, y - 100.0)
+  if each(false, true) { tab.finger_up() } else { tab.cancel_touch() }
+
+  tab.press_in("Price", "right")
+  expect shown_price(tab) == (["£210"], "210")
+  tab.point_at("Price", 2.0, y)
+  tab.pointer_down()
+  expect shown_price(tab) == (["£100"], "100")
+  tab.point_at("Price", slider.width - 2.0, y)
+  tab.pointer_up()
+  expect shown_price(tab) == (["£360"], "360")
+
+  // Once it's sliding, a finger may wander off the track.
+  tab.finger_down("Price", slider.width - 8.0, y)
+  tab.finger_move("Price", slider.width / 2.0, y)
+  expect shown_price(tab) == (["£230"], "230")
+  tab.finger_move("Price", slider.width - 8.0, y - 60.0)
+  tab.finger_up()
+  expect shown_price(tab) == (["£360"], "360")
 }
