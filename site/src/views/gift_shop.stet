@@ -1,6 +1,6 @@
 // The terms on which vouchers are sold, laid out as a voucher.
 import ../rules/dates { month_of }
-import ../rules/shop { Offer, Validity, highest_price, lowest_price, season }
+import ../rules/shop { Offer, Price, Validity, highest_price, lowest_price, season }
 import ../session
 import ../words { money }
 
@@ -22,15 +22,7 @@ pub view GiftShop() {
     </header>
     <div class="price">
       <b>{money(@offer.price)}</b>
-      <input
-        type="range"
-        aria-label="Price"
-        min={lowest_price}
-        max={highest_price}
-        step="10"
-        value={@offer.price}
-        on.input={set_offer(Offer { ..@offer, price: value })}
-      />
+      <PriceSlider price={@offer.price} on.slide={set_offer(Offer { ..@offer, price: value })}/>
     </div>
     <div class="validity">
       "Months to expiry"
@@ -51,6 +43,40 @@ pub view GiftShop() {
     </small>
     <p class="demand">{demand_note()}</p>
   </section>
+}
+
+// A finger that has only landed may yet slide the knob, or scroll the page.
+type Finger = away | landed(is_sideways: Bool) | sliding | scrolling
+
+// The browser moves the knob as soon as a finger lands, and may go on moving it while the page
+// scrolls. So a finger only sets the price once it has set off sideways, which never scrolls.
+view PriceSlider(price: Price, on.slide: Price) {
+  var finger = Finger.away
+  var landed_at = (0.0, 0.0)
+
+  fn hear(chosen: Price) {
+    if @finger is :landed(true) { @finger = :sliding }
+    if @finger is :away | :sliding { on.slide(chosen) }
+  }
+
+  <input
+    type="range"
+    aria-label="Price"
+    min={lowest_price}
+    max={highest_price}
+    step="10"
+    value={price}
+    on.input={hear(value)}
+    on.pointerdown={@landed_at = (event.client_x, event.client_y)}
+    on.touchstart={@finger = :landed(false)}
+    on.pointermove={
+      (across, down) = (event.client_x - @landed_at.0, event.client_y - @landed_at.1)
+      if @finger is :landed(_) { @finger = :landed(across.abs() > down.abs()) }
+    }
+    on.pointercancel={if @finger is not :away { @finger = :scrolling }}
+    on.touchend={@finger = :away}
+    on.touchcancel={@finger = :away}
+  />
 }
 
 fn set_offer(offer: Offer) { session.play(:set_offer(offer)) }

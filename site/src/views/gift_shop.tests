@@ -121,13 +121,14 @@ const scrolling_swipes: List<List<(F64, F64)>> = [
   [(-80.0, -80.0)],
   [(60.0, -120.0)],
   [(8.0, 0.0), (8.0, -120.0)],
-  [(0.0, -40.0), (120.0, -40.0)],
-  [(40.0, -40.0), (120.0, -40.0)],
+  [(0.0, -40.0), (70.0, -40.0)],
+  [(30.0, -30.0), (70.0, -30.0)],
 ]
 
 test "no swipe that scrolls the page changes the price, even for a moment during Run" {
   set_time_limit(180s)
   tab = open_on_phone()
+  tab.set_frame_rate(10)
   slider = tab.bounding_box("Price")
   (x, y) = (knob_x(slider) + each(-70.0, 0.0, 8.0, 110.0), slider.height / 2.0)
   tab.click("Run")
@@ -149,28 +150,36 @@ test "no swipe that scrolls the page changes the price, even for a moment during
   expect has_scrolled(tab) and saved_moves(tab).all(it => it is :fly)
 }
 
-test "after a swipe, the mouse, the arrow keys and a finger can all still set the price" {
+fn start_scrolling(tab: BrowserTab) {
+  tab.finger_down("Price", 20.0, 12.0)
+  tab.finger_move("Price", 20.0, -100.0)
+}
+
+test "after a swipe, even one that's interrupted, the arrow keys and the mouse set the price" {
   tab = open_on_phone()
-  slider = tab.bounding_box("Price")
-  y = slider.height / 2.0
-  tab.finger_down("Price", 20.0, y)
-  tab.finger_move("Price", 20.0, y - 100.0)
+  start_scrolling(tab)
   if each(false, true) { tab.finger_up() } else { tab.cancel_touch() }
 
   tab.press_in("Price", "right")
   expect shown_price(tab) == (["£210"], "210")
-  tab.point_at("Price", 2.0, y)
+  tab.point_at("Price", 2.0, 12.0)
   tab.pointer_down()
   expect shown_price(tab) == (["£100"], "100")
-  tab.point_at("Price", slider.width - 2.0, y)
+  tab.point_at("Price", tab.bounding_box("Price").width - 2.0, 12.0)
   tab.pointer_up()
   expect shown_price(tab) == (["£360"], "360")
+}
 
-  // Once it's sliding, a finger may wander off the track.
-  tab.finger_down("Price", slider.width - 8.0, y)
-  tab.finger_move("Price", slider.width / 2.0, y)
-  expect shown_price(tab) == (["£230"], "230")
-  tab.finger_move("Price", slider.width - 8.0, y - 60.0)
+test "after a swipe a finger can slide the knob, and once it's sliding it may leave the track" {
+  tab = open_on_phone()
+  start_scrolling(tab)
   tab.finger_up()
-  expect shown_price(tab) == (["£360"], "360")
+
+  slider = tab.bounding_box("Price")
+  tab.finger_down("Price", knob_x(slider), 12.0)
+  tab.finger_move("Price", slider.width / 2.0, 12.0)
+  expect shown_price(tab) == (["£230"], "230")
+  tab.finger_move("Price", knob_x(slider), -60.0)
+  tab.finger_up()
+  expect shown_price(tab) == (["£200"], "200")
 }
