@@ -1,5 +1,5 @@
 import test_tabs { css }
-import ../games { open_game, weekends }
+import ../games { growing_herd, open_game, weekends }
 import ../rules/game { Move }
 import ../rules/shop { Offer }
 import ../rules/weather { almanac }
@@ -32,6 +32,16 @@ test "a wet spell shows above the tallest bar, on a phone too" {
   (sky, bar) = (tab.bounding_box(css(week)), tab.bounding_box(css("{week} .refunded")))
   expect tab.bounding_box(css("{week} .waiting")).height + bar.height >= 56.0
   expect bar.y - sky.y >= 12.0
+}
+
+test "a backlog of four figures is shown whole, however narrow its month" {
+  tab = open_game(growing_herd() + weekends(50))
+  shown = tab.texts(css(".month b"))
+  expect [shown[8], shown[20], shown[22], shown[23]] == ["407", "889", "1005", "1073"]
+  for width in [320, 344, 375, 1040, 1280] {
+    tab.resize(width, 800)
+    expect not tab.overflows_horizontally(css(".month header"))
+  }
 }
 
 test "the year ahead keeps waiting those who can't come" {
