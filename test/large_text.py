@@ -33,9 +33,9 @@ with open_tab() as tab:
     faults = []
     for font_size in (16, 18, 20, 22, 24):
         tab.send("Page.setFontSizes", fontSizes={"standard": font_size})
-        tab.wait_for(f"getComputedStyle(document.documentElement).fontSize == '{font_size}px'")
         for width in WIDTHS:
             tab.resize(width, 800)
+            tab.wait_for(f"getComputedStyle(document.documentElement).fontSize == '{font_size}px'")
             if cut := tab.evaluate(FIND_CUT_TEXT):
                 faults.append(f"{width} px wide, with {font_size} px text: {' '.join(cut)}")
 

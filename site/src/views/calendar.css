@@ -1,12 +1,12 @@
-.calendar { display: grid; gap: 0.4rem; }
-.year { display: grid; grid-template-columns: 1.2rem repeat(12, minmax(0, 1fr)); gap: 2px; }
-h3 { rotate: 180deg; font-size: 0.9rem; text-align: center; writing-mode: vertical-rl; }
+.calendar { display: grid; gap: 0.4rem; container-type: inline-size; }
+.year { --rows: 1; display: grid; grid-template-columns: 1.2rem repeat(calc(12 / var(--rows)), minmax(0, 1fr)); gap: 2px; }
+h3 { grid-row: span var(--rows); rotate: 180deg; font-size: 0.9rem; text-align: center; writing-mode: vertical-rl; }
 
 .month {
   position: relative;
   display: grid;
   /* A week has 12px for its mornings, 56px for the tallest bar, and 14px of sky that no bar hides. */
-  grid-template: auto 82px / repeat(4, minmax(0, 1fr));
+  grid-template: 1fr 82px / repeat(4, minmax(0, 1fr));
   overflow: hidden;
   border: 1px solid var(--border);
   border-radius: 6px;
@@ -14,10 +14,12 @@ h3 { rotate: 180deg; font-size: 0.9rem; text-align: center; writing-mode: vertic
 }
 
 .month.shut { background: none; opacity: 0.6; }
-header { display: flex; grid-column: 1 / -1; justify-content: space-between; padding: 1px 4px 0; font-size: 0.72rem; }
-header b { color: #8f5400; }
 
-.arrivals { position: absolute; inset: 1.1rem 2px auto; display: flex; pointer-events: none; }
+/* A count that doesn't fit beside its month's name goes under it. */
+header { display: flex; flex-wrap: wrap; grid-column: 1 / -1; align-content: start; padding: 1px 4px 0; font-size: 0.72rem; }
+header b { margin-inline-start: auto; color: #8f5400; }
+
+.arrivals { position: absolute; grid-row: 2; inset: 0 2px auto; display: flex; pointer-events: none; }
 .arrivals :global(.emblem) { width: 2rem; min-width: 0; filter: drop-shadow(0 0 0.6px #000); }
 
 .week { display: flex; flex-direction: column; align-items: stretch; justify-content: end; gap: 0; min-width: 0; border-radius: 0; }
@@ -37,9 +39,10 @@ button.week:hover, .week.chosen { outline: 1.5px solid var(--foreground); outlin
 
 .legend { display: flex; flex-wrap: wrap; gap: 0.2rem 1rem; margin: 0; padding-inline-start: 1.4rem; font-size: 0.78rem; }
 .legend li { display: flex; align-items: center; gap: 0.35rem; margin: 0; }
-.legend i { width: 10px; height: 10px; }
+.legend i { flex: none; width: 10px; height: 10px; }
 
-@media (width < 760px) {
-  .year { grid-template-columns: 1.2rem repeat(6, minmax(0, 1fr)); }
-  h3 { grid-row: span 2; }
-}
+@media (width < 760px) { .year { --rows: 2; } }
+
+/* These follow the size of the text, so that a month is always wide enough for its count. */
+@container (width < 38rem) { .year { --rows: 2; } }
+@container (width < 17.5rem) { .year { --rows: 4; } }
