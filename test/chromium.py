@@ -10,6 +10,13 @@ import tempfile
 import threading
 import time
 
+DECODE = """async png => {
+  const picture = await createImageBitmap(new Blob([Uint8Array.from(atob(png), it => it.charCodeAt())]))
+  const canvas = new OffscreenCanvas(picture.width, picture.height).getContext('2d')
+  canvas.drawImage(picture, 0, 0)
+  return [...canvas.getImageData(0, 0, picture.width, picture.height).data]
+}"""
+
 
 def weekends(count):
     return ["fly"] * count
@@ -73,6 +80,21 @@ class Tab:
         self.send("Emulation.setDeviceMetricsOverride",
                   width=width, height=height, deviceScaleFactor=1, mobile=False)
         self.wait_for(f"innerWidth == {width}")
+
+    def set_theme(self, scheme, is_forced):
+        settings = {"prefers-color-scheme": scheme, "prefers-reduced-motion": "reduce",
+                    "forced-colors": "active" if is_forced else "none"}
+        self.send("Emulation.setEmulatedMedia",
+                  features=[{"name": name, "value": value} for name, value in settings.items()])
+
+    def pixels(self, selector):
+        """The rows of red, green and blue that are on the screen where the first match is."""
+        box = self.evaluate(f"document.querySelector({json.dumps(selector)}).getBoundingClientRect().toJSON()")
+        clip = {side: round(box[side]) for side in ("x", "y", "width", "height")}
+        png = self.send("Page.captureScreenshot", clip={**clip, "scale": 1})["data"]
+        data = self.evaluate(f"({DECODE})('{png}')")
+        colors = list(zip(data[0::4], data[1::4], data[2::4]))
+        return [colors[at:at + clip["width"]] for at in range(0, len(colors), clip["width"])]
 
 
 class QuietHandler(http.server.SimpleHTTPRequestHandler):
