@@ -6,6 +6,24 @@ from chromium import open_tab, weekends
 
 BACKGROUNDS = {"light": (255, 255, 255), "dark": (0, 0, 0)}
 
+# After these many weekends the gauge is green, amber and red, and then the game is over.
+GAMES = {1: ".gauge:not(.tight, .over)", 30: ".gauge.tight", 100: ".gauge.over", 124: ".ending"}
+
+# A mark is an empty element with a background. This tags the largest of each kind, and lists the kinds.
+TAG_MARKS = """(() => {
+  const largest = new Map(), area = it => it.offsetWidth * it.offsetHeight
+  for (const element of document.querySelectorAll('.page :empty:not(svg *, input)')) {
+    delete element.dataset.mark
+    const color = getComputedStyle(element).backgroundColor
+    if (color == 'rgba(0, 0, 0, 0)' || color == 'rgb(255, 255, 255)' || !area(element)) continue
+    const kind = `${element.parentElement.className} > ${element.className || element.localName}`
+    if (!largest.has(kind) || area(element) > area(largest.get(kind))) largest.set(kind, element)
+  }
+
+  for (const [kind, element] of largest) element.dataset.mark = kind
+  return [...largest.keys()]
+})()"""
+
 
 def brightness(color):
     linear = [part / 3294.6 if part <= 10 else ((part / 255 + 0.055) / 1.055) ** 2.4 for part in color]
@@ -60,8 +78,30 @@ def check_first_winter(tab, background):
     assert filled == [False, False, True, False], "12 months isn't plainly the chosen expiry"
 
 
+def find_blank_marks(tab):
+    """Whatever is on the page, each mark of the ordinary colors has to show in both themes."""
+    tab.set_theme("light", is_forced=False)
+    kinds = tab.evaluate(TAG_MARKS)
+    assert kinds, "there's always the gauge, or the ending's bar"
+    for scheme, background in BACKGROUNDS.items():
+        tab.set_theme(scheme, is_forced=True)
+        for kind in kinds:
+            if inked(tab.pixels(f"[data-mark='{kind}']"), background) < 0.1:
+                yield kind
+
+
 with open_tab() as tab:
     tab.resize(1280, 2000)
+    blank = set()
+    for count, sign in GAMES.items():
+        tab.open_game(weekends(count))
+        tab.wait_for(f"document.querySelector('{sign}')")
+        for paper in range(tab.evaluate("document.querySelectorAll('[role=tab]').length")):
+            tab.evaluate(f"document.querySelectorAll('[role=tab]')[{paper}].click()")
+            tab.wait_for(f"document.querySelectorAll('[role=tab]')[{paper}].ariaSelected == 'true'")
+            blank.update(find_blank_marks(tab))
+    assert not blank, f"{len(blank)} kinds of mark are blank: {sorted(blank)}"
+
     tab.open_game(weekends(40))
     for scheme, background in BACKGROUNDS.items():
         tab.set_theme(scheme, is_forced=True)
