@@ -62,3 +62,9 @@ main {
 @media (prefers-reduced-motion: reduce) {
   * { animation: none !important; transition: none !important; }
 }
+
+/* A contrast theme wipes out backgrounds, so whatever is drawn as one opts out with
+   forced-color-adjust. These colors stand out on black and on white alike. */
+@media (forced-colors: active) {
+  :root { --waiting: CanvasText; --refunded: #e0402a; --rain: Canvas; }
+}

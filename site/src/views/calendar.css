@@ -46,3 +46,15 @@ button.week:hover, .week.chosen { outline: 1.5px solid var(--foreground); outlin
 /* These follow the size of the text, so that a month is always wide enough for its count. */
 @container (width < 38rem) { .year { --rows: 2; } }
 @container (width < 17.5rem) { .year { --rows: 4; } }
+
+@media (forced-colors: active) {
+  .week, .legend i { forced-color-adjust: none; }
+  .week { border: 0; }
+  .week.wet { background-image: repeating-linear-gradient(110deg, transparent 0 3px, #3b82e0 3px 5px); }
+  button.week:hover, .week.chosen { outline: 2px solid Highlight; outline-offset: -2px; }
+  .mornings { background: Canvas; }
+  .expected { border-top: 1px solid CanvasText; background: conic-gradient(CanvasText 25%, Canvas 0) 0 100% / 4px 4px; }
+  .flew { background: color-mix(in srgb, var(--flown) 70%, CanvasText); }
+  .rain { background: #3b82e0; }
+  .grounded { border-color: CanvasText; }
+}

@@ -13,3 +13,7 @@ header, .price, .validity { display: flex; align-items: center; justify-content:
 .price input { flex: 1; min-width: 0; }
 .segmented [aria-pressed="true"] { background: var(--foreground); color: var(--background); }
 .demand { font-weight: 600; }
+
+@media (forced-colors: active) {
+  .segmented [aria-pressed="true"] { background: Highlight; color: HighlightText; }
+}

@@ -14,3 +14,8 @@ li { display: flex; align-items: baseline; justify-content: space-between; margi
 @media (width < 760px) {
   .manifest { grid-template-columns: 1fr; }
 }
+
+@media (forced-colors: active) {
+  .load { border: 1px solid CanvasText; forced-color-adjust: none; }
+  .load i { border-color: Canvas; }
+}

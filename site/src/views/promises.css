@@ -4,3 +4,8 @@
 .tight div { background: var(--waiting); }
 .over div { background: var(--refunded); }
 .broken { font-weight: 600; }
+
+@media (forced-colors: active) {
+  .gauge { border: 1px solid CanvasText; forced-color-adjust: none; }
+  .tight div { background: #b87407; }
+}

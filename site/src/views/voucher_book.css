@@ -3,3 +3,7 @@
 .flown { background: var(--flown); }
 .waiting { background: var(--waiting); }
 .refunded { background: var(--refunded); }
+
+@media (forced-colors: active) {
+  .shares { forced-color-adjust: none; }
+}
