@@ -102,6 +102,13 @@ test "a swipe up from the slider's track scrolls the page, and leaves the price 
   expect shown_price(tab) == (["£200"], "200") and saved_moves(tab) == []
 }
 
+test "a tap on the slider's track leaves the price alone" {
+  tab = open_on_phone()
+  tab.tap("Price")
+  wait(1s)
+  expect shown_price(tab) == (["£200"], "200") and saved_moves(tab) == []
+}
+
 // At £200, the knob is a little over a third of the way along.
 fn knob_x(slider: BoundingBox) -> F64 { 0.39 * slider.width }
 
