@@ -23,7 +23,7 @@ def weekends(count):
 
 
 def growing_herd():
-    """The same sixty weekends as in games.tests."""
+    """The same sixty weekends as in moves.tests."""
     waits = [(4, "humbug"), (10, "duck"), (14, "sheep"), (6, "pig"), (2, "striped"),
              (10, "elephant"), (14, "highland")]
     return [move for wait, balloon in waits for move in weekends(wait) + [{"buy": balloon}, "hire"]]

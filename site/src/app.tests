@@ -1,6 +1,6 @@
 import test_tabs { css, open_tab, wait }
-import ./games { open_game, weekends }
-import ./rules/shop { Offer }
+import ./games { open_game }
+import ./rules/moves { shut_shop, weekends }
 
 with test_tabs
 
@@ -52,7 +52,7 @@ test "the help says when Run pauses, and that starting again asks first" {
 }
 
 test "holding R doesn't race a company past its cash warning, into ruin" {
-  tab = open_game([:buy(:duck), :set_offer(Offer { is_on_sale: false })])
+  tab = open_game([:buy(:duck)] + shut_shop)
   tab.key_down("r")
   for _ in 0..30 { tab.key_repeat("r") }
   tab.key_up("r")

@@ -1,7 +1,7 @@
 import json
 import test_tabs { BrowserTab, css, open_blank_tab, open_tab, role, wait }
-import ./games { growing_herd, open_game, weekends }
-import ./rules/shop { Offer }
+import ./games { open_game }
+import ./rules/moves { growing_herd, shut_shop, terms, weekends }
 import ./words { money }
 
 with test_tabs
@@ -16,7 +16,7 @@ test "a game outlasts a reload" {
 // These figures were recorded, and not worked out. A save is only its moves, so whatever changes
 // them also rewrites the games that players have in progress. Only update them if that's meant.
 test "a whole saved game still ends as it did" {
-  tab = open_game(growing_herd() + weekends(64))
+  tab = open_game(growing_herd + weekends(64))
   expect tab.texts(css(".figures dd")) == ["£396,107", "0", "2.5 ★", "£480,707"]
   expect tab.texts(css(".tally")) == ["5,246 sold: 4,845 flown, 0 waiting, 401 refunded"]
 }
@@ -64,7 +64,7 @@ const well_off: List<Move> = [Move.buy(:duck)] + weekends(8)
 fn elsewhere(moves: [Move]) -> List<Journal> {
   [
     Journal { seed: 1, moves: moves + [Move.fly] },
-    Journal { seed: 1, moves: moves + [Move.set_offer(Offer { price: 300 })] },
+    Journal { seed: 1, moves: moves + terms(price: 300) },
     Journal { seed: 1 },
     Journal { seed: 2, moves },
   ]
@@ -98,7 +98,7 @@ test "whatever is pressed in a tab that's behind, it takes up the saved game and
 }
 
 test "a remedy that's pressed in a tab that's behind is dropped, as its cost may have changed" {
-  oversold = [Move.set_offer(Offer { validity: :season })] + weekends(23)
+  oversold = terms(validity: :season) + weekends(23)
   tab = open_game(oversold)
   newer = Journal { seed: 1, moves: oversold + [Move.fly] }
   tab.store(:local, "weather-permitting", json.encode(newer), is_heard: false)
@@ -117,7 +117,7 @@ test "a tab that slept through the reporter's ride can't invite again that year"
 }
 
 test "an old game's ending can't start again over a game in progress" {
-  tab = open_game([:buy(:duck), :hire, :set_offer(Offer { is_on_sale: false })] + weekends(9))
+  tab = open_game([:buy(:duck), :hire] + shut_shop + weekends(9))
   newer = Journal { seed: 2, moves: weekends(3) }
   tab.store(:local, "weather-permitting", json.encode(newer), is_heard: false)
   tab.click(each("Play again in new weather", "Try the same weather again"))

@@ -1,43 +1,39 @@
 import ./game { Move, with_cash }
-import ./journal { Journal }
+import ./moves { bunched_queue, idle, played, shut_shop, terms, weekends }
 import ./shop { Offer }
 
-fn advice_after(moves: List<Move>, weeks: Size = 0) -> Advice {
-  company = Journal { seed: 1, moves: moves + List.filled(weeks, Move.fly) }.replay()
+fn advice_after(moves: List<Move>) -> Advice {
+  company = played(moves)
   advise(company, outlook.look_ahead(company))
 }
-
-const dear = Move.set_offer(Offer { price: 300 })
 
 expect advice_after([]) == :welcome
 expect advice_after([:buy(:duck)]) == :short_of_pilots
 expect advice_after([:buy(:duck), :hire]) == :low_cash
 expect advice_after([:buy(:duck), :hire, :sell(:duck)]) == :spare_pilots
-expect advice_after([], weeks: 1) == :can_grow
-expect advice_after([:buy(:humbug), :hire], weeks: 1) == :steady
-expect advice_after([:set_offer(Offer { is_on_sale: false })], weeks: 1) == :shop_shut
-expect advice_after([:set_offer(Offer { price: 100 })], weeks: 40) == :oversold
-expect advice_after([dear], weeks: 24) == :christmas
-expect advice_after([dear], weeks: 104) == :closing
+expect advice_after(weekends(1)) == :can_grow
+expect advice_after([:buy(:humbug), :hire] + weekends(1)) == :steady
+expect advice_after(shut_shop + weekends(1)) == :shop_shut
+expect advice_after(terms(price: 100) + weekends(40)) == :oversold
+expect advice_after(terms(price: 300) + weekends(24)) == :christmas
+expect advice_after(terms(price: 300) + weekends(104)) == :closing
 
-// There are seats enough for this queue, but too many in it can only come on a 2nd weekend.
-expect advice_after([:set_offer(Offer { price: 300, validity: :year_and_half })], weeks: 104)
-  == :oversold
+// There are seats enough for this queue, but not on the weekends that it has free.
+expect advice_after(bunched_queue) == :oversold
 
 // An idle company starts with £12,000 and pays £90 a week. Four refunds of £344 fall due in each
 // of its 45th to 48th weeks.
 test "cash is short once it won't cover four weeks of bills and refunds, with their apologies" {
-  idle: List<Move> = [:dismiss, :set_offer(Offer { is_on_sale: false })]
   hirings = each(0..=4)
-  var company = Journal { seed: 1, moves: idle }.replay()
+  var company = played(idle)
   for _ in 0..hirings {
     company.play(:hire)
     company.play(:dismiss)
   }
 
-  for played in 0..=44 {
-    cash = 12_000 - 1500 * hirings - 90 * played
-    expect is_short_of_cash(company) == (cash < 4 * 90 + max(0, played - 40) * 4 * 344)
+  for flown in 0..=44 {
+    cash = 12_000 - 1500 * hirings - 90 * flown
+    expect is_short_of_cash(company) == (cash < 4 * 90 + max(0, flown - 40) * 4 * 344)
     company.play(:fly)
   }
 }
@@ -46,7 +42,7 @@ test "cash is short once it won't cover four weeks of bills and refunds, with th
 // £10,800 cow.
 test "a company that's sure to retire isn't told that it's about to go bust" {
   offer = each(Offer { price: 190, validity: :year_and_half }, Offer { price: 170 })
-  expect advice_after([:set_offer(offer)], weeks: 123) == :oversold
+  expect advice_after([:set_offer(offer)] + weekends(123)) == :oversold
 }
 
 fn least_cash_without_warning(company: Game) -> Int {
@@ -61,15 +57,15 @@ fn least_cash_without_warning(company: Game) -> Int {
 
 // Plays four weekends with no flights, in which someone else pays the bills.
 fn survives_its_refunds(company: Game, cash: Size) -> Bool {
-  var idle = with_cash(company, cash)
-  idle.play(:dismiss)
+  var grounded = with_cash(company, cash)
+  grounded.play(:dismiss)
   for _ in 0..4 {
-    if idle.stage is not :trading { break }
-    idle = with_cash(idle, idle.cash + idle.weekly_overhead())
-    idle.play(:fly)
+    if grounded.stage is not :trading { break }
+    grounded = with_cash(grounded, grounded.cash + grounded.weekly_overhead())
+    grounded.play(:fly)
   }
 
-  idle.stage is not :bust
+  grounded.stage is not :bust
 }
 
 test "in every week, the warning asks for just what the game would, beyond a month's bills" {
@@ -102,8 +98,7 @@ fn suggestions(company: Game) -> Text {
 // Here extending costs £220, buying back £6,132, and Humbug £7,000.
 test "the advice on overselling suggests only what the cash covers, and selling less if it's open" {
   short_dates = Offer { validity: :season }
-  var company =
-    Journal { seed: 1, moves: [Move.set_offer(short_dates)] + List.filled(23, Move.fly) }.replay()
+  var company = played([:set_offer(short_dates)] + weekends(23))
   expect [7000, 6999, 6131, 219].map(cash => suggestions(with_cash(company, cash))) == [
     " You could extend, buy back, sell less or add a balloon.",
     " You could extend, buy back or sell less.",
@@ -118,6 +113,6 @@ test "the advice on overselling suggests only what the cash covers, and selling 
 }
 
 test "in the last week the shop is shut, whatever its switch says, and no remedy applies" {
-  company = Journal { seed: 1, moves: List.filled(123, Move.fly) }.replay()
+  company = played(weekends(123))
   expect suggestions(company) == " You could add a balloon."
 }

@@ -1,11 +1,6 @@
+import ./moves { idle, played, shut_shop, weekends }
 import ./samples
 import ./shop { Validity }
-
-fn after(moves: [Move], seed: Int = 1) -> Game {
-  var game = Game(seed)
-  for move in moves { game.play(move) }
-  game
-}
 
 pub fn with_cash(game: Game, cash: Size) -> Game { Game { ..game, cash } }
 
@@ -18,7 +13,7 @@ test "the company opens with a cow, a pilot and sixteen promises" {
 }
 
 test "a weekend pays wages, upkeep and gas" {
-  game = after([:set_offer(Offer { is_on_sale: false }), :fly])
+  game = played(shut_shop + [:fly])
   expect game.cash == 12_000 - 260 - 90 - 2 * 260
 }
 
@@ -45,10 +40,10 @@ test "each flight pays for its own balloon's gas, and a grounded balloon pays fo
 }
 
 test "a balloon is bought once, if there's the cash, and sells at a loss" {
-  expect after([:buy(:pig)]).herd == [:cow]
-  expect after([:buy(:humbug), :buy(:humbug)]).cash == 5000
-  expect after([:buy(:duck), :sell(:duck), :sell(:duck)]).cash == 12_000 - 8000 + 4800
-  expect after([:sell(:cow)]).herd == [:cow]
+  expect played([:buy(:pig)]).herd == [:cow]
+  expect played([:buy(:humbug), :buy(:humbug)]).cash == 5000
+  expect played([:buy(:duck), :sell(:duck), :sell(:duck)]).cash == 12_000 - 8000 + 4800
+  expect played([:sell(:cow)]).herd == [:cow]
 }
 
 test "the last pound can go on a balloon or a pilot, but nothing is sold on credit" {
@@ -62,30 +57,27 @@ test "the last pound can go on a balloon or a pilot, but nothing is sold on cred
 }
 
 test "a pilot is only hired for a balloon that has none" {
-  expect after([:hire]).pilots == 1
-  game = after([:buy(:duck), :hire, :hire])
+  expect played([:hire]).pilots == 1
+  game = played([:buy(:duck), :hire, :hire])
   expect (game.pilots, game.cash, game.weekly_overhead()) == (2, 2500, 2 * 260 + 90 + 60)
-  expect after([:dismiss, :dismiss]).pilots == 0
+  expect played([:dismiss, :dismiss]).pilots == 0
 }
 
 test "an expired voucher costs what was paid for it, and an apology" {
-  closed: List<Move> = [:dismiss, :set_offer(Offer { price: 300, is_on_sale: false })]
-  game = after(closed + List.filled(45, Move.fly))
+  game = played([:dismiss, :set_offer(Offer { price: 300, is_on_sale: false })] + weekends(45))
   expect game.report(55)?.refunded == 0
   expect game.report(56)?.refund_costs == 4 * (200 + 48 * 3)
 }
 
 test "a company that runs out of cash is bust, and can do no more" {
-  idle: List<Move> = [:buy(:duck), :hire, :set_offer(Offer { is_on_sale: false })]
-  game = after(idle + List.filled(30, Move.fly))
+  game = played([:buy(:duck), :hire] + shut_shop + weekends(30))
   expect game.stage == :bust and game.history.count(it => it.cash < 0) == 1
   expect not game.allows(:sell(:duck))
 }
 
 // Humbug's £7,000, 12 weeks at £90 and 28 at £140 come to the opening £12,000.
 test "a weekend that leaves exactly £0 isn't ruin" {
-  idle: List<Move> = [:dismiss, :set_offer(Offer { is_on_sale: false })]
-  var game = after(idle + List.filled(12, Move.fly) + [:buy(:humbug)] + List.filled(28, Move.fly))
+  var game = played(idle + weekends(12) + [:buy(:humbug)] + weekends(28))
   expect (game.cash, game.stage) == (0, :trading)
   game.play(:fly)
   expect (game.cash, game.stage) == (-140, :bust)
@@ -94,7 +86,7 @@ test "a weekend that leaves exactly £0 isn't ruin" {
 // An idle company pays £90 for each of 124 weeks, and refunds sixteen vouchers at £344. Here it
 // also has to refund one at closing, which leaves it with `cash`.
 fn closing_with(cash: Int) -> Game {
-  var game = after([:dismiss, :set_offer(Offer { is_on_sale: false })])
+  var game = played(idle)
   price = 20_000 - 124 * 90 - 16 * 344 - 124 * 3 - cash
   game.cash = 20_000
   game.book.sell(samples.voucher(80, sold_on: 11, expires_on: closing_week, price: price))
@@ -109,7 +101,7 @@ test "at closing, the herd can cover an overdraft to the last pound" {
 }
 
 test "nobody is left waiting when the company retires" {
-  game = after(List.filled(130, Move.fly))
+  game = played(weekends(130))
   expect (game.stage, game.history.size, game.book.tally().waiting) == (:retired, 124, 0)
 }
 
@@ -129,7 +121,7 @@ test "up to closing, on any terms, the shop sells on average what it expects to"
 }
 
 test "the reports agree with the ledger, whatever the player does" (seed: Int, moves: List<Move>) {
-  game = after(moves.flat_map(move => [move, Move.fly]), seed: seed)
+  game = played(moves.flat_map(move => [move, Move.fly]), seed: seed)
   sold = game.book.vouchers
   expect game.history.sum(it => it.flown()) == sold.count(it => it.is_flown())
   expect game.history.sum(it => it.takings) == sold.sum(it => it.price) - 16 * 200
@@ -149,6 +141,6 @@ test "the reports agree with the ledger, whatever the player does" (seed: Int, m
 }
 
 test "a lone pilot takes the most appealing balloon" {
-  saturday = after([:buy(:humbug), :fly]).history[0].logs[0]
+  saturday = played([:buy(:humbug), :fly]).history[0].logs[0]
   expect saturday.flights().map(it => it.balloon) == [:cow]
 }

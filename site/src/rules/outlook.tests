@@ -1,6 +1,5 @@
 import ./game { with_book }
-import ./journal { Journal }
-import ./samples { Stretches, moves_of }
+import ./moves { Stretches, moves_of, played }
 import ./shop { Offer, Validity }
 
 test "the cow flies on July's settled mornings, and on a few of the others" {
@@ -123,7 +122,7 @@ fn expect_slow_outlook(company: Game) {
 test "in any game, the outlook gives each weekend's seats to those who can come, in order" (
   stretches: Stretches,
 ) {
-  expect_slow_outlook(Journal { seed: 1, moves: moves_of(stretches) }.replay())
+  expect_slow_outlook(played(moves_of(stretches)))
 }
 
 test "the outlook minds who can come in every week up to closing, on any terms" {

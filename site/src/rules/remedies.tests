@@ -1,22 +1,16 @@
 import ./advice { is_short_of_cash }
 import ./dates { closing_week }
 import ./game { Move, with_book, with_cash }
-import ./journal { Journal }
+import ./moves { Stretches, idle, moves_of, played, terms, weekends }
 import ./outlook { look_ahead }
-import ./samples { Stretches, ledger_of, moves_of, voucher }
-import ./shop { Offer, Validity }
+import ./samples { ledger_of, voucher }
+import ./shop { Validity }
 import ./vouchers { Voucher }
-
-fn played(moves: List<Move>, weeks: Size, then: List<Move> = []) -> Game {
-  Journal { seed: 1, moves: moves + List.filled(weeks, Move.fly) + then }.replay()
-}
-
-const idle: List<Move> = [:dismiss, :set_offer(Offer { is_on_sale: false })]
 
 test "an extension is for those due on the next four weekends, and is only given once" {
   // The game opens in week 12.
   book = ledger_of([16, 12, 15].map(week => voucher(80, expires_on: week)))
-  var company = with_book(played(idle, 0), book)
+  var company = with_book(played(idle), book)
   expect extension_quote(company) == Quote { count: 2, cost: 40 }
   company.play(:extend)
   expect company.book.vouchers.map(it => (it.expires_on, it.is_extended))
@@ -36,7 +30,7 @@ test "an extension stops at closing, and has to gain a weekend on which its hold
 }
 
 test "the last pound can go on extensions, but it's all of them or none" {
-  company = played(idle, 46)
+  company = played(idle + weekends(46))
   var short = with_cash(company, 159), enough = with_cash(company, 160)
   short.play(:extend)
   enough.play(:extend)
@@ -45,12 +39,12 @@ test "the last pound can go on extensions, but it's all of them or none" {
 }
 
 test "the cash warning and the apology follow the new date" {
-  var company = with_cash(played(idle, 46), 1000)
+  var company = with_cash(played(idle + weekends(46)), 1000)
   expect is_short_of_cash(company)
   company.play(:extend)
   expect not is_short_of_cash(company)
 
-  later = played(idle, 46, then: [Move.extend] + List.filled(13, Move.fly))
+  later = played(idle + weekends(46) + [:extend] + weekends(13))
   expect later.history[46..].map(it => it.refund_costs) == List.filled(12, 0) + [4 * 380]
 }
 
@@ -66,7 +60,7 @@ fn quote_now(company: Game) -> Quote { buy_back_quote(company, look_ahead(compan
 
 test "a buy-back leaves those who are due soon, and its holders neither fly nor write a review" {
   book = ledger_of([15, 16].map(week => voucher(80, sold_on: 2, expires_on: week, price: 250)))
-  var company = with_book(played(idle, 0), book)
+  var company = with_book(played(idle), book)
   expect quote_now(company) == Quote { count: 1, cost: 250 + 3 * 10 + 100 }
   company.play(:buy_back)
   expect company.book.vouchers.map(it => it.status) == [:waiting, :bought_back(12)]
@@ -81,7 +75,7 @@ test "a buy-back leaves those who are due soon, and its holders neither fly nor 
 
 test "nobody is bought back unless the gauge is red, even one who's short of a whole seat" {
   // There are 47.7 seats for these 48.
-  company = played([:set_offer(Offer { price: 220, validity: :season })], 23)
+  company = played(terms(price: 220, validity: :season) + weekends(23))
   ahead = look_ahead(company)
   expect ahead.at_risk == 0
   expect ahead.unseated.any(it => not company.book.vouchers[it].is_due_soon(company.week))
@@ -89,7 +83,7 @@ test "nobody is bought back unless the gauge is red, even one who's short of a w
 }
 
 test "the last pound can go on a buy-back, but it's all of them or none" {
-  company = played(idle, 46, then: [:extend])
+  company = played(idle + weekends(46) + [:extend])
   var short = with_cash(company, 3539), enough = with_cash(company, 3540)
   short.play(:buy_back)
   enough.play(:buy_back)
@@ -97,7 +91,8 @@ test "the last pound can go on a buy-back, but it's all of them or none" {
   expect (enough.cash, enough.stage, enough.book.tally().waiting) == (0, :trading, 0)
 }
 
-// The ticket's words, a voucher at a time. It returns the book after the remedy, and the cost.
+// A slow model of README.md's rules for Extend and Buy back, which takes a voucher at a time. It
+// returns the book after the remedy, and the cost.
 fn slow_remedy(company: Game, move: Move) -> (List<Voucher>, Int) {
   (week, ahead) = (company.week, look_ahead(company))
   var book = copy company.book.vouchers, cost = 0
@@ -140,15 +135,15 @@ fn expect_slow_remedy(before: Game, move: Move) {
   }
 }
 
-test "in any game, a remedy does what the ticket says for what its button says" (
+test "in any game, a remedy changes the vouchers that its rule names, for the price on its button" (
   stretches: Stretches,
 ) {
-  company = played(moves_of(stretches), 0)
+  company = played(moves_of(stretches))
   for move in [Move.extend, :buy_back] { expect_slow_remedy(company, move) }
 }
 
 test "both remedies are right in every week of a game that uses them, on any terms" {
-  var company = played([:set_offer(Offer { validity: each(Validity.all) })], 0)
+  var company = played(terms(validity: each(Validity.all)))
   while company.stage is :trading {
     for move in [Move.extend, :buy_back] { expect_slow_remedy(company, move) }
     if company.week % 3 == 0 { company.play(:extend) }

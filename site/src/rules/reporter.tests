@@ -1,4 +1,5 @@
 import ./game { Game, Move, with_book, with_cash }
+import ./moves { played, weekends }
 import ./samples { ledger_of, voucher }
 import ./vouchers { Weight }
 
@@ -38,8 +39,7 @@ test "the reporter takes nobody's seat, and stays invited while the baskets are 
 }
 
 test "an invitation that stands into a new year neither uses that year's, nor is doubled by it" {
-  var company = Game(1)
-  for move in [Move.dismiss, :invite_reporter] + List.filled(40, Move.fly) { company.play(move) }
+  company = played([:dismiss, :invite_reporter] + weekends(40))
   expect company.is_reporter_invited and not company.allows(:invite_reporter)
   expect company.has_invitation_left()
 }

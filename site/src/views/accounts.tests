@@ -1,11 +1,11 @@
 import test_tabs { css }
-import ../games { open_game, weekends }
-import ../rules/shop { Offer }
+import ../games { open_game }
+import ../rules/moves { idle, shut_shop, terms, weekends }
 
 with test_tabs
 
 test "a week's line accounts for all of the change in cash" {
-  tab = open_game([:buy(:duck), :hire, :set_offer(Offer { is_on_sale: false })])
+  tab = open_game([:buy(:duck), :hire] + shut_shop)
   tab.click("Accounts")
   expect tab.is_visible("The books open after your first weekend.")
   tab.click("Fly the weekend")
@@ -16,14 +16,14 @@ test "a week's line accounts for all of the change in cash" {
 }
 
 test "the latest week comes first, with its refunds" {
-  tab = open_game([:dismiss, :set_offer(Offer { is_on_sale: false })] + weekends(45))
+  tab = open_game(idle + weekends(45))
   tab.click("Accounts")
   expect tab.texts(css("tbody tr > *"))[..7]
     == ["Mar wk 1, Y2", "£0", "−£90", "−£1,376", "£0", "£0", "£6,574"]
 }
 
 test "a week's sales are its new vouchers, at the price that was set" {
-  tab = open_game([:set_offer(Offer { price: 250 }), :fly])
+  tab = open_game(terms(price: 250) + [:fly])
   tab.click("Vouchers")
   sold = tab.count(css("tbody tr")) - 16
   tab.click("Accounts")

@@ -1,13 +1,12 @@
 import test_tabs { css }
-import ../games { growing_herd, open_game, weekends }
-import ../rules/game { Move }
-import ../rules/shop { Offer }
+import ../games { open_game }
+import ../rules/moves { growing_herd, idle, shut_shop, terms, weekends }
 import ../rules/weather { almanac }
 
 with test_tabs
 
 test "the calendar shows a queue that nobody flies, until it's refunded" {
-  tab = open_game([:dismiss, :set_offer(Offer { is_on_sale: false })] + weekends(46))
+  tab = open_game(idle + weekends(46))
   expect tab.texts(css(".month b")) == List<Text>.filled(11, "16") + ["8"]
   expect tab.count(css(".week .refunded")) == 2
 
@@ -35,7 +34,7 @@ test "a wet spell shows above the tallest bar, on a phone too" {
 }
 
 test "a backlog of four figures is shown whole, however narrow its month" {
-  tab = open_game(growing_herd() + weekends(50))
+  tab = open_game(growing_herd + weekends(50))
   shown = tab.texts(css(".month b"))
   expect [shown[8], shown[20], shown[22], shown[23]] == ["407", "889", "1005", "1073"]
   for width in [320, 344, 375, 1040, 1280] {
@@ -46,8 +45,8 @@ test "a backlog of four figures is shown whole, however narrow its month" {
 
 test "the year ahead keeps waiting those who can't come" {
   // Of these eight, two are free on the coming weekend, and three of the others expire on it.
-  idle = [Move.dismiss, :set_offer(Offer { is_on_sale: false })] + weekends(46)
-  expect open_game(idle + [:hire]).bounding_box(css(".chosen + .week .expected")).height == 3.0
+  tab = open_game(idle + weekends(46) + [:hire])
+  expect tab.bounding_box(css(".chosen + .week .expected")).height == 3.0
 }
 
 test "a balloon appears once, in the month that it joins the herd" {
@@ -57,7 +56,7 @@ test "a balloon appears once, in the month that it joins the herd" {
 }
 
 test "an earlier weekend can be looked at, and flying comes back to the present" {
-  tab = open_game([:set_offer(Offer { is_on_sale: false })] + weekends(6))
+  tab = open_game(shut_shop + weekends(6))
   expect tab.is_disabled("Later weekend")
   tab.click("1st weekend of April, year 1: 7 waiting")
   expect tab.is_visible("0 sold · 9 flown · 0 refunded · 7 waiting · −£870")
@@ -80,7 +79,7 @@ test "the keyboard can find out an earlier weekend's backlog" {
 }
 
 test "the arrows show all that hovering does, for every weekend" {
-  tab = open_game([:set_offer(Offer { price: 100, validity: :season })] + weekends(24))
+  tab = open_game(terms(price: 100, validity: :season) + weekends(24))
   for _ in 0..24 {
     tip = tab.attribute(css(".week.chosen"), "data-tip") else panic("a past weekend has a tip")
     shown = tab.texts(css(".weekend header h2, .weekend header p")).join(" · ")

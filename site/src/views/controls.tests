@@ -1,8 +1,7 @@
 import test_tabs { BrowserTab, css, open_tab, wait }
-import ../games { open_game, weekends }
+import ../games { open_game }
 import ../rules/game { Move }
-import ../rules/journal { Journal }
-import ../rules/shop { Offer }
+import ../rules/moves { played, shut_shop, terms, weekends }
 
 with test_tabs
 
@@ -48,7 +47,7 @@ test "however Run began, and whenever its tab is hidden, it flies no more" {
 }
 
 test "Run stops by itself before the cash is gone" {
-  tab = open_game([:dismiss, :buy(:duck), :hire, :set_offer(Offer { is_on_sale: false })])
+  tab = open_game([:dismiss, :buy(:duck), :hire] + shut_shop)
   tab.click("Run")
   wait(1m)
   expect tab.is_visible("Run") and tab.has_text(css(".advice"), "Cash won't cover")
@@ -71,7 +70,7 @@ test "Run pauses as a weekend turns the gauge red, and goes on when it's pressed
 }
 
 test "Run pauses again when a gauge that was rescued turns red once more" {
-  tab = open_game([:set_offer(Offer { validity: :season })] + weekends(22))
+  tab = open_game(terms(validity: :season) + weekends(22))
   tab.click("Run")
   tab.click("Extend 11 for £220")
   tab.click("Buy back 20 for £6,132")
@@ -84,16 +83,13 @@ test "Run pauses again when a gauge that was rescued turns red once more" {
 }
 
 test "the advice on overselling drops each thing that has been done" {
-  tab = open_game([:set_offer(Offer { validity: :season })] + weekends(23))
+  tab = open_game(terms(validity: :season) + weekends(23))
   oversold = "You've promised more than the mornings can deliver. You could"
   expect tab.texts(css(".advice")) == ["{oversold} extend, buy back, sell less or add a balloon."]
   tab.click("On sale")
   tab.click("Extend 11 for £220")
   expect tab.texts(css(".advice")) == ["{oversold} buy back or add a balloon."]
 }
-
-const shut: List<Move> = [:set_offer(Offer { is_on_sale: false })]
-const dear: List<Move> = [:set_offer(Offer { price: 360 })]
 
 fn fly(tab: BrowserTab, count: Size) {
   for _ in 0..count { tab.click("Fly the weekend") }
@@ -112,7 +108,7 @@ fn fly_by_hand(tab: BrowserTab) {
 fn has_cash_warning(tab: BrowserTab) -> Bool { tab.has_text(css(".advice"), "Cash won't cover") }
 
 test "Run pauses when a weekend that's flown by hand turns the gauge red" {
-  tab = open_game([:set_offer(Offer { validity: :season })] + weekends(20))
+  tab = open_game(terms(validity: :season) + weekends(20))
   tab.click("Run")
   fly_by_hand(tab)
   wait(10s)
@@ -122,7 +118,7 @@ test "Run pauses when a weekend that's flown by hand turns the gauge red" {
 }
 
 test "the weekend that pauses Run is saved, even if it's the first that Run flies" {
-  tab = open_game([:set_offer(Offer { validity: :season })] + weekends(each(20, 21)))
+  tab = open_game(terms(validity: :season) + weekends(each(20, 21)))
   tab.click("Run")
   wait(10s)
   tab.reload()
@@ -139,7 +135,7 @@ test "Run goes on after a weekend that's flown by hand and brings no warning" {
 }
 
 test "Run pauses when a weekend that's flown by hand brings on the cash warning" {
-  tab = open_game([Move.buy(:duck)] + shut + weekends(3))
+  tab = open_game([Move.buy(:duck)] + shut_shop + weekends(3))
   tab.click("Run")
   fly_by_hand(tab)
   wait(10s)
@@ -147,7 +143,7 @@ test "Run pauses when a weekend that's flown by hand brings on the cash warning"
 }
 
 test "Run pauses when spending brings on the cash warning, and goes on when it's pressed again" {
-  tab = open_game(shut)
+  tab = open_game(shut_shop)
   tab.click("Herd")
   tab.click("Run")
   tab.click("Buy Puddle, £8,000")
@@ -163,10 +159,8 @@ test "Run pauses when spending brings on the cash warning, and goes on when it's
 }
 
 // Extend can only bring on the warning in the last month, when it can't put off the refunds.
-const nearly_closed: List<Move> = [:set_offer(Offer { price: 190, validity: :half_year })]
-  + weekends(85)
-  + [:dismiss]
-  + weekends(35)
+const nearly_closed: List<Move> =
+  terms(price: 190, validity: :half_year) + weekends(85) + [:dismiss] + weekends(35)
 
 test "Run pauses when Extend brings on the cash warning" {
   tab = open_game(nearly_closed)
@@ -179,9 +173,7 @@ test "Run pauses when Extend brings on the cash warning" {
 
 test "Run doesn't pause for a gauge that a purchase turns red" {
   // The only pilot leaves Humbug for Puddle, whose basket is smaller.
-  tab = open_game(
-    [:set_offer(Offer { price: 260, validity: :season }), :buy(:humbug)] + weekends(33)
-  )
+  tab = open_game(terms(price: 260, validity: :season) + [:buy(:humbug)] + weekends(33))
   tab.click("Herd")
   tab.click("Run")
   expect tab.count(css(".gauge.over")) == 0
@@ -192,7 +184,7 @@ test "Run doesn't pause for a gauge that a purchase turns red" {
 }
 
 test "an invitation outlasts bad weather and a reload, and ends with the ride" {
-  tab = open_game(shut + weekends(1))
+  tab = open_game(shut_shop + weekends(1))
   tab.click("Invite the reporter")
   fly(tab, 5)
   expect tab.is_disabled("Reporter invited")
@@ -208,11 +200,11 @@ test "an invitation outlasts bad weather and a reload, and ends with the ride" {
   expect cash_and_rating(tab) == ["£8,770", "4.4 ★"]
   expect tab.texts(css(".reviews small")) == ["the local paper", "3 reviews like this"]
   expect invitation(tab) == []
-  expect cash_and_rating(open_game(shut + weekends(7))) == ["£8,770", "4.3 ★"]
+  expect cash_and_rating(open_game(shut_shop + weekends(7))) == ["£8,770", "4.3 ★"]
 }
 
 test "with nobody waiting, the reporter stays invited and nothing launches" {
-  tab = open_game(shut + weekends(10))
+  tab = open_game(shut_shop + weekends(10))
   tab.click("Invite the reporter")
   for _ in 0..7 {
     fly(tab, 1)
@@ -224,7 +216,7 @@ test "with nobody waiting, the reporter stays invited and nothing launches" {
 }
 
 test "there's one invitation a year, and the next comes with January's first weekend" {
-  ridden = dear + weekends(15) + [:invite_reporter, :fly]
+  ridden = terms(price: 360) + weekends(15) + [:invite_reporter, :fly]
   tab = open_game(ridden)
   tab.click("Flights")
   expect tab.texts(css(".verdict")).has("177 of 537 kg")
@@ -232,8 +224,7 @@ test "there's one invitation a year, and the next comes with January's first wee
   expect invitation(tab) == []
 
   twice = ridden + weekends(19) + [:invite_reporter]
-  expect Journal { seed: 1, moves: twice }.replay()
-    == Journal { seed: 1, moves: ridden + weekends(19) }.replay()
+  expect played(twice) == played(ridden + weekends(19))
 
   fly(tab, 1)
   expect tab.texts(css(".forecast small"))[0] == "Jan wk 1"
@@ -241,7 +232,7 @@ test "there's one invitation a year, and the next comes with January's first wee
 }
 
 test "a ride on last year's invitation leaves this year's to use" {
-  tab = open_game(dear + weekends(79))
+  tab = open_game(terms(price: 360) + weekends(79))
   tab.click("Flights")
   tab.click("Invite the reporter")
   fly(tab, 7)

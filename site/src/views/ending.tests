@@ -1,14 +1,13 @@
 import json
 import test_tabs { BrowserTab, css, wait }
-import ../games { growing_herd, open_game, weekends }
-import ../rules/game { Move }
+import ../games { open_game }
 import ../rules/journal { Journal }
-import ../rules/shop { Offer }
+import ../rules/moves { growing_herd, idle, shut_shop, terms, weekends }
 
 with test_tabs
 
 test "Run stops at closing, where nobody is owed a flight and nothing can be changed" {
-  tab = open_game([:set_offer(Offer { price: 290 })] + weekends(122))
+  tab = open_game(terms(price: 290) + weekends(122))
   tab.click("Run")
   wait(10s)
   [_, owed, _, worth] = tab.texts(css(".figures dd")) else panic("there are four figures")
@@ -22,7 +21,7 @@ test "Run stops at closing, where nobody is owed a flight and nothing can be cha
 
 // £4,000 pays £150 of upkeep for 26 weeks, so the 27th is one too many.
 test "a company that sells nothing goes bust, and can start again" {
-  tab = open_game([:dismiss, :buy(:duck), :set_offer(Offer { is_on_sale: false })] + weekends(26))
+  tab = open_game([:dismiss, :buy(:duck)] + shut_shop + weekends(26))
   tab.click("Fly the weekend")
   expect tab.has_text(css(".ending"), "The cash ran out in October, year 1")
   expect tab.texts(css(".figures dd"))[0] == "−£50"
@@ -33,7 +32,6 @@ test "a company that sells nothing goes bust, and can start again" {
 }
 
 test "a company with exactly £0 plays on, and isn't in the red until it's below that" {
-  idle: List<Move> = [:dismiss, :set_offer(Offer { is_on_sale: false })]
   tab = open_game(idle + weekends(12) + [:buy(:humbug)] + weekends(28))
   expect tab.texts(css(".figures dd"))[0] == "£0" and tab.count(css(".figures .danger")) == 0
   tab.click("Fly the weekend")
@@ -45,13 +43,13 @@ fn read_ending(tab: BrowserTab) -> List<Text> {
 }
 
 test "a whole herd earns a higher rank, and loses one for each 5% of its promises that it breaks" {
-  expect read_ending(open_game(growing_herd() + weekends(64))) == [
+  expect read_ending(open_game(growing_herd + weekends(64))) == [
     "Best in show",
     "You retire worth £480,707. Broken promises cost you “Head of the herd”.",
     "Broken promises: 401 of 5,246 (7%).",
   ]
 
-  cheaper = growing_herd() + [Move.set_offer(Offer { price: 190 })] + weekends(64)
+  cheaper = growing_herd + terms(price: 190) + weekends(64)
   expect read_ending(open_game(cheaper)) == [
     "Talk of the village",
     "You retire worth £444,143. Broken promises cost you “Head of the herd”.",
@@ -68,7 +66,6 @@ test "the lowest rank can't be lost, so the ending still says what the next one 
 }
 
 test "a company that's bust is told of its broken promises too" {
-  idle: List<Move> = [:dismiss, :set_offer(Offer { is_on_sale: false })]
   expect read_ending(open_game(idle + weekends(124))) == [
     "All hot air",
     "The cash ran out in October, year 2, and the bank has led the herd away.",
@@ -140,8 +137,7 @@ test "a few presses too many on the last weekend don't wipe the ending" {
 }
 
 test "a tap too many on going bust doesn't wipe the ending" {
-  idle: List<Move> = [:dismiss, :buy(:duck), :set_offer(Offer { is_on_sale: false })]
-  tab = open_game(idle + weekends(26), has_touch_screen: true)
+  tab = open_game([:dismiss, :buy(:duck)] + shut_shop + weekends(26), has_touch_screen: true)
   tab.resize(375, 553)
   keep_pressing(tab, 2, by_finger: true)
   tab.reload()

@@ -1,8 +1,9 @@
 import json
 import test_tabs { BoundingBox, BrowserTab, css, open_tab, wait }
-import ../games { open_game, weekends }
+import ../games { open_game }
 import ../rules/game { Move }
 import ../rules/journal { Journal }
+import ../rules/moves { terms, weekends }
 import ../rules/shop { Offer }
 
 with test_tabs
@@ -52,7 +53,7 @@ test "the gauge turns red when Christmas oversells the herd" {
 }
 
 test "in the last month the shop sells only to those who can come, so nobody is refunded" {
-  tab = open_game([:set_offer(Offer { price: 330, validity: :year_and_half })] + weekends(119))
+  tab = open_game(terms(price: 330, validity: :year_and_half) + weekends(119))
   var notes = List<Text>(), sales = List<Text>()
   for _ in 0..4 {
     notes += tab.texts(css(".demand"))
@@ -69,7 +70,7 @@ test "in the last month the shop sells only to those who can come, so nobody is 
 }
 
 test "buyers who are free every weekend are never turned away" {
-  tab = open_game([:set_offer(Offer { price: 340, validity: :season })] + weekends(124))
+  tab = open_game(terms(price: 340, validity: :season) + weekends(124))
   expect tab.texts(css(".tally")) == ["254 sold: 240 flown, 0 waiting, 14 refunded"]
   expect tab.texts(css(".figures dd"))[3] == "£38,936"
 }

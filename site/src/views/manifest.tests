@@ -1,10 +1,9 @@
 import test_tabs { css }
-import ../games { growing_herd, open_game, weekends }
+import ../games { open_game }
 import ../rules/balloons { Balloon }
 import ../rules/dates { Day }
 import ../rules/game { Move }
-import ../rules/journal { Journal }
-import ../rules/shop { Offer }
+import ../rules/moves { growing_herd, played, terms, weekends }
 
 with test_tabs
 
@@ -23,8 +22,8 @@ test "opening weekend's flights list who flew, and the lift that they used" {
 }
 
 test "a whole herd's flights show just those whom the voucher book has flying in them" {
-  moves = growing_herd() + weekends(8)
-  company = Journal { seed: 1, moves }.replay()
+  moves = growing_herd + weekends(8)
+  company = played(moves)
   tab = open_game(moves)
   tab.click("Flights")
   var heads = 0
@@ -48,7 +47,7 @@ test "a whole herd's flights show just those whom the voucher book has flying in
 }
 
 test "the news and the flights give their thousands commas" {
-  tab = open_game(growing_herd() + weekends(50))
+  tab = open_game(growing_herd + weekends(50))
   tab.click("Flights")
   expect tab.texts(css(".saturday .verdict"))[0] == "989 of 1,008 kg"
   for _ in 0..2 { tab.click("Earlier weekend") }
@@ -58,7 +57,7 @@ test "the news and the flights give their thousands commas" {
 }
 
 test "the reporter is listed last in a plain balloon, and still gives it five stars" {
-  start = [Move.buy(:humbug), :hire, :set_offer(Offer { price: 340 })] + weekends(13)
+  start = [Move.buy(:humbug), :hire] + terms(price: 340) + weekends(13)
   tab = open_game(start + [:invite_reporter, :fly])
   tab.click("Flights")
   [cow, humbug] = tab.texts(css(".saturday .verdict")) else panic("there are two balloons")
@@ -73,7 +72,7 @@ test "the reporter is listed last in a plain balloon, and still gives it five st
 }
 
 test "the reporter can fill a basket to the last kilogram, and isn't counted as a passenger" {
-  start = [Move.set_offer(Offer { price: 360 })] + weekends(111)
+  start = terms(price: 360) + weekends(111)
   tab = open_game(start + [:invite_reporter] + weekends(6))
   tab.click("Flights")
   expect tab.texts(css(".verdict")) == ["537 of 537 kg", "71 of 601 kg"]

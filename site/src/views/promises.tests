@@ -1,12 +1,13 @@
 import test_tabs { BrowserTab, css }
-import ../games { open_game, weekends }
+import ../games { open_game }
 import ../rules/dates { Month, month_and_year, month_of }
-import ../rules/game { Game, Move }
+import ../rules/game { Game }
 import ../rules/gauge { tightest_promise }
-import ../rules/journal { Journal }
+import ../rules/moves {
+  Stretches, bunched_queue, idle, moves_of, played, shut_shop, terms, weekends,
+}
 import ../rules/outlook { rounded, seats_a_weekend }
-import ../rules/samples { Stretches, moves_of }
-import ../rules/shop { Offer, Validity }
+import ../rules/shop { Validity }
 
 with test_tabs
 
@@ -30,9 +31,6 @@ fn read_color(tab: BrowserTab) -> Color {
 
 fn lines_beneath(tab: BrowserTab) -> List<Text> { tab.texts(css(".promises p"))[1..] }
 
-fn choose(validity: Validity) -> List<Move> { [:set_offer(Offer { validity })] }
-
-const shut_shop: List<Move> = [:set_offer(Offer { is_on_sale: false })]
 const expiry_buttons: List<Text> = ["3 months", "6 months", "12 months", "18 months"]
 
 test "the opening gauge runs to the last voucher's expiry, and is full with no pilot" {
@@ -81,7 +79,7 @@ test "an amber gauge stays amber on any expiry, with the shop open or shut" {
 }
 
 test "a red gauge stays red when a long expiry is pressed" {
-  tab = open_game(choose(:season) + weekends(36))
+  tab = open_game(terms(validity: :season) + weekends(36))
   tab.click("On sale")
   tab.click("18 months")
   expect read_gauge(tab) == Reading {
@@ -94,7 +92,9 @@ test "a red gauge stays red when a long expiry is pressed" {
 }
 
 test "long dates at the back don't hide short ones at the front" {
-  tab = open_game(choose(:season) + weekends(28) + choose(:year_and_half) + weekends(4))
+  tab = open_game(
+    terms(validity: :season) + weekends(28) + terms(validity: :year_and_half) + weekends(4)
+  )
   expect read_gauge(tab) == Reading {
     sentence: "The first 50 of 117 waiting, for about 11 seats by January, year 2.",
     color: :red,
@@ -105,7 +105,9 @@ test "long dates at the back don't hide short ones at the front" {
 }
 
 test "a short date counts the long ones that wait ahead of it" {
-  tab = open_game(choose(:year_and_half) + weekends(24) + choose(:season) + weekends(2))
+  tab = open_game(
+    terms(validity: :year_and_half) + weekends(24) + terms(validity: :season) + weekends(2)
+  )
   expect read_gauge(tab) == Reading {
     sentence: "The first 163 of 170 waiting, for about 31 seats by January, year 2.",
     color: :red,
@@ -134,14 +136,14 @@ test "equal shares go to the voucher furthest back" {
 
 test "equal shares tie even where floats would set them apart" {
   // Humbug makes that 8.31 seats, and in floats 12 over three of those beats 16 over four.
-  idle = choose(:year_and_half) + [:dismiss, :fly] + shut_shop + weekends(43)
-  expect read_gauge(open_game(idle + [:buy(:humbug), :hire])).sentence
+  moves = terms(validity: :year_and_half) + [:dismiss, :fly] + shut_shop + weekends(43)
+  expect read_gauge(open_game(moves + [:buy(:humbug), :hire])).sentence
     == "The first 16 of 24 waiting, for about 33 seats by March, year 2."
 }
 
 test "a gauge that's short by under half a seat is full, but not red" {
   // There are 47.7 seats for these 48, who are free every weekend.
-  tab = open_game([:set_offer(Offer { price: 220, validity: :season })] + weekends(23))
+  tab = open_game(terms(price: 220, validity: :season) + weekends(23))
   expect read_gauge(tab) == Reading {
     sentence: "48 waiting for about 48 seats by December, year 1.",
     color: :amber,
@@ -153,7 +155,7 @@ test "a gauge that's short by under half a seat is full, but not red" {
 
 test "a gauge that's as near is red if its seats fall on the wrong weekends" {
   // There are 61.6 seats for these 62.
-  expect read_gauge(open_game([:set_offer(Offer { price: 250 })] + weekends(75))) == Reading {
+  expect read_gauge(open_game(terms(price: 250) + weekends(75))) == Reading {
     sentence: "The first 62 of 210 waiting, for about 62 seats by April, year 3.",
     color: :red,
     percent: 100,
@@ -161,24 +163,24 @@ test "a gauge that's as near is red if its seats fall on the wrong weekends" {
 }
 
 test "there's no room for someone who has no free weekend left" {
-  tab = open_game([:dismiss] + shut_shop + weekends(46) + [:hire])
+  tab = open_game(idle + weekends(46) + [:hire])
   expect (read_sentence(tab), read_color(tab))
     == ("8 waiting for about 8 seats by March, year 2.", Color.red)
   expect lines_beneath(tab)
     == ["In average weather, 4 passengers would run out of time. 4 have no free weekend left."]
 
-  expect lines_beneath(open_game([:dismiss] + shut_shop + weekends(44) + [:hire]))
+  expect lines_beneath(open_game(idle + weekends(44) + [:hire]))
     == ["In average weather, 5 passengers would run out of time. 3 have no free weekend left."]
 }
 
 test "one passenger with no free weekend left is in the singular" {
   // Voucher 11 expires on the coming weekend, which is a 3rd, and is free on the 1st and 4th.
-  expect lines_beneath(open_game([:dismiss] + shut_shop + weekends(45) + [:hire, :fly]))
+  expect lines_beneath(open_game(idle + weekends(45) + [:hire, :fly]))
     == ["In average weather, 1 passenger would run out of time. 1 has no free weekend left."]
 }
 
 test "a queue that has bunched on one weekend is red without being full, on any terms" {
-  tab = open_game([:set_offer(Offer { price: 300, validity: :year_and_half })] + weekends(104))
+  tab = open_game(bunched_queue)
   bunched = Reading {
     sentence: "134 waiting for about 154 seats by October, year 3.",
     color: :red,
@@ -195,7 +197,7 @@ test "a queue that has bunched on one weekend is red without being full, on any 
 }
 
 test "broken promises are counted from the first that expires" {
-  tab = open_game([:dismiss] + shut_shop + weekends(44))
+  tab = open_game(idle + weekends(44))
   expect tab.texts(css(".promises .broken")) == []
   tab.click("Fly the weekend")
   expect tab.texts(css(".promises .broken")) == ["Broken promises: 4 of 16 (25%)."]
@@ -238,7 +240,7 @@ test "in any game the gauge shows the tightest promise, and is red just when the
 ) {
   moves = moves_of(stretches)
   tab = open_game(moves)
-  company = Journal { seed: 1, moves }.replay()
+  company = played(moves)
   expected = slow_reading(company, warns_of_running_out(tab))
   expect (read_sentence(tab), read_color(tab)) == (expected.sentence, expected.color)
 

@@ -1,14 +1,10 @@
 import test_tabs { BrowserTab, css, open_tab, wait }
-import ../games { growing_herd, open_game, weekends }
+import ../games { open_game }
 import ../names { passenger_name }
 import ../rules/game { Move }
-import ../rules/shop { Offer, Validity }
+import ../rules/moves { bunched_queue, growing_herd, idle, terms, weekends }
 
 with test_tabs
-
-const idle: List<Move> = [:dismiss, :set_offer(Offer { is_on_sale: false })]
-
-fn choose(validity: Validity) -> List<Move> { [:set_offer(Offer { validity })] }
 
 fn buttons(tab: BrowserTab) -> List<Text> { tab.texts(css(".promises button")) }
 
@@ -63,7 +59,7 @@ test "a search finds the vouchers that were extended" {
 }
 
 test "near closing, only those who'd gain a free weekend are extended" {
-  tab = open_game(choose(:half_year) + weekends(119))
+  tab = open_game(terms(validity: :half_year) + weekends(119))
   tab.click("Extend 5 for £100")
   for number in [941, 946, 947, 949, 950] {
     expect look_up(tab, number)[0] == "Oct wk 4, Y3, extended"
@@ -94,12 +90,8 @@ test "extended vouchers can be bought back, and if they're left they expire on t
   expect look_up(tab, 13) == ["Jun wk 4, Y2, extended", "Waiting"]
 }
 
-// Too many in this queue can only come on a 2nd weekend.
-const bunched: List<Move> =
-  [Move.set_offer(Offer { price: 300, validity: :year_and_half })] + weekends(104)
-
 test "saying no to a buy-back changes nothing" {
-  tab = open_game(bunched)
+  tab = open_game(bunched_queue)
   expect buttons(tab) == ["Buy back 25 for £11,146"]
   before = (tab.screen(), tab.stored(:local, "weather-permitting"))
   tab.click("Buy back 25 for £11,146")
@@ -108,7 +100,7 @@ test "saying no to a buy-back changes nothing" {
 }
 
 test "a buy-back refunds at once, outlasts a reload, and isn't in the news" {
-  tab = open_game(bunched)
+  tab = open_game(bunched_queue)
   rating = tab.texts(css(".figures dd"))[2]
   tab.click("Buy back 25 for £11,146")
   tab.click("Buy back")
@@ -133,14 +125,14 @@ fn read_ending(moves: List<Move>) -> List<Text> {
 }
 
 test "a buy-back costs some worth, and saves a rank" {
-  expect read_ending(bunched + [:buy_back] + weekends(20)) == [
+  expect read_ending(bunched_queue + [:buy_back] + weekends(20)) == [
     "Talk of the village",
     "You retire worth £132,702. It takes £200,000 to be “Best in show”.",
     "Broken promises: 18 of 664 (2%).",
     "664 sold: 621 flown, 0 waiting, 43 refunded",
   ]
 
-  expect read_ending(bunched + weekends(20))[..3] == [
+  expect read_ending(bunched_queue + weekends(20))[..3] == [
     "Barely off the ground",
     "You retire worth £135,148. Broken promises cost you “Talk of the village”.",
     "Broken promises: 43 of 664 (6%).",
@@ -148,7 +140,7 @@ test "a buy-back costs some worth, and saves a rank" {
 }
 
 test "a whole herd that buys back in time breaks no promise" {
-  tab = open_game(growing_herd() + weekends(59))
+  tab = open_game(growing_herd + weekends(59))
   tab.click("Buy back 517 for £163,980")
   tab.click("Buy back")
   tab.click("On sale")
@@ -158,7 +150,7 @@ test "a whole herd that buys back in time breaks no promise" {
 }
 
 test "both remedies can be taken, in either order" {
-  tab = open_game(choose(:season) + weekends(23))
+  tab = open_game(terms(validity: :season) + weekends(23))
   expect tab.is_visible("In average weather, 18 passengers would run out of time.")
   (extend, buy_back) = ("Extend 11 for £220", "Buy back 20 for £6,132")
   expect buttons(tab) == [extend, buy_back]
@@ -171,7 +163,7 @@ test "both remedies can be taken, in either order" {
 }
 
 test "a buy-back that the cash won't cover is disabled, and does nothing in a save" {
-  moves = choose(:season) + weekends(25) + [:buy(:elephant)]
+  moves = terms(validity: :season) + weekends(25) + [:buy(:elephant)]
   tab = open_game(each(moves, moves + [:buy_back]))
   expect cash(tab) == "£6,510" and tab.is_disabled("Buy back 29 for £8,994")
   tab.click("Extend 22 for £440")
@@ -179,7 +171,7 @@ test "a buy-back that the cash won't cover is disabled, and does nothing in a sa
 }
 
 test "neither Run nor a key changes a buy-back's cost while the page is asking" {
-  tab = open_game(bunched[..bunched.size - 1])
+  tab = open_game(bunched_queue[..bunched_queue.size - 1])
   tab.click("Run")
   tab.click("Buy back 25 for £11,146")
   tab.press("f")
@@ -190,7 +182,7 @@ test "neither Run nor a key changes a buy-back's cost while the page is asking" 
 }
 
 test "the question about a buy-back goes away if another tab flies on" {
-  tab = open_game(bunched)
+  tab = open_game(bunched_queue)
   tab.click("Buy back 25 for £11,146")
   expect tab.is_visible("Buy back 25 vouchers?")
   fly(open_tab("/"), 1)
@@ -205,7 +197,7 @@ test "the books' longest rows fit a laptop, and both buttons fit a phone" {
     expect books.bounding_box(css("table")).width < books.bounding_box(css(".books")).width
   }
 
-  phone = open_game(choose(:season) + weekends(40))
+  phone = open_game(terms(validity: :season) + weekends(40))
   phone.resize(320, 800)
   expect buttons(phone).size == 2 and not phone.overflows_horizontally(css(".promises"))
 }

@@ -1,7 +1,7 @@
 import test_tabs { css }
-import ../games { growing_herd, open_game, weekends }
-import ../rules/journal { Journal }
+import ../games { open_game }
 import ../rules/game { Move }
+import ../rules/moves { growing_herd, played, weekends }
 
 with test_tabs
 
@@ -33,8 +33,8 @@ test "before the first weekend, the cow isn't said to have flown" {
 }
 
 test "a balloon says that it flew just when the voucher book has someone flying in it" {
-  moves = each([Move.buy(:duck)], [Move.buy(:duck), :fly], growing_herd() + weekends(8))
-  company = Journal { seed: 1, moves }.replay()
+  moves = each([Move.buy(:duck)], [Move.buy(:duck), :fly], growing_herd + weekends(8))
+  company = played(moves)
   tab = open_game(moves)
   for day in Day.all {
     for row, balloon in company.herd {

@@ -1,12 +1,11 @@
 import test_tabs { BrowserTab, css, wait }
-import ../games { open_game, weekends }
-import ../rules/game { Move }
-import ../rules/shop { Offer }
+import ../games { open_game }
+import ../rules/moves { idle, shut_shop, terms, weekends }
 
 with test_tabs
 
 test "a voucher is listed as waiting, and then as flown" {
-  tab = open_game([:set_offer(Offer { is_on_sale: false })])
+  tab = open_game(shut_shop)
   tab.click("Vouchers")
   third = css("tbody tr:nth-of-type(3) > *")
   expect tab.texts(third)
@@ -17,14 +16,14 @@ test "a voucher is listed as waiting, and then as flown" {
 }
 
 test "a flown voucher names its own balloon" {
-  tab = open_game([:buy(:duck), :hire, :set_offer(Offer { is_on_sale: false }), :fly])
+  tab = open_game([:buy(:duck), :hire] + shut_shop + [:fly])
   tab.click("Vouchers")
   expect tab.count(css("td", text: "Flown in Buttercup")) == 8
   expect tab.count(css("td", text: "Flown in Puddle")) == 1
 }
 
 test "an expired voucher shows its refund, with the apology" {
-  tab = open_game([:dismiss, :set_offer(Offer { is_on_sale: false })] + weekends(45))
+  tab = open_game(idle + weekends(45))
   tab.click("Vouchers")
   expect tab.count(css("td", text: "Refunded £344")) == 4
   expect tab.texts(css(".tally")) == ["16 sold: 0 flown, 12 waiting, 4 refunded"]
@@ -46,8 +45,7 @@ test "a weight or a price is found as it's shown, and by its bare number" {
 }
 
 test "all that a row shows but its dates will find it, whether it's flown, waiting or refunded" {
-  dear = [Move.set_offer(Offer { price: 340, validity: :season }), :fly, :dismiss]
-  tab = open_game(dear + weekends(12))
+  tab = open_game(terms(price: 340, validity: :season) + [:fly, :dismiss] + weekends(12))
   tab.click("Vouchers")
   (number, status) = each((3, "Flown in Buttercup"), (12, "Waiting"), (17, "Refunded £376"))
   cells = tab.texts(css("tbody tr:nth-of-type({number}) > *"))
@@ -59,7 +57,7 @@ test "all that a row shows but its dates will find it, whether it's flown, waiti
 }
 
 test "weights and prices sort as numbers" {
-  tab = open_game([:set_offer(Offer { price: 190 }), :fly])
+  tab = open_game(terms(price: 190) + [:fly])
   tab.click("Vouchers")
   (title, place) = each(("Weight", 3), ("Paid", 5))
   cells = css("tbody tr > :nth-child({place})")
