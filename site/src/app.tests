@@ -1,5 +1,5 @@
 import test_tabs { css, open_tab, wait }
-import ./games { open_game }
+import ./pages { has_cash_warning, open_game }
 import ./rules/moves { shut_shop, weekends }
 
 with test_tabs
@@ -58,7 +58,7 @@ test "holding R doesn't race a company past its cash warning, into ruin" {
   tab.key_up("r")
   wait(1m)
   expect tab.texts(css(".ending h2")) == []
-  expect tab.has_text(css(".advice"), "Cash won't cover")
+  expect has_cash_warning(tab)
 }
 
 test "holding any shortcut does just what one press does" {

@@ -1,5 +1,5 @@
 import test_tabs { css }
-import ../games { open_game }
+import ../pages { open_game }
 import ../rules/moves { idle, shut_shop, terms, weekends }
 
 with test_tabs

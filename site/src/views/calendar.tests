@@ -1,5 +1,5 @@
 import test_tabs { css }
-import ../games { open_game }
+import ../pages { open_game }
 import ../rules/moves { growing_herd, idle, shut_shop, terms, weekends }
 import ../rules/weather { almanac }
 

@@ -1,5 +1,5 @@
 import test_tabs { BrowserTab, css, open_tab, wait }
-import ../games { open_game }
+import ../pages { fly, has_cash_warning, open_game, read_tally, shown_weekend, top_figures }
 import ../rules/game { Move }
 import ../rules/moves { played, shut_shop, terms, weekends }
 
@@ -27,31 +27,31 @@ test "Run pauses when its tab is hidden, until it's started again" {
   wait(1m)
   tab.show()
   wait(1m)
-  expect tab.texts(css(".weekend h2")) == ["1st weekend of April, year 1"] and tab.is_visible("Run")
+  expect shown_weekend(tab) == "1st weekend of April, year 1" and tab.is_visible("Run")
   tab.click("Run")
   wait(2s)
-  expect tab.texts(css(".weekend h2")) == ["3rd weekend of April, year 1"]
+  expect shown_weekend(tab) == "3rd weekend of April, year 1"
 }
 
 test "however Run began, and whenever its tab is hidden, it flies no more" {
   tab = open_tab("/")
   if each(false, true) { tab.click("Run") } else { tab.press("r") }
   wait(each(0ms, 1190ms, 3s))
-  flown = tab.texts(css(".weekend h2"))
+  flown = shown_weekend(tab)
   tab.hide()
   wait(each(0ms, 100ms, 1m))
   tab.show()
   expect tab.is_visible("Run")
   wait(1m)
-  expect tab.texts(css(".weekend h2")) == flown
+  expect shown_weekend(tab) == flown
 }
 
 test "Run stops by itself before the cash is gone" {
   tab = open_game([:dismiss, :buy(:duck), :hire] + shut_shop)
   tab.click("Run")
   wait(1m)
-  expect tab.is_visible("Run") and tab.has_text(css(".advice"), "Cash won't cover")
-  expect tab.texts(css(".figures dd"))[0].starts_with("£")
+  expect tab.is_visible("Run") and has_cash_warning(tab)
+  expect top_figures(tab).cash.starts_with("£")
 }
 
 test "Run pauses as a weekend turns the gauge red, and goes on when it's pressed again" {
@@ -61,11 +61,11 @@ test "Run pauses as a weekend turns the gauge red, and goes on when it's pressed
   wait(1m)
 
   // That's the 22nd weekend.
-  expect tab.texts(css(".weekend h2")) == ["2nd weekend of September, year 1"]
+  expect shown_weekend(tab) == "2nd weekend of September, year 1"
   expect tab.count(css(".gauge.over")) == 1
   tab.click("Run")
   wait(3s)
-  expect tab.texts(css(".weekend h2")) == ["1st weekend of October, year 1"]
+  expect shown_weekend(tab) == "1st weekend of October, year 1"
   expect tab.count(css(".gauge.over")) == 1 and tab.is_visible("Pause")
 }
 
@@ -79,7 +79,7 @@ test "Run pauses again when a gauge that was rescued turns red once more" {
   tab.click("Run")
   wait(1m)
   expect tab.count(css(".gauge.over")) == 1 and tab.is_visible("Run")
-  expect tab.texts(css(".weekend h2")) == ["4th weekend of September, year 1"]
+  expect shown_weekend(tab) == "4th weekend of September, year 1"
 }
 
 test "the advice on overselling drops each thing that has been done" {
@@ -91,29 +91,19 @@ test "the advice on overselling drops each thing that has been done" {
   expect tab.texts(css(".advice")) == ["{oversold} buy back or add a balloon."]
 }
 
-fn fly(tab: BrowserTab, count: Size) {
-  for _ in 0..count { tab.click("Fly the weekend") }
-}
-
 fn invitation(tab: BrowserTab) -> List<Text> { tab.texts(css(".invitation button")) }
-
-fn cash_and_rating(tab: BrowserTab) -> List<Text> {
-  tab.texts(css(".figures div:nth-child(odd) dd"))
-}
 
 fn fly_by_hand(tab: BrowserTab) {
   if each(false, true) { tab.click("Fly the weekend") } else { tab.press("f") }
 }
-
-fn has_cash_warning(tab: BrowserTab) -> Bool { tab.has_text(css(".advice"), "Cash won't cover") }
 
 test "Run pauses when a weekend that's flown by hand turns the gauge red" {
   tab = open_game(terms(validity: :season) + weekends(20))
   tab.click("Run")
   fly_by_hand(tab)
   wait(10s)
-  expect tab.texts(css(".weekend h2")) == ["2nd weekend of September, year 1"]
-  expect tab.texts(css(".figures dd"))[1] == "59" and tab.count(css(".broken")) == 0
+  expect shown_weekend(tab) == "2nd weekend of September, year 1"
+  expect top_figures(tab).owed == "59" and tab.count(css(".broken")) == 0
   expect tab.is_visible("Run")
 }
 
@@ -122,7 +112,7 @@ test "the weekend that pauses Run is saved, even if it's the first that Run flie
   tab.click("Run")
   wait(10s)
   tab.reload()
-  expect tab.texts(css(".weekend h2")) == ["2nd weekend of September, year 1"]
+  expect shown_weekend(tab) == "2nd weekend of September, year 1"
 }
 
 test "Run goes on after a weekend that's flown by hand and brings no warning" {
@@ -130,7 +120,7 @@ test "Run goes on after a weekend that's flown by hand and brings no warning" {
   tab.click("Run")
   fly_by_hand(tab)
   wait(3s)
-  expect tab.texts(css(".weekend h2")) == ["4th weekend of April, year 1"]
+  expect shown_weekend(tab) == "4th weekend of April, year 1"
   expect tab.is_visible("Pause")
 }
 
@@ -139,7 +129,7 @@ test "Run pauses when a weekend that's flown by hand brings on the cash warning"
   tab.click("Run")
   fly_by_hand(tab)
   wait(10s)
-  expect cash_and_rating(tab)[0] == "£1,430" and has_cash_warning(tab) and tab.is_visible("Run")
+  expect top_figures(tab).cash == "£1,430" and has_cash_warning(tab) and tab.is_visible("Run")
 }
 
 test "Run pauses when spending brings on the cash warning, and goes on when it's pressed again" {
@@ -147,15 +137,15 @@ test "Run pauses when spending brings on the cash warning, and goes on when it's
   tab.click("Herd")
   tab.click("Run")
   tab.click("Buy Puddle, £8,000")
-  expect cash_and_rating(tab)[0] == "£3,130" and tab.is_visible("Pause")
+  expect top_figures(tab).cash == "£3,130" and tab.is_visible("Pause")
   tab.click("Hire for £1,500")
   wait(10s)
-  expect cash_and_rating(tab)[0] == "£1,630" and has_cash_warning(tab) and tab.is_visible("Run")
+  expect top_figures(tab).cash == "£1,630" and has_cash_warning(tab) and tab.is_visible("Run")
 
   tab.click("Run")
   wait(10s)
-  expect cash_and_rating(tab)[0] == "−£380" and tab.is_visible("All hot air")
-  expect tab.texts(css(".weekend h2")) == ["4th weekend of April, year 1"]
+  expect top_figures(tab).cash == "−£380" and tab.is_visible("All hot air")
+  expect shown_weekend(tab) == "4th weekend of April, year 1"
 }
 
 // Extend can only bring on the warning in the last month, when it can't put off the refunds.
@@ -168,7 +158,7 @@ test "Run pauses when Extend brings on the cash warning" {
   expect not has_cash_warning(tab) and tab.is_visible("Pause")
   tab.click("Extend 8 for £160")
   wait(10s)
-  expect cash_and_rating(tab)[0] == "£16,374" and has_cash_warning(tab) and tab.is_visible("Run")
+  expect top_figures(tab).cash == "£16,374" and has_cash_warning(tab) and tab.is_visible("Run")
 }
 
 test "Run doesn't pause for a gauge that a purchase turns red" {
@@ -180,7 +170,7 @@ test "Run doesn't pause for a gauge that a purchase turns red" {
   tab.click("Buy Puddle, £8,000")
   expect tab.count(css(".gauge.over")) == 1 and tab.is_visible("Pause")
   wait(2s)
-  expect tab.texts(css(".weekend h2")) == ["3rd weekend of December, year 1"]
+  expect shown_weekend(tab) == "3rd weekend of December, year 1"
 }
 
 test "an invitation outlasts bad weather and a reload, and ends with the ride" {
@@ -197,10 +187,11 @@ test "an invitation outlasts bad weather and a reload, and ends with the ride" {
     == ["Bertie Hughes", "Femi Evans", "Lottie Patel", "The reporter"]
   expect tab.texts(css(".saturday .verdict")) == ["309 of 576 kg"]
   expect tab.has_text(css(".weekend header p"), " · 3 flown · ")
-  expect cash_and_rating(tab) == ["£8,770", "4.4 ★"]
+  expect (top_figures(tab).cash, top_figures(tab).rating) == ("£8,770", "4.4 ★")
   expect tab.texts(css(".reviews small")) == ["the local paper", "3 reviews like this"]
   expect invitation(tab) == []
-  expect cash_and_rating(open_game(shut_shop + weekends(7))) == ["£8,770", "4.3 ★"]
+  uninvited = top_figures(open_game(shut_shop + weekends(7)))
+  expect (uninvited.cash, uninvited.rating) == ("£8,770", "4.3 ★")
 }
 
 test "with nobody waiting, the reporter stays invited and nothing launches" {
@@ -212,7 +203,8 @@ test "with nobody waiting, the reporter stays invited and nothing launches" {
   }
 
   expect tab.texts(css(".result")) == ["Nobody free to fly", "Nobody free to fly"]
-  expect cash_and_rating(tab) == ["£5,010", "4.3 ★"] and tab.is_disabled("Reporter invited")
+  expect (top_figures(tab).cash, top_figures(tab).rating) == ("£5,010", "4.3 ★")
+  expect tab.is_disabled("Reporter invited")
 }
 
 test "there's one invitation a year, and the next comes with January's first weekend" {
@@ -245,8 +237,8 @@ test "a ride on last year's invitation leaves this year's to use" {
   expect tab.texts(css(".saturday .verdict")) == ["669 of 780 kg"] and invitation(tab) == []
 
   fly(tab, 32)
-  expect tab.texts(css(".figures dd"))[2..] == ["4.8 ★", "£25,900"]
-  expect tab.texts(css(".tally")) == ["182 sold: 182 flown, 0 waiting, 0 refunded"]
+  expect (top_figures(tab).rating, top_figures(tab).worth) == ("4.8 ★", "£25,900")
+  expect read_tally(tab) == "182 sold: 182 flown, 0 waiting, 0 refunded"
 }
 
 test "two tabs share one invitation" {

@@ -1,17 +1,38 @@
-import json
 import test_tabs { BrowserTab, css, wait }
-import ../games { open_game }
+import ../pages { TopFigures, open_game, read_ending, saved_game, top_figures }
 import ../rules/journal { Journal }
 import ../rules/moves { growing_herd, idle, shut_shop, terms, weekends }
 
 with test_tabs
 
+// Presses the middle of "Fly the weekend", and then whatever comes to be at that spot in the
+// window.
+fn keep_pressing(tab: BrowserTab, times: Size, by_finger: Bool) {
+  button = tab.bounding_box("Fly the weekend")
+  (x, y) = (button.x + button.width / 2.0, button.y + button.height / 2.0)
+  for _ in 0..times {
+    // While a dialog is open, its backdrop covers the page.
+    front = css(if tab.is_visible(css("dialog")) { "dialog" } else { "html" })
+    corner = tab.bounding_box(front)
+    if by_finger {
+      tab.finger_down(front, x - corner.x, y - corner.y)
+      tab.finger_up()
+    } else {
+      tab.point_at(front, x - corner.x, y - corner.y)
+      tab.pointer_down()
+      tab.pointer_up()
+    }
+
+    wait(500ms)
+  }
+}
+
 test "Run stops at closing, where nobody is owed a flight and nothing can be changed" {
   tab = open_game(terms(price: 290) + weekends(122))
   tab.click("Run")
   wait(10s)
-  [_, owed, _, worth] = tab.texts(css(".figures dd")) else panic("there are four figures")
-  expect owed == "0" and tab.is_visible("4th weekend of October, year 3")
+  worth = top_figures(tab).worth
+  expect top_figures(tab).owed == "0" and tab.is_visible("4th weekend of October, year 3")
   expect tab.is_visible("Barely off the ground")
   expect tab.is_visible("You retire worth {worth}. Broken promises cost you “Talk of the village”.")
   expect not tab.is_visible("Fly the weekend") and not tab.is_visible("Gift vouchers")
@@ -24,22 +45,19 @@ test "a company that sells nothing goes bust, and can start again" {
   tab = open_game([:dismiss, :buy(:duck)] + shut_shop + weekends(26))
   tab.click("Fly the weekend")
   expect tab.has_text(css(".ending"), "The cash ran out in October, year 1")
-  expect tab.texts(css(".figures dd"))[0] == "−£50"
+  expect top_figures(tab).cash == "−£50"
   tab.click(each("Try the same weather again", "Play again in new weather"))
   tab.click("Start again")
   tab.reload()
-  expect tab.texts(css(".figures dd")) == ["£12,000", "16", "4.2 ★", "£19,600"]
+  expect top_figures(tab)
+    == TopFigures { cash: "£12,000", owed: "16", rating: "4.2 ★", worth: "£19,600" }
 }
 
 test "a company with exactly £0 plays on, and isn't in the red until it's below that" {
   tab = open_game(idle + weekends(12) + [:buy(:humbug)] + weekends(28))
-  expect tab.texts(css(".figures dd"))[0] == "£0" and tab.count(css(".figures .danger")) == 0
+  expect top_figures(tab).cash == "£0" and tab.count(css(".figures .danger")) == 0
   tab.click("Fly the weekend")
   expect tab.texts(css(".figures .danger")) == ["−£140"] and tab.is_visible("All hot air")
-}
-
-fn read_ending(tab: BrowserTab) -> List<Text> {
-  tab.texts(css(".ending h2, .ending p:not(.tally), .ending .broken"))
 }
 
 test "a whole herd earns a higher rank, and loses one for each 5% of its promises that it breaks" {
@@ -85,10 +103,6 @@ test "a game in progress is only given up once that's confirmed" {
   expect tab.is_visible("Opening weekend: the forecast is perfect")
 }
 
-fn saved_game(tab: BrowserTab) -> Journal {
-  json.decode<Journal>(tab.stored(:local, "weather-permitting") else panic("a game is saved"))
-}
-
 test "a finished game stays if the answer is no, and gives way to the chosen weather if it's yes" {
   tab = open_game(weekends(124))
   (button, is_same) =
@@ -101,30 +115,8 @@ test "a finished game stays if the answer is no, and gives way to the chosen wea
 
   tab.click(button)
   tab.click("Start again")
-  expect tab.texts(css(".figures dd"))[0] == "£12,000"
+  expect top_figures(tab).cash == "£12,000"
   expect saved_game(tab).moves == [] and (saved_game(tab).seed == 1) == is_same
-}
-
-// Presses the middle of "Fly the weekend", and then whatever comes to be at that spot in the
-// window.
-fn keep_pressing(tab: BrowserTab, times: Size, by_finger: Bool) {
-  button = tab.bounding_box("Fly the weekend")
-  (x, y) = (button.x + button.width / 2.0, button.y + button.height / 2.0)
-  for _ in 0..times {
-    // While a dialog is open, its backdrop covers the page.
-    front = css(if tab.is_visible(css("dialog")) { "dialog" } else { "html" })
-    corner = tab.bounding_box(front)
-    if by_finger {
-      tab.finger_down(front, x - corner.x, y - corner.y)
-      tab.finger_up()
-    } else {
-      tab.point_at(front, x - corner.x, y - corner.y)
-      tab.pointer_down()
-      tab.pointer_up()
-    }
-
-    wait(500ms)
-  }
 }
 
 test "a few presses too many on the last weekend don't wipe the ending" {
@@ -142,5 +134,5 @@ test "a tap too many on going bust doesn't wipe the ending" {
   keep_pressing(tab, 2, by_finger: true)
   tab.reload()
   expect tab.texts(css(".ending h2")) == ["All hot air"]
-  expect tab.texts(css(".figures dd"))[0] == "−£50"
+  expect top_figures(tab).cash == "−£50"
 }

@@ -1,15 +1,13 @@
-import json
 import test_tabs { BoundingBox, BrowserTab, css, open_tab, wait }
-import ../games { open_game }
-import ../rules/game { Move }
-import ../rules/journal { Journal }
+import ../pages { TopFigures, open_game, read_tally, saved_game, top_figures }
 import ../rules/moves { terms, weekends }
 import ../rules/shop { Offer }
 
 with test_tabs
 
 test "the figures start from sixteen vouchers at £200" {
-  expect open_tab("/").texts(css(".figures dd")) == ["£12,000", "16", "4.2 ★", "£19,600"]
+  expect top_figures(open_tab("/"))
+    == TopFigures { cash: "£12,000", owed: "16", rating: "4.2 ★", worth: "£19,600" }
 }
 
 test "the price and the date change what will sell, and are remembered" {
@@ -27,7 +25,8 @@ test "with the shop shut, a weekend costs £870 and flies nine of the sixteen" {
   tab.click("On sale")
   expect tab.is_visible("The shop is shut.")
   tab.click("Fly the weekend")
-  expect tab.texts(css(".figures dd")) == ["£11,130", "7", "4.2 ★", "£20,530"]
+  expect top_figures(tab)
+    == TopFigures { cash: "£11,130", owed: "7", rating: "4.2 ★", worth: "£20,530" }
 }
 
 test "the promises can be kept with a pilot, and not without one" {
@@ -65,14 +64,14 @@ test "in the last month the shop sells only to those who can come, so nobody is 
   expect sales[1..] == ["3 sold", "1 sold", "1 sold"]
   expect tab.is_visible("2 waiting for about 6 seats by October, year 3.")
   tab.click("Fly the weekend")
-  expect tab.texts(css(".tally")) == ["454 sold: 454 flown, 0 waiting, 0 refunded"]
-  expect tab.texts(css(".figures dd"))[3] == "£103,140"
+  expect read_tally(tab) == "454 sold: 454 flown, 0 waiting, 0 refunded"
+  expect top_figures(tab).worth == "£103,140"
 }
 
 test "buyers who are free every weekend are never turned away" {
   tab = open_game(terms(price: 340, validity: :season) + weekends(124))
-  expect tab.texts(css(".tally")) == ["254 sold: 240 flown, 0 waiting, 14 refunded"]
-  expect tab.texts(css(".figures dd"))[3] == "£38,936"
+  expect read_tally(tab) == "254 sold: 240 flown, 0 waiting, 14 refunded"
+  expect top_figures(tab).worth == "£38,936"
 }
 
 fn open_on_phone() -> BrowserTab {
@@ -88,10 +87,6 @@ fn shown_price(tab: BrowserTab) -> (List<Text>, Text) {
 
 fn has_scrolled(tab: BrowserTab) -> Bool { tab.bounding_box(css("html")).y < 0.0 }
 
-fn saved_moves(tab: BrowserTab) -> List<Move> {
-  json.decode<Journal>(tab.stored(:local, "weather-permitting") else panic("a game is saved")).moves
-}
-
 test "a swipe up from the slider's track scrolls the page, and leaves the price alone" {
   tab = open_on_phone()
   slider = tab.bounding_box("Price")
@@ -100,14 +95,14 @@ test "a swipe up from the slider's track scrolls the page, and leaves the price 
   tab.finger_move("Price", x, y - 200.0)
   tab.finger_up()
   expect has_scrolled(tab)
-  expect shown_price(tab) == (["£200"], "200") and saved_moves(tab) == []
+  expect shown_price(tab) == (["£200"], "200") and saved_game(tab).moves == []
 }
 
 test "a tap on the slider's track leaves the price alone" {
   tab = open_on_phone()
   tab.tap("Price")
   wait(1s)
-  expect shown_price(tab) == (["£200"], "200") and saved_moves(tab) == []
+  expect shown_price(tab) == (["£200"], "200") and saved_game(tab).moves == []
 }
 
 // At £200, the knob is a little over a third of the way along.
@@ -120,7 +115,7 @@ test "a finger can drag the knob to the slider's end" {
   tab.finger_move("Price", slider.width, slider.height / 2.0)
   expect shown_price(tab) == (["£360"], "360")
   tab.finger_up()
-  expect saved_moves(tab) == [:set_offer(Offer { price: 360 })]
+  expect saved_game(tab).moves == [:set_offer(Offer { price: 360 })]
 }
 
 // Each is the points that a finger passes through, measured from where it lands.
@@ -155,7 +150,7 @@ test "no swipe that scrolls the page changes the price, even for a moment during
     },
   )
 
-  expect has_scrolled(tab) and saved_moves(tab).all(it => it is :fly)
+  expect has_scrolled(tab) and saved_game(tab).moves.all(it => it is :fly)
 }
 
 fn start_scrolling(tab: BrowserTab) {

@@ -1,5 +1,5 @@
 import test_tabs { css }
-import ../games { open_game }
+import ../pages { TopFigures, open_game, top_figures }
 
 with test_tabs
 
@@ -11,7 +11,8 @@ test "buying a balloon and a pilot spends the cash, and sells more vouchers" {
   expect tab.is_visible("1 pilot for 2 balloons") and tab.is_disabled("Buy Humbug, £7,000")
   tab.click("Hire for £1,500")
   expect tab.is_visible("2 pilots for 2 balloons") and tab.is_disabled("Hire for £1,500")
-  expect tab.texts(css(".figures dd")) == ["£2,500", "16", "4.2 ★", "£14,900"]
+  expect top_figures(tab)
+    == TopFigures { cash: "£2,500", owed: "16", rating: "4.2 ★", worth: "£14,900" }
   expect tab.is_visible("Selling about 11.7 a week.")
 }
 
@@ -32,7 +33,7 @@ test "a balloon is only sold once that's confirmed" {
   expect tab.count(css(".owned")) == 2
   tab.click("Sell Puddle")
   tab.click("Sell")
-  expect tab.count(css(".owned")) == 1 and tab.texts(css(".figures dd"))[0] == "£8,800"
+  expect tab.count(css(".owned")) == 1 and top_figures(tab).cash == "£8,800"
 }
 
 test "with the pilot gone, the cow sleeps through a perfect weekend" {

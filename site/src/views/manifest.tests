@@ -1,5 +1,5 @@
 import test_tabs { css }
-import ../games { open_game }
+import ../pages { open_game, top_figures }
 import ../rules/balloons { Balloon }
 import ../rules/dates { Day }
 import ../rules/game { Move }
@@ -67,8 +67,8 @@ test "the reporter is listed last in a plain balloon, and still gives it five st
   expect tab.texts(css(".reviews .stars")) == ["★★★★★", "★★★★"]
   expect tab.texts(css(".reviews q"))[0] == "Worth getting up for."
   expect tab.texts(css(".reviews small")) == ["the local paper", "1 review like this"]
-  expect tab.texts(css(".figures dd"))[2] == "4.4 ★"
-  expect open_game(start + [:fly]).texts(css(".figures dd"))[2] == "4.3 ★"
+  expect top_figures(tab).rating == "4.4 ★"
+  expect top_figures(open_game(start + [:fly])).rating == "4.3 ★"
 }
 
 test "the reporter can fill a basket to the last kilogram, and isn't counted as a passenger" {

@@ -1,5 +1,5 @@
 import test_tabs { BrowserTab, css }
-import ../games { open_game }
+import ../pages { open_game }
 import ../rules/dates { Month, month_and_year, month_of }
 import ../rules/game { Game }
 import ../rules/gauge { tightest_promise }

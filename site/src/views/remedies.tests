@@ -1,18 +1,11 @@
 import test_tabs { BrowserTab, css, open_tab, wait }
-import ../games { open_game }
 import ../names { passenger_name }
-import ../rules/game { Move }
+import ../pages { TopFigures, fly, open_game, read_ending, read_tally, saved_text, top_figures }
 import ../rules/moves { bunched_queue, growing_herd, idle, terms, weekends }
 
 with test_tabs
 
 fn buttons(tab: BrowserTab) -> List<Text> { tab.texts(css(".promises button")) }
-
-fn cash(tab: BrowserTab) -> Text { tab.texts(css(".figures dd"))[0] }
-
-fn fly(tab: BrowserTab, count: Size) {
-  for _ in 0..count { tab.click("Fly the weekend") }
-}
 
 // What Vouchers has under Expires and Status.
 fn look_up(tab: BrowserTab, number: Size) -> List<Text> {
@@ -34,7 +27,7 @@ test "eight who would have run out of time are extended, and then flown" {
   expect buttons(tab) == [] and tab.is_focused(css(".promises"))
 
   tab.reload()
-  expect cash(tab) == "£3,448"
+  expect top_figures(tab).cash == "£3,448"
   expect tab.is_visible("8 waiting for about 105 seats by June, year 2.")
   expect tab.count(css(".gauge.over, .gauge.tight")) == 0
   expect look_up(tab, 9) == ["Jun wk 3, Y2, extended", "Waiting"]
@@ -73,7 +66,7 @@ test "near closing, only those who'd gain a free weekend are extended" {
 test "Extend is disabled if the cash won't cover it" {
   // Puddle's £8,000, 37 weeks at £90 and four at £150 leave £70.
   tab = open_game(idle + weekends(37) + [:buy(:duck)] + weekends(4))
-  expect cash(tab) == "£70" and tab.is_disabled("Extend 4 for £80")
+  expect top_figures(tab).cash == "£70" and tab.is_disabled("Extend 4 for £80")
 }
 
 test "extended vouchers can be bought back, and if they're left they expire on their new date" {
@@ -81,7 +74,7 @@ test "extended vouchers can be bought back, and if they're left they expire on t
   tab.click("Extend 8 for £160")
   expect buttons(tab) == ["Buy back 8 for £3,540"]
   fly(tab, 12)
-  expect buttons(tab) == [] and tab.texts(css(".figures dd"))[1] == "8"
+  expect buttons(tab) == [] and top_figures(tab).owed == "8"
   fly(tab, 1)
   for number in 9..=12 {
     expect look_up(tab, number) == ["Jun wk 3, Y2, extended", "Refunded £380"]
@@ -93,19 +86,19 @@ test "extended vouchers can be bought back, and if they're left they expire on t
 test "saying no to a buy-back changes nothing" {
   tab = open_game(bunched_queue)
   expect buttons(tab) == ["Buy back 25 for £11,146"]
-  before = (tab.screen(), tab.stored(:local, "weather-permitting"))
+  before = (tab.screen(), saved_text(tab))
   tab.click("Buy back 25 for £11,146")
   tab.click("Cancel")
-  expect (tab.screen(), tab.stored(:local, "weather-permitting")) == before
+  expect (tab.screen(), saved_text(tab)) == before
 }
 
 test "a buy-back refunds at once, outlasts a reload, and isn't in the news" {
   tab = open_game(bunched_queue)
-  rating = tab.texts(css(".figures dd"))[2]
+  rating = top_figures(tab).rating
   tab.click("Buy back 25 for £11,146")
   tab.click("Buy back")
   if each(false, true) { tab.reload() }
-  expect tab.texts(css(".figures dd")) == ["£116,494", "109", rating, "£94,594"]
+  expect top_figures(tab) == TopFigures { cash: "£116,494", owed: "109", rating, worth: "£94,594" }
   expect tab.is_visible("109 waiting for about 154 seats by October, year 3.")
   expect tab.count(css(".gauge.tight")) == 1 and buttons(tab) == []
   expect look_up(tab, 414)[1] == "Refunded £487, bought back"
@@ -120,19 +113,16 @@ test "a buy-back refunds at once, outlasts a reload, and isn't in the news" {
   expect tab.count(css(".chosen .waiting")) == 1 and tab.count(css(".chosen .refunded")) == 0
 }
 
-fn read_ending(moves: List<Move>) -> List<Text> {
-  open_game(moves).texts(css(".ending h2, .ending p, .ending .broken"))
-}
-
 test "a buy-back costs some worth, and saves a rank" {
-  expect read_ending(bunched_queue + [:buy_back] + weekends(20)) == [
+  tab = open_game(bunched_queue + [:buy_back] + weekends(20))
+  expect read_ending(tab) == [
     "Talk of the village",
     "You retire worth £132,702. It takes £200,000 to be “Best in show”.",
     "Broken promises: 18 of 664 (2%).",
-    "664 sold: 621 flown, 0 waiting, 43 refunded",
   ]
 
-  expect read_ending(bunched_queue + weekends(20))[..3] == [
+  expect read_tally(tab) == "664 sold: 621 flown, 0 waiting, 43 refunded"
+  expect read_ending(open_game(bunched_queue + weekends(20))) == [
     "Barely off the ground",
     "You retire worth £135,148. Broken promises cost you “Talk of the village”.",
     "Broken promises: 43 of 664 (6%).",
@@ -158,16 +148,16 @@ test "both remedies can be taken, in either order" {
     tab.click(label)
   }
 
-  expect tab.texts(css(".figures dd"))[..2] == ["£26,058", "46"]
+  expect (top_figures(tab).cash, top_figures(tab).owed) == ("£26,058", "46")
   expect tab.count(css(".gauge.tight")) == 1
 }
 
 test "a buy-back that the cash won't cover is disabled, and does nothing in a save" {
   moves = terms(validity: :season) + weekends(25) + [:buy(:elephant)]
   tab = open_game(each(moves, moves + [:buy_back]))
-  expect cash(tab) == "£6,510" and tab.is_disabled("Buy back 29 for £8,994")
+  expect top_figures(tab).cash == "£6,510" and tab.is_disabled("Buy back 29 for £8,994")
   tab.click("Extend 22 for £440")
-  expect cash(tab) == "£6,070"
+  expect top_figures(tab).cash == "£6,070"
 }
 
 test "neither Run nor a key changes a buy-back's cost while the page is asking" {
@@ -178,7 +168,7 @@ test "neither Run nor a key changes a buy-back's cost while the page is asking" 
   tab.press("r")
   wait(1m)
   tab.click("Buy back")
-  expect cash(tab) == "£116,494"
+  expect top_figures(tab).cash == "£116,494"
 }
 
 test "the question about a buy-back goes away if another tab flies on" {

@@ -1,8 +1,15 @@
 import test_tabs { BrowserTab, css, wait }
-import ../games { open_game }
+import ../pages { open_game, read_tally }
 import ../rules/moves { idle, shut_shop, terms, weekends }
 
 with test_tabs
+
+// Returns the numbers of the vouchers that are found.
+fn search(tab: BrowserTab, typed: Str) -> List<Text> {
+  tab.type("Search", typed)
+  wait(1s)
+  tab.texts(css("tbody tr > :first-child:not([colspan])"))
+}
 
 test "a voucher is listed as waiting, and then as flown" {
   tab = open_game(shut_shop)
@@ -12,7 +19,7 @@ test "a voucher is listed as waiting, and then as flown" {
     == ["3", "Cleo Okafor", "83 kg", "1st, 2nd", "£200", "Mar wk 1, Y1", "Mar wk 1, Y2", "Waiting"]
   tab.click("Fly the weekend")
   expect tab.texts(third)[7] == "Flown in Buttercup"
-  expect tab.texts(css(".tally")) == ["16 sold: 9 flown, 7 waiting, 0 refunded"]
+  expect read_tally(tab) == "16 sold: 9 flown, 7 waiting, 0 refunded"
 }
 
 test "a flown voucher names its own balloon" {
@@ -26,14 +33,7 @@ test "an expired voucher shows its refund, with the apology" {
   tab = open_game(idle + weekends(45))
   tab.click("Vouchers")
   expect tab.count(css("td", text: "Refunded £344")) == 4
-  expect tab.texts(css(".tally")) == ["16 sold: 0 flown, 12 waiting, 4 refunded"]
-}
-
-// Returns the numbers of the vouchers that are found.
-fn search(tab: BrowserTab, typed: Str) -> List<Text> {
-  tab.type("Search", typed)
-  wait(1s)
-  tab.texts(css("tbody tr > :first-child:not([colspan])"))
+  expect read_tally(tab) == "16 sold: 0 flown, 12 waiting, 4 refunded"
 }
 
 test "a weight or a price is found as it's shown, and by its bare number" {
