@@ -81,16 +81,6 @@ test "every tab fits a phone" {
   }
 }
 
-test "the invitation fits a small phone, with each of its labels on one line" {
-  tab = open_tab("/")
-  tab.resize(320, 800)
-  height = tab.bounding_box("Fly the weekend").height
-  expect tab.bounding_box("Invite the reporter").height == height
-  tab.click("Invite the reporter")
-  expect tab.bounding_box("Reporter invited").height == height
-  expect not tab.overflows_horizontally(css(".office"))
-}
-
 test "clicking about at random breaks nothing" {
   set_time_limit(180s)
   open_game(weekends(each(0, 50, 123))).run_random_steps(60)

@@ -1,4 +1,4 @@
-import test_tabs { BrowserTab, css }
+import test_tabs { BrowserTab, css, open_tab }
 import ../pages { open_game }
 import ../rules/dates { Month, month_and_year, month_of }
 import ../rules/game { Game }
@@ -10,6 +10,11 @@ import ../rules/outlook { rounded, seats_a_weekend }
 import ../rules/shop { Validity }
 
 with test_tabs
+
+const expiry_buttons: List<Text> = ["3 months", "6 months", "12 months", "18 months"]
+
+// The price slider moves in tens of pounds.
+type Tens = Int where 10 <= it <= 36
 
 type Color = green | amber | red
 
@@ -31,7 +36,59 @@ fn read_color(tab: BrowserTab) -> Color {
 
 fn lines_beneath(tab: BrowserTab) -> List<Text> { tab.texts(css(".promises p"))[1..] }
 
-const expiry_buttons: List<Text> = ["3 months", "6 months", "12 months", "18 months"]
+fn warns_of_running_out(tab: BrowserTab) -> Bool {
+  tab.has_text(css(".promises"), "would run out of time")
+}
+
+// A slow model, which works out the gauge a voucher at a time, adding up each one's seats afresh.
+fn slow_reading(company: Game, is_anyone_out_of_time: Bool) -> Reading {
+  queue = company.book.vouchers.filter(it => it.status is :waiting)
+  usual = Month.all.map(month => seats_a_weekend(company.herd, company.pilots, month))
+  var highest = 0.0, sentence = "Nobody is waiting."
+  for ahead, voucher in queue {
+    count = ahead + 1
+    var seats = 0.0
+    for week in company.week..=voucher.expires_on { seats += usual[Int(month_of(week))] }
+
+    // With no seats the share is infinite. Shares that differ only by a float's error are tied.
+    share = F64(count) / seats
+    if share < highest * (1.0 - 1e-13) { continue }
+    highest = share
+    who = if count == queue.size {
+      "{count.with_commas()} waiting"
+    } else {
+      "The first {count.with_commas()} of {queue.size.with_commas()} waiting,"
+    }
+
+    about = rounded(seats).with_noun("seat", "seats")
+    sentence = "{who} for about {about} by {month_and_year(voucher.expires_on)}."
+  }
+
+  color: Color = if is_anyone_out_of_time { :red } else if highest > 0.6 { :amber } else { :green }
+  Reading { sentence, color, percent: rounded(100.0 * min(highest, 1.0)) }
+}
+
+test "the promises can be kept with a pilot, and not without one" {
+  tab = open_tab("/")
+  expect tab.has_text(css(".promises"), "But keep selling like this")
+  tab.type("Price", "340")
+  expect tab.is_visible("Average weather has room for them all.")
+  expect open_game([:dismiss]).texts(css(".promises p")) == [
+    "16 waiting for about 0 seats by March, year 2.",
+    "In average weather, 16 passengers would run out of time.",
+  ]
+}
+
+test "the gauge shows the share of the likely seats that's promised" {
+  tab = open_game([])
+  expect tab.has_text(css(".promises"), "16 waiting for about 265 seats")
+  share = tab.bounding_box(css(".gauge div")).width / tab.bounding_box(css(".gauge")).width
+  expect 0.055 < share < 0.065 and tab.count(css(".gauge.over")) == 0
+}
+
+test "the gauge turns red when Christmas oversells the herd" {
+  expect open_game([:buy(:duck)] + weekends(39)).count(css(".gauge.over")) == 1
+}
 
 test "the opening gauge runs to the last voucher's expiry, and is full with no pilot" {
   expect read_gauge(open_game([])) == Reading {
@@ -203,38 +260,6 @@ test "broken promises are counted from the first that expires" {
   expect tab.texts(css(".promises .broken")) == ["Broken promises: 4 of 16 (25%)."]
 }
 
-// Works out the gauge from the vouchers, one at a time, adding up each one's seats afresh.
-fn slow_reading(company: Game, is_anyone_out_of_time: Bool) -> Reading {
-  queue = company.book.vouchers.filter(it => it.status is :waiting)
-  usual = Month.all.map(month => seats_a_weekend(company.herd, company.pilots, month))
-  var highest = 0.0, sentence = "Nobody is waiting."
-  for ahead, voucher in queue {
-    count = ahead + 1
-    var seats = 0.0
-    for week in company.week..=voucher.expires_on { seats += usual[Int(month_of(week))] }
-
-    // With no seats the share is infinite. Shares that differ only by a float's error are tied.
-    share = F64(count) / seats
-    if share < highest * (1.0 - 1e-13) { continue }
-    highest = share
-    who = if count == queue.size {
-      "{count.with_commas()} waiting"
-    } else {
-      "The first {count.with_commas()} of {queue.size.with_commas()} waiting,"
-    }
-
-    about = rounded(seats).with_noun("seat", "seats")
-    sentence = "{who} for about {about} by {month_and_year(voucher.expires_on)}."
-  }
-
-  color: Color = if is_anyone_out_of_time { :red } else if highest > 0.6 { :amber } else { :green }
-  Reading { sentence, color, percent: rounded(100.0 * min(highest, 1.0)) }
-}
-
-fn warns_of_running_out(tab: BrowserTab) -> Bool {
-  tab.has_text(css(".promises"), "would run out of time")
-}
-
 test "in any game the gauge shows the tightest promise, and is red just when the panel warns" (
   stretches: Stretches,
 ) {
@@ -247,9 +272,6 @@ test "in any game the gauge shows the tightest promise, and is red just when the
   // Reading the bar's width takes Chromium, which is too slow for this many games.
   expect rounded(tightest_promise(company)?.percent_full() else 0.0) == expected.percent
 }
-
-// The price slider moves in tens of pounds.
-type Tens = Int where 10 <= it <= 36
 
 test "in any game the shop's controls move neither the gauge nor the warning" (
   stretches: Stretches,
