@@ -1,6 +1,6 @@
 // When Run flies and when it pauses. Its code is in session.stet.
 import test_tabs { BrowserTab, css, open_tab, wait }
-import ./pages { has_cash_warning, open_game, shown_weekend, top_figures }
+import ./pages { has_cash_warning, open_game, saved_game, shown_weekend, top_figures }
 import ./rules/game { Move }
 import ./rules/moves { shut_shop, terms, weekends }
 
@@ -47,6 +47,19 @@ test "however Run began, and whenever its tab is hidden, it flies no more" {
   expect tab.is_visible("Run")
   wait(1m)
   expect shown_weekend(tab) == flown
+}
+
+test "Run pauses when the player looks back, by the arrow or on the calendar" {
+  tab = open_game(weekends(2))
+  tab.click("Run")
+  (pressed, shown) = each(
+    ("Earlier weekend", "2nd weekend of April, year 1"),
+    ("1st weekend of April, year 1: 14 waiting", "1st weekend of April, year 1"),
+  )
+  tab.click(pressed)
+  wait(10s)
+  expect tab.is_visible("Run") and saved_game(tab).moves == weekends(3)
+  expect shown_weekend(tab) == shown
 }
 
 test "Run stops by itself before the cash is gone" {

@@ -29,3 +29,18 @@ test "a week's sales are its new vouchers, at the price that was set" {
   tab.click("Accounts")
   expect tab.texts(css("tbody tr > *"))[1] == "+£{(sold * 250).with_commas()}"
 }
+
+test "a balloon's price goes out in the week of its purchase, and comes back in part with its sale" {
+  tab = open_game(shut_shop + [:buy(:duck), :fly])
+  tab.click("Herd")
+  tab.click("Sell Puddle")
+  expect tab.is_visible("Sell Puddle?")
+  expect tab.is_visible("You'll get £4,800 of the £8,000 that you paid.")
+  tab.click("Sell")
+  tab.click("Fly the weekend")
+
+  tab.click("Accounts")
+  expect tab.texts(css("thead th"))[5..] == ["Balloons, hiring", "Cash left"]
+  expect tab.texts(css("tbody tr > *")).chunks(7).map(row => [row[0], row[5], row[6]].join("; "))
+    == ["Apr wk 2, Y1; +£4,800; £7,520", "Apr wk 1, Y1; −£8,000; £3,070"]
+}

@@ -1,7 +1,7 @@
 import test_tabs { BrowserTab, css, wait }
-import ../pages { TopFigures, open_game, read_ending, saved_game, top_figures }
+import ../pages { TopFigures, open_game, read_ending, read_tally, saved_game, top_figures }
 import ../rules/journal { Journal }
-import ../rules/moves { growing_herd, idle, shut_shop, terms, weekends }
+import ../rules/moves { buying_after, growing_herd, idle, shut_shop, terms, weekends }
 
 with test_tabs
 
@@ -75,6 +75,16 @@ test "a whole herd earns a higher rank, and loses one for each 5% of its promise
   ]
 }
 
+test "the highest rank has no next one, and a company that kept every promise is told of none" {
+  herd = buying_after([
+    (6, :pig), (16, :elephant), (8, :highland), (2, :sheep), (1, :duck), (1, :striped),
+    (1, :humbug),
+  ])
+  tab = open_game(terms(price: 230) + herd + weekends(89))
+  expect read_ending(tab) == ["Over the moon", "You retire worth £713,970."]
+  expect read_tally(tab) == "5,344 sold: 5,344 flown, 0 waiting, 0 refunded"
+}
+
 test "the lowest rank can't be lost, so the ending still says what the next one takes" {
   expect read_ending(open_game(weekends(124))) == [
     "Barely off the ground",
@@ -89,6 +99,19 @@ test "a company that's bust is told of its broken promises too" {
     "The cash ran out in October, year 2, and the bank has led the herd away.",
     "Broken promises: 16 of 16 (100%).",
   ]
+}
+
+test "a company that looks sound goes bust at closing, since its worth leaves out the apologies" {
+  tab = open_game(terms(price: 170, validity: :year_and_half) + weekends(123))
+  expect (top_figures(tab).cash, top_figures(tab).worth) == ("£129,938", "£42,308")
+  tab.click("Fly the weekend")
+  expect read_ending(tab) == [
+    "All hot air",
+    "The cash ran out in October, year 3, and the bank has led the herd away.",
+    "Broken promises: 682 of 1,377 (49%).",
+  ]
+
+  expect (top_figures(tab).cash, top_figures(tab).worth) == ("−£25,056", "−£14,256")
 }
 
 test "a game in progress is only given up once that's confirmed" {

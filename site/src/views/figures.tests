@@ -1,5 +1,5 @@
-import test_tabs { open_tab }
-import ../pages { TopFigures, top_figures }
+import test_tabs { css, open_tab }
+import ../pages { TopFigures, open_game, top_figures }
 
 with test_tabs
 
@@ -15,4 +15,11 @@ test "with the shop shut, a weekend costs £870 and flies nine of the sixteen" {
   tab.click("Fly the weekend")
   expect top_figures(tab)
     == TopFigures { cash: "£11,130", owed: "7", rating: "4.2 ★", worth: "£20,530" }
+}
+
+test "the worth's tip says what it's made of" {
+  tab = open_game([:buy(:duck)])
+  expect top_figures(tab).worth == "£16,400"
+  expect tab.attribute(css(".figures > :last-child"), "data-tip")
+    == "Your score: cash, plus £15,600 for the herd, less £3,200 of unflown vouchers."
 }

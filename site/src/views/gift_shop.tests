@@ -14,6 +14,21 @@ test "the price and the date change what will sell, and are remembered" {
   expect tab.value("Price") == "290" and tab.is_visible("Selling about 3.3 a week.")
 }
 
+test "the shop names the occasion, and how many weekends a month its buyers keep free" {
+  tab = open_game(weekends(40))
+  notes = css(".voucher > small, .demand")
+  expect tab.texts(notes) == [
+    "Longer dates sell better. These buyers keep 2 weekends a month free.",
+    "Selling about 12.0 a week for Valentine's Day.",
+  ]
+
+  tab.click("18 months")
+  expect tab.texts(notes) == [
+    "Longer dates sell better. These buyers keep 1 weekend a month free.",
+    "Selling about 13.2 a week for Valentine's Day.",
+  ]
+}
+
 test "in the last month the shop sells only to those who can come, so nobody is refunded" {
   tab = open_game(terms(price: 330, validity: :year_and_half) + weekends(119))
   var notes = List<Text>(), sales = List<Text>()

@@ -5,6 +5,11 @@ import ../rules/moves { growing_herd, played, weekends }
 
 with test_tabs
 
+// The selector of the balloon that has this place in the herd.
+fn craft_on(day: Day, place: Size) -> Text {
+  ".scene:nth-of-type({Int(day) + 1}) :not(.craft){" + .craft".repeat(place + 1)}"
+}
+
 test "in ten knots the duck flies and the cow sleeps, and the flights say why" {
   tab = open_game([:buy(:duck)] + weekends(39))
   expect tab.texts(css(".conditions")) == ["Saturday 10 kn · 2°C", "Sunday 15 kn · -3°C"]
@@ -32,6 +37,16 @@ test "before the first weekend, the cow isn't said to have flown" {
   expect open_game([]).name_of(css(".scene:first-of-type .craft")) == "Buttercup: Ready to board"
 }
 
+test "before the first weekend, the whole herd is aloft with empty baskets, pilots or not" {
+  tab = open_game([:buy(:duck)])
+  for day in Day.all {
+    expect [0, 1].map(place => tab.name_of(css(craft_on(day, place))))
+      == ["Buttercup: Ready to board", "Puddle: Ready to board"]
+  }
+
+  expect [".craft", ".aloft", ".flame", ".passenger"].map(it => tab.count(css(it))) == [4, 4, 4, 0]
+}
+
 test "a balloon says that it flew just when the voucher book has someone flying in it" {
   moves = each([Move.buy(:duck)], [Move.buy(:duck), :fly], growing_herd + weekends(8))
   company = played(moves)
@@ -44,8 +59,7 @@ test "a balloon says that it flew just when the voucher book has someone flying 
           == (company.week - 1, day, balloon)
       })
 
-      craft = css(".scene:nth-of-type({Int(day) + 1}) :not(.craft){" + .craft".repeat(row + 1)}")
-      expect (tab.name_of(craft) == "{balloon.title}: Flew") == has_flown
+      expect (tab.name_of(css(craft_on(day, row))) == "{balloon.title}: Flew") == has_flown
     }
   }
 }

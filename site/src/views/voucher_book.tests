@@ -1,14 +1,18 @@
-import test_tabs { BrowserTab, css, wait }
+import test_tabs { BrowserTab, css, role, wait }
 import ../pages { open_game, read_tally }
 import ../rules/moves { idle, shut_shop, terms, weekends }
 
 with test_tabs
 
+fn listed_numbers(tab: BrowserTab) -> List<Text> {
+  tab.texts(css("tbody tr > :first-child:not([colspan])"))
+}
+
 // Returns the numbers of the vouchers that are found.
 fn search(tab: BrowserTab, typed: Str) -> List<Text> {
   tab.type("Search", typed)
   wait(1s)
-  tab.texts(css("tbody tr > :first-child:not([colspan])"))
+  listed_numbers(tab)
 }
 
 test "a voucher is listed as waiting, and then as flown" {
@@ -54,6 +58,16 @@ test "all that a row shows but its dates will find it, whether it's flown, waiti
     if title is "Sold" | "Expires" { continue }
     expect search(tab, cells[place]).has("{number}")
   }
+}
+
+test "the Status filter counts each status, and narrows the rows but not the tally" {
+  tab = open_game(shut_shop + [:fly])
+  tab.click("Vouchers")
+  tab.click("Filter by Status")
+  expect tab.texts(css("label:has([type=checkbox]:not([role=switch]))")) == ["Flown 9", "Waiting 7"]
+  tab.click(role(:checkbox, "Waiting"))
+  expect listed_numbers(tab) == ["1", "2", "4", "6", "9", "10", "12"]
+  expect read_tally(tab) == "16 sold: 9 flown, 7 waiting, 0 refunded"
 }
 
 test "weights and prices sort as numbers" {
