@@ -1,4 +1,8 @@
 // The company, and the moves that the player can make with it.
+//
+// Claims, here and in the other rules, spell out their numbers where the code has names: 48 weeks
+// to a year, 70 kg for the reporter, 40 reviews for the story. That's on purpose. A claim that
+// shared a constant or a helper with the code would share any slip in it, and still be proved.
 import random
 import ./balloons { Balloon, is_in_launch_order }
 import ./dates { Week, closing_week, opening_week, year_of }
@@ -13,6 +17,8 @@ import ./reviews { opening_rating, rating_after, written_in }
 import ./shop { Offer }
 import ./vouchers { Voucher }
 import ./weather { Weather }
+
+part game_specs
 
 pub const opening_cash = 12_000
 pub const hiring_fee = 1500
@@ -180,65 +186,41 @@ pub fn Game.allows(self, move: Move) -> Bool {
   }
 }
 
+// The longer claims are written out in game_specs.stet.
 pub fn Game.play(edit self, move: Move) {
+  // Every move. One that's refused changes nothing, and only a weekend can overdraw the cash.
   claim if not old @allows(move) { identical(self, old self) }
-
-  // Only a weekend can take the company into the red.
+  claim if move is not :fly and old @allows(move) { @follows_from(old self, move) }
   claim if move is not :fly and old @cash >= 0 { @cash >= 0 }
 
-  // A weekend adds one report, in which the whole herd and every pilot were put to work.
+  // A weekend. It adds one report, and is the only move that sells, which takes an open shop.
   spec is_weekend = move is :fly and old @stage is :trading
   claim @history.size == old @history.size + if is_weekend { 1 } else { 0 }
   claim every i in 0..old @history.size { identical(@history[i], old @history[i]) }
-  claim if is_weekend {
-    report = @history[old @history.size]
-    report.herd == @herd and every log in report.logs { log.flew_all_it_could(@herd, @pilots) }
-  }
-
   claim if is_weekend { (@herd, @pilots, @offer) == old (@herd, @pilots, @offer) }
+  claim if is_weekend { @flew_all_it_could(old self) }
   claim if is_weekend { @accounts_for_week(old self) }
-
-  // Nobody is sold a voucher by a shop that's shut, or in the last week.
+  claim if is_weekend { @sold_to_all_who_can_come(old self) }
   claim if @book.vouchers.size > old @book.vouchers.size {
     is_weekend and @offer.is_on_sale and @week <= closing_week
   }
 
-  // The shop sells to every buyer who has a weekend to fly, just as they asked, and to nobody else.
-  claim if is_weekend { @sold_to_all_who_can_come(old self) }
-
-  // Only its own move makes an invitation, which counts toward the year of the coming weekend.
-  spec is_invitation = move is :invite_reporter and old @allows(move)
-  claim if is_invitation {
+  // The reporter. Only its own move makes an invitation, for the year of the coming weekend.
+  claim if is_weekend { @gave_reporter_due(old self) }
+  claim if is_weekend { @overloaded_no_basket(old self) }
+  claim if move is :invite_reporter and old @allows(move) {
     @invited_years == old @invited_years + [@week / 48 + 1]
   } else {
     @invited_years == old @invited_years
   }
 
-  claim if is_weekend { @gave_reporter_due(old self) }
-
-  // No basket is overloaded, counting the reporter.
-  claim if is_weekend {
-    report = @history[old @history.size]
-    overloads_no_basket(report.reporter_ride, report.logs, @book.vouchers)
-  }
-
-  // No other move extends a voucher or buys one back.
+  // The remedies. No other move extends a voucher or buys one back.
   claim if move is not :extend { keeps_its_word(old @book.vouchers, @book.vouchers) }
   claim if move is not :buy_back { buys_none_back(old @book.vouchers, @book.vouchers) }
-
-  // Each voucher that a remedy changes is paid for once, and no other is.
-  claim if move is :extend | :buy_back {
-    old @cash - @cash
-      == ledger.spent_on_remedies(@book.vouchers) - ledger.spent_on_remedies(old @book.vouchers)
-  }
-
-  // Straight after a buy-back, the estimate seats in full everyone waiting who isn't due soon.
+  claim if move is :extend | :buy_back { @paid_for_remedy(old self) }
   claim if move is :buy_back and old @allows(move) and look_ahead(self) returns now {
     remedies.seats_all_who_can_wait(self, now)
   }
-
-  // Any other move that's allowed does just what it says, and only a remedy touches the vouchers.
-  claim if move is not :fly and old @allows(move) { @follows_from(old self, move) }
 
   if not @allows(move) { return }
   match move {
@@ -299,76 +281,6 @@ fn Game.buy_back(edit self) {
   proof remedies.buying_back_is_enough(old self, ahead, self)
 }
 
-spec fn Game.follows_from(self, before: Game, move: Move) -> Bool {
-  gain = match move {
-    :buy(balloon) => -balloon.price
-    :sell(balloon) => balloon.resale()
-    :hire => -hiring_fee
-    else => 0
-  }
-
-  remedy_cost = match move {
-    :extend => extension_quote(before).cost
-    :buy_back => buy_back_quote(before, look_ahead(before)).cost
-    else => 0
-  }
-
-  has_right_book = match move {
-    :extend => ledger.extended_all_it_could(before.book.vouchers, @book.vouchers, before.week)
-    :buy_back => {
-      places = places_to_buy_back(before, look_ahead(before))
-      bought_back_just(before.book.vouchers, @book.vouchers, places, before.week)
-    }
-    else => identical(@book, before.book)
-  }
-
-  hired = if move is :hire { 1 } else if move is :dismiss { -1 } else { 0 }
-  offer = if move is :set_offer(chosen) { chosen } else { before.offer }
-  @cash == before.cash + gain - remedy_cost
-    and @remedy_costs == before.remedy_costs + remedy_cost
-    and @pilots == before.pilots + hired
-    and @offer == offer
-    and has_right_book
-    and identical(@rating, before.rating)
-    and every balloon: Balloon {
-      @herd.has(balloon)
-        == (move == :buy(balloon) or (before.herd.has(balloon) and move != :sell(balloon)))
-    }
-}
-
-// The new report's figures agree with the book and the logs, and explain all the change in cash.
-spec fn Game.accounts_for_week(self, before: Game) -> Bool {
-  report = @history.last() else return false
-  book = @book.vouchers
-  overhead = @pilots * weekly_wage + @herd.sum(it => it.upkeep)
-  report.counts_sales(book, before.book.vouchers.size, @offer)
-    and report.counts_refunds(book)
-    and report.waiting == book.count(it => it.status is :waiting)
-    and report.running_costs == overhead + report.logs.sum(log => log.gas_due())
-    and @cash == before.cash + report.takings - report.refund_costs - report.running_costs
-    and report.cash == @cash
-    and (report.remedy_costs, @remedy_costs) == (before.remedy_costs, 0)
-}
-
-spec fn Game.sold_to_all_who_can_come(self, before: Game) -> Bool {
-  @book.vouchers[before.book.vouchers.size..]
-    == before.orders().filter(it => it.is_good_from(it.sold_on))
-}
-
-// The reporter rides only if invited, and there's a story only if there's a ride.
-spec fn Game.gave_reporter_due(self, before: Game) -> Bool {
-  report = @history.last() else return false
-  has_right_ride = if before.is_reporter_invited {
-    is_first_with_room(report.reporter_ride, report.logs, @book.vouchers)
-  } else {
-    report.reporter_ride is none
-  }
-
-  has_right_ride
-    and report.reviews.count(it => it is :story)
-      == if report.reporter_ride is none { 0 } else { 40 }
-}
-
 fn join_herd(edit herd: List<Balloon>, balloon: Balloon) {
   proved require is_in_launch_order(herd) and not herd.has(balloon)
   claim is_in_launch_order(herd)
@@ -385,8 +297,7 @@ fn Game.run_week(edit self) {
   claim @accounts_for_week(old self)
   claim @sold_to_all_who_can_come(old self)
   claim @gave_reporter_due(old self)
-  claim @history.last() is some(report)
-    and overloads_no_basket(report.reporter_ride, report.logs, @book.vouchers)
+  claim @overloaded_no_basket(old self)
   claim keeps_its_word(old @book.vouchers, @book.vouchers)
   claim buys_none_back(old @book.vouchers, @book.vouchers)
 
