@@ -239,8 +239,7 @@ pub fn Game.play(edit self, move: Move) {
     }
     :dismiss => @pilots -= 1
     :fly => @run_week()
-    :extend => @extend()
-    :buy_back => @buy_back()
+    :extend | :buy_back => @take_remedy(move)
     :invite_reporter => {
       @invited_years.push(year_of(@week))
       @is_reporter_invited = true
@@ -248,37 +247,37 @@ pub fn Game.play(edit self, move: Move) {
   }
 }
 
-fn Game.extend(edit self) {
-  proved require @allows(:extend)
+// Both remedies are paid for at once, and go in the next weekend's report.
+fn Game.take_remedy(edit self, move: Move) {
+  proved require move is :extend | :buy_back and @allows(move)
+  claim if move is :buy_back and look_ahead(self) returns now {
+    remedies.seats_all_who_can_wait(self, now)
+  }
 
-  cost = extension_quote(self).cost
-  @book.extend(@week)
+  cost = if move is :extend {
+    quote = extension_quote(self)
+    @book.extend(@week)
+    quote.cost
+  } else {
+    ahead = look_ahead(self)
+    (places, quote) = (places_to_buy_back(self, ahead), buy_back_quote(self, ahead))
+    @book.buy_back(places, @week)
+    quote.cost
+  }
+
+  @cash -= cost
+  @remedy_costs += cost
+
+  // A remedy comes after every flight on record, so it can't make one of their records wrong.
   proof records.history_stays_right(
     @history,
     old @book.vouchers,
     @book.vouchers,
     records.last_turn(@week - 1),
   )
-  @cash -= cost
-  @remedy_costs += cost
-}
-
-fn Game.buy_back(edit self) {
-  proved require @allows(:buy_back)
-  claim if look_ahead(self) returns now { remedies.seats_all_who_can_wait(self, now) }
-
-  ahead = look_ahead(self)
-  (places, cost) = (places_to_buy_back(self, ahead), buy_back_quote(self, ahead).cost)
-  @book.buy_back(places, @week)
-  proof records.history_stays_right(
-    @history,
-    old @book.vouchers,
-    @book.vouchers,
-    records.last_turn(@week - 1),
-  )
-  @cash -= cost
-  @remedy_costs += cost
-  proof remedies.buying_back_is_enough(old self, ahead, self)
+  proof if move is :buy_back {
+    remedies.buying_back_is_enough(old self, look_ahead(old self), self)
+  }
 }
 
 fn join_herd(edit herd: List<Balloon>, balloon: Balloon) {
