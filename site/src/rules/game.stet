@@ -6,19 +6,19 @@
 import random
 import ./balloons { Balloon, is_in_launch_order }
 import ./dates { Week, closing_week, opening_week, year_of }
-import ./flights { fly_weekend, gas_burnt }
+import ./flights { FlightLog, fly_weekend, gas_burnt }
 import ./ledger { Ledger, bought_back_just, buys_none_back, keeps_its_word, only_extended }
 import ./outlook { look_ahead }
 import ./records
 import ./remedies { buy_back_quote, extension_quote, places_to_buy_back }
-import ./reporter { find_ride, is_first_with_room, overloads_no_basket }
+import ./reporter { Ride, find_ride, is_first_with_room, overloads_no_basket }
 import ./reports { Report }
-import ./reviews { opening_rating, rating_after, written_in }
+import ./reviews { Review, opening_rating, rating_after, written_in }
 import ./shop { Offer }
 import ./vouchers { Voucher }
-import ./weather { Weather }
+import ./weather { Morning, Weather }
 
-part game_specs
+part game_specs, game_week
 
 pub const opening_cash = 12_000
 pub const hiring_fee = 1500
@@ -289,82 +289,4 @@ fn join_herd(edit herd: List<Balloon>, balloon: Balloon) {
 
   behind = herd.find_where(it => it.appeal < balloon.appeal) else herd.size
   herd.insert(behind, balloon)
-}
-
-// Flying comes before refunds, so that a voucher is still good on its last weekend.
-fn Game.run_week(edit self) {
-  claim @accounts_for_week(old self)
-  claim @sold_to_all_who_can_come(old self)
-  claim @gave_reporter_due(old self)
-  claim @overloaded_no_basket(old self)
-  claim keeps_its_word(old @book.vouchers, @book.vouchers)
-  claim buys_none_back(old @book.vouchers, @book.vouchers)
-
-  (week, orders, overhead, auction_value) = (@week, @orders(), @weekly_overhead(), @herd_value())
-  logs = fly_weekend(edit @book, @herd, @pilots, @almanac[week].mornings)
-  spec after_flying = @book.vouchers
-  sold = sell_vouchers(edit @book, orders)
-  prove every voucher in @book.vouchers { voucher.status != :expired(week) }
-  prove ledger.refunds_in(@book.vouchers, week) == 0
-  prove ledger.paid_back_in(@book.vouchers, week) == 0
-  refunded = @book.refund_expiring(week)
-  proof records.history_stays_right(
-    @history,
-    old @book.vouchers,
-    @book.vouchers,
-    records.last_turn(week - 1),
-  )
-  prove every log in logs { records.is_log_right(log, @book.vouchers) } by {
-    records.log_stays_right(log, after_flying, @book.vouchers, records.last_turn(week))
-  }
-
-  reporter_ride = if @is_reporter_invited { find_ride(logs, @book.vouchers) } else { none }
-  proof reporter.everyone_fits(reporter_ride, logs, @book.vouchers, @herd, @pilots)
-  if reporter_ride is not none { @is_reporter_invited = false }
-
-  written = written_in(week, @book.vouchers, reporter_ride is not none)
-  @rating = rating_after(@rating, written)
-
-  takings = sold * @offer.price
-  refund_costs = @book.refund_total(refunded)
-  running_costs = overhead + gas_burnt(logs)
-  @cash += takings - refund_costs - running_costs
-  @history.push(Report {
-    week,
-    herd: @herd,
-    logs,
-    reporter_ride,
-    reviews: written,
-    sold,
-    refunded: refunded.size,
-    waiting: @book.tally().waiting,
-    takings,
-    refund_costs,
-    running_costs,
-    remedy_costs: @remedy_costs,
-    cash: @cash,
-  })
-
-  @remedy_costs = 0
-  @week += 1
-  @stage = stage_after(week, @cash, auction_value)
-}
-
-// A buyer who could never come is turned away, and nobody takes their place.
-fn sell_vouchers(edit book: Ledger, orders: [Voucher]) -> Size {
-  claim book.vouchers == old book.vouchers + orders.filter(it => it.is_good_from(it.sold_on))
-  claim book.vouchers.size == old book.vouchers.size + result
-
-  accepted = orders.filter(it => it.has_weekend_left(it.sold_on))
-  for order in accepted { book.sell(order) }
-  accepted.size
-}
-
-// At closing the herd goes to auction, so it can pay for the last refunds.
-fn stage_after(week: Week, cash: Int, auction_value: Int) -> Stage {
-  if week >= closing_week {
-    return if cash + auction_value < 0 { :bust } else { :retired }
-  }
-
-  if cash < 0 { :bust } else { :trading }
 }
