@@ -7,7 +7,7 @@ from chromium import open_tab, weekends
 BACKGROUNDS = {"light": (255, 255, 255), "dark": (0, 0, 0)}
 
 # After these many weekends the gauge is green, amber and red, and then the game is over.
-GAMES = {1: ".gauge:not(.tight, .over)", 30: ".gauge.tight", 100: ".gauge.over", 124: ".ending"}
+GAMES = {1: ".gauge.green", 30: ".gauge.amber", 100: ".gauge.red", 124: ".ending"}
 
 # A mark is an empty element with a background. This tags the largest of each kind, and lists the kinds.
 TAG_MARKS = """(() => {

@@ -78,11 +78,11 @@ test "Run pauses as a weekend turns the gauge red, and goes on when it's pressed
 
   // That's the 22nd weekend.
   expect shown_weekend(tab) == "2nd weekend of September, year 1"
-  expect tab.count(css(".gauge.over")) == 1
+  expect tab.count(css(".gauge.red")) == 1
   tab.click("Run")
   wait(3s)
   expect shown_weekend(tab) == "1st weekend of October, year 1"
-  expect tab.count(css(".gauge.over")) == 1 and tab.is_visible("Pause")
+  expect tab.count(css(".gauge.red")) == 1 and tab.is_visible("Pause")
 }
 
 test "Run pauses again when a gauge that was rescued turns red once more" {
@@ -91,10 +91,10 @@ test "Run pauses again when a gauge that was rescued turns red once more" {
   tab.click("Extend 11 for £220")
   tab.click("Buy back 20 for £6,132")
   tab.click("Buy back")
-  expect tab.count(css(".gauge.over")) == 0
+  expect tab.count(css(".gauge.red")) == 0
   tab.click("Run")
   wait(1m)
-  expect tab.count(css(".gauge.over")) == 1 and tab.is_visible("Run")
+  expect tab.count(css(".gauge.red")) == 1 and tab.is_visible("Run")
   expect shown_weekend(tab) == "4th weekend of September, year 1"
 }
 
@@ -163,9 +163,9 @@ test "Run doesn't pause for a gauge that a purchase turns red" {
   tab = open_game(terms(price: 260, validity: :season) + [:buy(:humbug)] + weekends(33))
   tab.click("Herd")
   tab.click("Run")
-  expect tab.count(css(".gauge.over")) == 0
+  expect tab.count(css(".gauge.red")) == 0
   tab.click("Buy Puddle, £8,000")
-  expect tab.count(css(".gauge.over")) == 1 and tab.is_visible("Pause")
+  expect tab.count(css(".gauge.red")) == 1 and tab.is_visible("Pause")
   wait(2s)
   expect shown_weekend(tab) == "3rd weekend of December, year 1"
 }

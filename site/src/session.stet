@@ -5,6 +5,7 @@ import widgets/dialog
 import ./rules/advice { is_short_of_cash }
 import ./rules/dates { Week }
 import ./rules/game { Move }
+import ./rules/gauge
 import ./rules/journal { Journal }
 import ./rules/outlook { look_ahead }
 import ./rules/remedies { buy_back_quote, extension_quote }
@@ -55,10 +56,10 @@ fn advance(move: Move) {
     look_ahead(old @company).at_risk > 0 or pause called
   }
 
-  (was_short, was_red) = (is_short_of_cash(@company), @ahead.at_risk > 0)
+  (was_short, was_red) = (is_short_of_cash(@company), gauge.is_red(@ahead))
   @company.play(move)
   if is_short_of_cash(@company) and not was_short { pause() }
-  if move is :fly and @ahead.at_risk > 0 and not was_red { pause() }
+  if move is :fly and gauge.is_red(@ahead) and not was_red { pause() }
 }
 
 fn start(seed: Int) {

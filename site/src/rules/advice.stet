@@ -2,6 +2,7 @@
 import ./balloons { Balloon }
 import ./dates { closing_week, month_of, weeks_per_month }
 import ./game { Game }
+import ./gauge
 import ./outlook { Outlook }
 import ./remedies { buy_back_quote, extension_quote }
 
@@ -31,7 +32,7 @@ pub fn is_short_of_cash(company: Game) -> Bool {
 pub fn advise(company: Game, ahead: Outlook) -> Advice {
   if is_short_of_cash(company) { return :low_cash }
   if company.pilots < company.herd.size { return :short_of_pilots }
-  if ahead.at_risk > 0 { return :oversold }
+  if gauge.is_red(ahead) { return :oversold }
   if company.pilots > company.herd.size { return :spare_pilots }
   if company.history.is_empty() { return :welcome }
   if closing_week - company.week < 6 * weeks_per_month { return :closing }

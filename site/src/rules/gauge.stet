@@ -6,7 +6,7 @@ import ./shop { Offer }
 import ./vouchers { Voucher }
 
 // Past this share of the likely seats, one bad season means refunds.
-const comfortable_percent = 60
+const amber_above_percent = 60
 
 // A waiting voucher. `count` is it and all those waiting ahead of it, and `seat_parts` is the
 // likely seats from the coming weekend to its last.
@@ -92,19 +92,21 @@ pub proof fn no_offer_moves_the_tightest_promise(company: Game, offer: Offer) {
   claim tightest_promise(with_offer(company, offer)) == tightest_promise(company)
 }
 
-pub type Level = comfortable | tight | over
+pub type Color = green | amber | red
 
-// A share just above 100% may leave less than half a passenger behind. The outlook rounds that to
-// nobody, so it's the outlook that decides what's over.
-pub fn level_of(tightest: Promise?, ahead: Outlook) -> Level {
-  claim (result is :over) == (ahead.at_risk > 0)
-  claim if result is not :over {
-    (result is :tight)
+// The panel, the advice, Buy back and Run all ask here. It goes by the estimate and not the share,
+// since a share just above 100% may leave under half a passenger behind, which rounds to nobody.
+pub fn is_red(ahead: Outlook) -> Bool { ahead.at_risk > 0 }
+
+pub fn color_of(tightest: Promise?, ahead: Outlook) -> Color {
+  claim (result is :red) == (ahead.at_risk > 0)
+  claim if result is not :red {
+    (result is :amber)
       == (tightest is some(it) and 5 * it.count * parts_per_seat > 3 * it.seat_parts)
   }
 
-  if ahead.at_risk > 0 { return :over }
-  promise = tightest else return :comfortable
-  is_tight = 100 * promise.count * parts_per_seat > comfortable_percent * promise.seat_parts
-  if is_tight { :tight } else { :comfortable }
+  if is_red(ahead) { return :red }
+  promise = tightest else return :green
+  is_amber = 100 * promise.count * parts_per_seat > amber_above_percent * promise.seat_parts
+  if is_amber { :amber } else { :green }
 }

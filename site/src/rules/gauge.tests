@@ -8,7 +8,7 @@ test "a weekend's likely seats are a whole number of parts" {
   expect (parts - parts.round()).abs() < 0.00001
 }
 
-test "a share is tight above 60%, however slightly, and not at it" {
+test "the gauge is amber above 60%, however slightly, and not at it" {
   all_fly = Outlook {
     backlog: [],
     seats: 0,
@@ -19,7 +19,7 @@ test "a share is tight above 60%, however slightly, and not at it" {
   }
 
   three_in_five = Promise { count: 3, seat_parts: 5 * parts_per_seat, expires_on: 20 }
-  expect level_of(three_in_five, all_fly) == :comfortable
-  expect level_of(Promise { ..three_in_five, seat_parts: 5 * parts_per_seat - 1 }, all_fly)
-    == :tight
+  expect color_of(three_in_five, all_fly) == :green
+  expect color_of(Promise { ..three_in_five, seat_parts: 5 * parts_per_seat - 1 }, all_fly)
+    == :amber
 }

@@ -1,6 +1,7 @@
 // What can be done about a promise before it's broken, and what that would cost.
 import ./dates { closing_week }
 import ./game { Game }
+import ./gauge
 import ./ledger { bought_back_just, is_in_order }
 import ./outlook { Outlook, look_ahead, seat_parts_by_month }
 import ./shortfall { Supply, falls_short }
@@ -21,7 +22,7 @@ pub fn extension_quote(company: Game) -> Quote {
   Quote { count, cost: count * extension_fee }
 }
 
-// The gauge is red when anyone is at risk. `ahead` is the company's own outlook.
+// Nobody is bought back unless the gauge is red. `ahead` is the company's own.
 pub fn places_to_buy_back(company: Game, ahead: Outlook) -> List<Size> {
   claim every place, voucher in company.book.vouchers {
     is_due_soon = voucher.status is :waiting and voucher.expires_on <= company.week + 3
@@ -30,7 +31,7 @@ pub fn places_to_buy_back(company: Game, ahead: Outlook) -> List<Size> {
 
   claim if is_in_order(ahead.unseated) { is_in_order(result) }
 
-  if ahead.at_risk <= 0 { return [] }
+  if not gauge.is_red(ahead) { return [] }
   ahead.unseated.filter(place => not company.book.vouchers[place].is_due_soon(company.week))
 }
 

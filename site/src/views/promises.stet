@@ -1,6 +1,6 @@
 // The flights that are owed, against the seats that the weather is likely to allow.
 import ../rules/dates { month_and_year }
-import ../rules/gauge { Promise, level_of, tightest_promise }
+import ../rules/gauge { Promise, color_of, tightest_promise }
 import ../rules/outlook { rounded }
 import ../rules/ranks { broken_promises }
 import ../session
@@ -9,17 +9,12 @@ import ./remedies { Remedies }
 
 pub view Promises() {
   live tightest = tightest_promise(session.company)
-  live level = level_of(@tightest, session.ahead)
+  live color = color_of(@tightest, session.ahead)
 
   // A remedy's button goes once it's pressed, and leaves the focus here.
   <section class="panel promises" tabindex="-1">
     <h2>"Can you keep your promises?"</h2>
-    <div
-      class="gauge"
-      class.tight={@level is :tight}
-      class.over={@level is :over}
-      aria-hidden="true"
-    >
+    <div class="gauge {@color.name}" aria-hidden="true">
       <div style.width="{@tightest?.percent_full() else 0.0}%"></div>
     </div>
     if @tightest is some(promise) {
@@ -27,7 +22,7 @@ pub view Promises() {
     } else {
       <p>"Nobody is waiting."</p>
     }
-    if session.ahead.at_risk > 0 {
+    if @color is :red {
       <p class="danger">
         "In average weather, {words.passengers(session.ahead.at_risk)} would run out of time."
         if session.ahead.stranded > 0 {

@@ -2,11 +2,11 @@ import test_tabs { BrowserTab, css, open_tab }
 import ../pages { open_game }
 import ../rules/dates { Month, month_and_year, month_of }
 import ../rules/game { Game }
-import ../rules/gauge { tightest_promise }
+import ../rules/gauge { Color, tightest_promise }
 import ../rules/moves {
   Stretches, bunched_queue, idle, moves_of, played, shut_shop, terms, weekends,
 }
-import ../rules/outlook { rounded, seats_a_weekend }
+import ../rules/outlook { look_ahead, rounded, seats_a_weekend }
 import ../rules/shop { Validity }
 
 with test_tabs
@@ -15,8 +15,6 @@ const expiry_buttons: List<Text> = ["3 months", "6 months", "12 months", "18 mon
 
 // The price slider moves in tens of pounds.
 type Tens = Int where 10 <= it <= 36
-
-type Color = green | amber | red
 
 // What a player sees of the gauge, to the nearest percent.
 data Reading { sentence: Text, color: Color, percent: Int }
@@ -30,8 +28,9 @@ fn read_gauge(tab: BrowserTab) -> Reading {
 fn read_sentence(tab: BrowserTab) -> Text { tab.texts(css(".promises p"))[0] }
 
 fn read_color(tab: BrowserTab) -> Color {
-  if tab.count(css(".gauge.over")) == 1 { return :red }
-  if tab.count(css(".gauge.tight")) == 1 { :amber } else { :green }
+  [color] = Color.all.filter(it => tab.count(css(".gauge.{it.name}")) == 1)
+    else panic("the gauge has one color")
+  color
 }
 
 fn lines_beneath(tab: BrowserTab) -> List<Text> { tab.texts(css(".promises p"))[1..] }
@@ -83,11 +82,11 @@ test "the gauge shows the share of the likely seats that's promised" {
   tab = open_game([])
   expect tab.has_text(css(".promises"), "16 waiting for about 265 seats")
   share = tab.bounding_box(css(".gauge div")).width / tab.bounding_box(css(".gauge")).width
-  expect 0.055 < share < 0.065 and tab.count(css(".gauge.over")) == 0
+  expect 0.055 < share < 0.065 and tab.count(css(".gauge.red")) == 0
 }
 
 test "the gauge turns red when Christmas oversells the herd" {
-  expect open_game([:buy(:duck)] + weekends(39)).count(css(".gauge.over")) == 1
+  expect open_game([:buy(:duck)] + weekends(39)).count(css(".gauge.red")) == 1
 }
 
 test "the opening gauge runs to the last voucher's expiry, and is full with no pilot" {
@@ -266,7 +265,9 @@ test "in any game the gauge shows the tightest promise, and is red just when the
   moves = moves_of(stretches)
   tab = open_game(moves)
   company = played(moves)
-  expected = slow_reading(company, warns_of_running_out(tab))
+  is_anyone_out_of_time = look_ahead(company).at_risk > 0
+  expect warns_of_running_out(tab) == is_anyone_out_of_time
+  expected = slow_reading(company, is_anyone_out_of_time)
   expect (read_sentence(tab), read_color(tab)) == (expected.sentence, expected.color)
 
   // Reading the bar's width takes Chromium, which is too slow for this many games.

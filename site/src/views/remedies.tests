@@ -29,7 +29,7 @@ test "eight who would have run out of time are extended, and then flown" {
   tab.reload()
   expect top_figures(tab).cash == "£3,448"
   expect tab.is_visible("8 waiting for about 105 seats by June, year 2.")
-  expect tab.count(css(".gauge.over, .gauge.tight")) == 0
+  expect tab.count(css(".gauge.red, .gauge.amber")) == 0
   expect look_up(tab, 9) == ["Jun wk 3, Y2, extended", "Waiting"]
   expect look_up(tab, 8) == ["Mar wk 2, Y2", "Refunded £344"]
 
@@ -60,7 +60,7 @@ test "near closing, only those who'd gain a free weekend are extended" {
 
   for number in [945, 948] { expect look_up(tab, number)[0] == "Oct wk 3, Y3" }
   fly(tab, 1)
-  expect tab.count(css(".gauge.over")) == 1 and buttons(tab) == []
+  expect tab.count(css(".gauge.red")) == 1 and buttons(tab) == []
 }
 
 test "Extend is disabled if the cash won't cover it" {
@@ -100,7 +100,7 @@ test "a buy-back refunds at once, outlasts a reload, and isn't in the news" {
   if each(false, true) { tab.reload() }
   expect top_figures(tab) == TopFigures { cash: "£116,494", owed: "109", rating, worth: "£94,594" }
   expect tab.is_visible("109 waiting for about 154 seats by October, year 3.")
-  expect tab.count(css(".gauge.tight")) == 1 and buttons(tab) == []
+  expect tab.count(css(".gauge.amber")) == 1 and buttons(tab) == []
   expect look_up(tab, 414)[1] == "Refunded £487, bought back"
   expect look_up(tab, 580)[1] == "Refunded £403, bought back"
   expect look_up(tab, 579)[1] == "Waiting"
@@ -149,7 +149,7 @@ test "both remedies can be taken, in either order" {
   }
 
   expect (top_figures(tab).cash, top_figures(tab).owed) == ("£26,058", "46")
-  expect tab.count(css(".gauge.tight")) == 1
+  expect tab.count(css(".gauge.amber")) == 1
 }
 
 test "a buy-back that the cash won't cover is disabled, and does nothing in a save" {
