@@ -4,10 +4,10 @@ import tab
 import widgets/dialog
 import ./rules/advice { is_short_of_cash }
 import ./rules/dates { Week }
+import ./rules/estimates { estimate_for }
 import ./rules/game { Move }
 import ./rules/gauge
 import ./rules/journal { Journal }
-import ./rules/outlook { look_ahead }
 import ./rules/remedies { buy_back_quote, extension_quote }
 
 // Everyone's first game has the same weather, which is on the kind side.
@@ -32,9 +32,9 @@ var chosen_week: Week? = none
 pub live shown_week = @chosen_week else (@company.week - 1)
 pub live is_running = keep_flying.running
 pub live is_trading = @company.stage is :trading
-pub live ahead = look_ahead(@company)
+pub live estimate = estimate_for(@company)
 pub live extension = extension_quote(@company)
-pub live buy_back = buy_back_quote(@company, @ahead)
+pub live buy_back = buy_back_quote(@company, @estimate)
 
 // A weekend can't be taken back, so Run never plays on where the player can't see it.
 tested claim if not tab.visible { not @is_running }
@@ -52,14 +52,14 @@ pub fn play(move: Move) {
 fn advance(move: Move) {
   // Run never flies on past a new cash warning, or a weekend that turned the gauge red.
   claim if is_short_of_cash(@company) { is_short_of_cash(old @company) or pause called }
-  claim if move is :fly and look_ahead(@company).at_risk > 0 {
-    look_ahead(old @company).at_risk > 0 or pause called
+  claim if move is :fly and estimate_for(@company).at_risk > 0 {
+    estimate_for(old @company).at_risk > 0 or pause called
   }
 
-  (was_short, was_red) = (is_short_of_cash(@company), gauge.is_red(@ahead))
+  (was_short, was_red) = (is_short_of_cash(@company), gauge.is_red(@estimate))
   @company.play(move)
   if is_short_of_cash(@company) and not was_short { pause() }
-  if move is :fly and gauge.is_red(@ahead) and not was_red { pause() }
+  if move is :fly and gauge.is_red(@estimate) and not was_red { pause() }
 }
 
 fn start(seed: Int) {

@@ -1,9 +1,9 @@
 // The one thing that most needs the player's attention.
 import ./balloons { Balloon }
 import ./dates { closing_week, month_of, weeks_per_month }
+import ./estimates { Estimate }
 import ./game { Game }
 import ./gauge
-import ./outlook { Outlook }
 import ./remedies { buy_back_quote, extension_quote }
 
 pub table Advice  | is_warning: Bool | text: Str {
@@ -29,15 +29,15 @@ pub fn is_short_of_cash(company: Game) -> Bool {
   spare + company.herd_value() < expiring.sum(it => it.refund())
 }
 
-pub fn advise(company: Game, ahead: Outlook) -> Advice {
+pub fn advise(company: Game, estimate: Estimate) -> Advice {
   if is_short_of_cash(company) { return :low_cash }
   if company.pilots < company.herd.size { return :short_of_pilots }
-  if gauge.is_red(ahead) { return :oversold }
+  if gauge.is_red(estimate) { return :oversold }
   if company.pilots > company.herd.size { return :spare_pilots }
   if company.history.is_empty() { return :welcome }
   if closing_week - company.week < 6 * weeks_per_month { return :closing }
   if month_of(company.week) is :october | :november { return :christmas }
-  if not company.offer.is_on_sale and 3 * company.book.tally().waiting < ahead.seats {
+  if not company.offer.is_on_sale and 3 * company.book.tally().waiting < estimate.seats {
     return :shop_shut
   }
 
@@ -47,12 +47,12 @@ pub fn advise(company: Game, ahead: Outlook) -> Advice {
 fn can_buy_a_balloon(company: Game) -> Bool { Balloon.all.any(it => company.allows(:buy(it))) }
 
 // The advice on overselling goes on to suggest what the player can do now, if anything.
-pub fn Advice.in_full(self, company: Game, ahead: Outlook) -> Text {
+pub fn Advice.in_full(self, company: Game, estimate: Estimate) -> Text {
   if self is not :oversold { return @text }
 
   var ways = List<Text>()
   if extension_quote(company).can_be_taken(company.cash) { ways.push("extend") }
-  if buy_back_quote(company, ahead).can_be_taken(company.cash) { ways.push("buy back") }
+  if buy_back_quote(company, estimate).can_be_taken(company.cash) { ways.push("buy back") }
   if company.expected_sales(company.week) > 0.0 { ways.push("sell less") }
   if can_buy_a_balloon(company) { ways.push("add a balloon") }
 

@@ -4,7 +4,7 @@ import ./shop { Offer }
 
 fn advice_after(moves: List<Move>) -> Advice {
   company = played(moves)
-  advise(company, outlook.look_ahead(company))
+  advise(company, estimates.estimate_for(company))
 }
 
 expect advice_after([]) == :welcome
@@ -90,7 +90,7 @@ test "in every week, the warning asks for just what the game would, beyond a mon
 }
 
 fn suggestions(company: Game) -> Text {
-  text = Advice.oversold.in_full(company, outlook.look_ahead(company))
+  text = Advice.oversold.in_full(company, estimates.estimate_for(company))
   text.strip_prefix("You've promised more than the mornings can deliver.")
     else panic("it begins so")
 }

@@ -1,7 +1,7 @@
 // Whole games by simple players, which check that the game rewards what it says it does.
 import ./balloons { Balloon }
+import ./estimates { estimate_for }
 import ./game { Game }
-import ./outlook { look_ahead }
 import ./shop { Offer, Price }
 
 // A player buys what's on the list whenever there's cash to spare, and shuts the shop while more
@@ -11,7 +11,7 @@ type Player { price: Price, wishes: List<Balloon>, promised_percent: Int }
 fn Player.finish(self, seed: Int) -> Game {
   var company = Game(seed)
   while company.stage is :trading {
-    has_room = company.book.tally().waiting * 100 < look_ahead(company).seats * @promised_percent
+    has_room = company.book.tally().waiting * 100 < estimate_for(company).seats * @promised_percent
     company.play(:set_offer(Offer { price: @price, is_on_sale: has_room }))
     if @wishes.first_where(it => not company.herd.has(it)) is some(next)
         and company.cash > next.price + 3000

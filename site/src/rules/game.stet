@@ -6,9 +6,9 @@
 import random
 import ./balloons { Balloon, is_in_launch_order }
 import ./dates { Week, closing_week, opening_week, year_of }
+import ./estimates { estimate_for }
 import ./flights { FlightLog, fly_weekend, gas_burnt }
 import ./ledger { Ledger, bought_back_just, buys_none_back, keeps_its_word, only_extended }
-import ./outlook { look_ahead }
 import ./records
 import ./remedies { buy_back_quote, extension_quote, places_to_buy_back }
 import ./reporter { Ride, find_ride, is_first_with_room, overloads_no_basket }
@@ -166,7 +166,7 @@ pub fn Game.allows(self, move: Move) -> Bool {
   }
 
   claim if move is :buy_back and @stage is :trading {
-    quote = buy_back_quote(self, look_ahead(self))
+    quote = buy_back_quote(self, estimate_for(self))
     result == (quote.count > 0 and quote.cost <= @cash)
   }
 
@@ -181,7 +181,7 @@ pub fn Game.allows(self, move: Move) -> Bool {
     :hire => @pilots < @herd.size and hiring_fee <= @cash
     :dismiss => @pilots > 0
     :extend => extension_quote(self).can_be_taken(@cash)
-    :buy_back => buy_back_quote(self, look_ahead(self)).can_be_taken(@cash)
+    :buy_back => buy_back_quote(self, estimate_for(self)).can_be_taken(@cash)
     :invite_reporter => not @is_reporter_invited and @has_invitation_left()
   }
 }
@@ -218,7 +218,7 @@ pub fn Game.play(edit self, move: Move) {
   claim if move is not :extend { keeps_its_word(old @book.vouchers, @book.vouchers) }
   claim if move is not :buy_back { buys_none_back(old @book.vouchers, @book.vouchers) }
   claim if move is :extend | :buy_back { @paid_for_remedy(old self) }
-  claim if move is :buy_back and old @allows(move) and look_ahead(self) returns now {
+  claim if move is :buy_back and old @allows(move) and estimate_for(self) returns now {
     remedies.seats_all_who_can_wait(self, now)
   }
 
@@ -250,7 +250,7 @@ pub fn Game.play(edit self, move: Move) {
 // Both remedies are paid for at once, and go in the next weekend's report.
 fn Game.take_remedy(edit self, move: Move) {
   proved require move is :extend | :buy_back and @allows(move)
-  claim if move is :buy_back and look_ahead(self) returns now {
+  claim if move is :buy_back and estimate_for(self) returns now {
     remedies.seats_all_who_can_wait(self, now)
   }
 
@@ -259,8 +259,8 @@ fn Game.take_remedy(edit self, move: Move) {
     @book.extend(@week)
     quote.cost
   } else {
-    ahead = look_ahead(self)
-    (places, quote) = (places_to_buy_back(self, ahead), buy_back_quote(self, ahead))
+    estimate = estimate_for(self)
+    (places, quote) = (places_to_buy_back(self, estimate), buy_back_quote(self, estimate))
     @book.buy_back(places, @week)
     quote.cost
   }
@@ -276,7 +276,7 @@ fn Game.take_remedy(edit self, move: Move) {
     records.last_turn(@week - 1),
   )
   proof if move is :buy_back {
-    remedies.buying_back_is_enough(old self, look_ahead(old self), self)
+    remedies.buying_back_is_enough(old self, estimate_for(old self), self)
   }
 }
 

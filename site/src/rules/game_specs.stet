@@ -65,14 +65,14 @@ spec fn Game.follows_from(self, before: Game, move: Move) -> Bool {
 
   remedy_cost = match move {
     :extend => extension_quote(before).cost
-    :buy_back => buy_back_quote(before, look_ahead(before)).cost
+    :buy_back => buy_back_quote(before, estimate_for(before)).cost
     else => 0
   }
 
   has_right_book = match move {
     :extend => ledger.extended_all_it_could(before.book.vouchers, @book.vouchers, before.week)
     :buy_back => {
-      places = places_to_buy_back(before, look_ahead(before))
+      places = places_to_buy_back(before, estimate_for(before))
       bought_back_just(before.book.vouchers, @book.vouchers, places, before.week)
     }
     else => identical(@book, before.book)

@@ -1,7 +1,7 @@
 // How hard it will be to keep the promises that have already been made.
 import ./dates { Week, closing_week, month_of }
+import ./estimates { Estimate, parts_per_seat, seat_parts_by_month }
 import ./game { Game }
-import ./outlook { Outlook, parts_per_seat, seat_parts_by_month }
 import ./shop { Offer }
 import ./vouchers { Voucher }
 
@@ -37,9 +37,9 @@ fn seat_parts_by_week(company: Game) -> List<Int> {
 }
 
 fn promises(waiting: [Voucher], seat_parts: [Int]) -> List<Promise> {
-  List.filled_by(waiting.size, ahead => {
-    expires_on = waiting[ahead].expires_on
-    Promise { count: ahead + 1, seat_parts: seat_parts[expires_on], expires_on }
+  List.filled_by(waiting.size, place => {
+    expires_on = waiting[place].expires_on
+    Promise { count: place + 1, seat_parts: seat_parts[expires_on], expires_on }
   })
 }
 
@@ -73,9 +73,9 @@ pub fn tightest_promise(company: Game) -> Promise? {
     chosen.count <= waiting.size
       and chosen.expires_on == waiting[chosen.count - 1].expires_on
       and chosen.seat_parts == seat_parts[chosen.expires_on]
-      and every ahead, other in waiting {
-        lead = chosen.count * seat_parts[other.expires_on] - (ahead + 1) * chosen.seat_parts
-        if ahead >= chosen.count { lead > 0 } else { lead >= 0 }
+      and every place, other in waiting {
+        lead = chosen.count * seat_parts[other.expires_on] - (place + 1) * chosen.seat_parts
+        if place >= chosen.count { lead > 0 } else { lead >= 0 }
       }
   }
 
@@ -96,16 +96,16 @@ pub type Color = green | amber | red
 
 // The panel, the advice, Buy back and Run all ask here. It goes by the estimate and not the share,
 // since a share just above 100% may leave under half a passenger behind, which rounds to nobody.
-pub fn is_red(ahead: Outlook) -> Bool { ahead.at_risk > 0 }
+pub fn is_red(estimate: Estimate) -> Bool { estimate.at_risk > 0 }
 
-pub fn color_of(tightest: Promise?, ahead: Outlook) -> Color {
-  claim (result is :red) == (ahead.at_risk > 0)
+pub fn color_of(tightest: Promise?, estimate: Estimate) -> Color {
+  claim (result is :red) == (estimate.at_risk > 0)
   claim if result is not :red {
     (result is :amber)
       == (tightest is some(it) and 5 * it.count * parts_per_seat > 3 * it.seat_parts)
   }
 
-  if is_red(ahead) { return :red }
+  if is_red(estimate) { return :red }
   promise = tightest else return :green
   is_amber = 100 * promise.count * parts_per_seat > amber_above_percent * promise.seat_parts
   if is_amber { :amber } else { :green }

@@ -1,6 +1,6 @@
 import ./balloons { Balloon }
 import ./dates { Month }
-import ./outlook { seats_a_weekend }
+import ./estimates { seats_a_weekend }
 
 test "a weekend's likely seats are a whole number of parts" {
   seats = seats_a_weekend([each(Balloon.all)], 1, each(Month.all))
@@ -9,7 +9,7 @@ test "a weekend's likely seats are a whole number of parts" {
 }
 
 test "the gauge is amber above 60%, however slightly, and not at it" {
-  all_fly = Outlook {
+  all_fly = Estimate {
     backlog: [],
     seats: 0,
     at_risk: 0,

@@ -1,9 +1,9 @@
 // What can be done about a promise before it's broken, and what that would cost.
 import ./dates { closing_week }
+import ./estimates { Estimate, estimate_for, seat_parts_by_month }
 import ./game { Game }
 import ./gauge
 import ./ledger { bought_back_just, is_in_order }
-import ./outlook { Outlook, look_ahead, seat_parts_by_month }
 import ./shortfall { Supply, falls_short }
 
 pub const extension_fee = 20
@@ -22,51 +22,51 @@ pub fn extension_quote(company: Game) -> Quote {
   Quote { count, cost: count * extension_fee }
 }
 
-// Nobody is bought back unless the gauge is red. `ahead` is the company's own.
-pub fn places_to_buy_back(company: Game, ahead: Outlook) -> List<Size> {
+// Nobody is bought back unless the gauge is red. `estimate` is the company's own.
+pub fn places_to_buy_back(company: Game, estimate: Estimate) -> List<Size> {
   claim every place, voucher in company.book.vouchers {
     is_due_soon = voucher.status is :waiting and voucher.expires_on <= company.week + 3
-    result.has(place) == (ahead.at_risk > 0 and ahead.unseated.has(place) and not is_due_soon)
+    result.has(place) == (estimate.at_risk > 0 and estimate.unseated.has(place) and not is_due_soon)
   }
 
-  claim if is_in_order(ahead.unseated) { is_in_order(result) }
+  claim if is_in_order(estimate.unseated) { is_in_order(result) }
 
-  if not gauge.is_red(ahead) { return [] }
-  ahead.unseated.filter(place => not company.book.vouchers[place].is_due_soon(company.week))
+  if not gauge.is_red(estimate) { return [] }
+  estimate.unseated.filter(place => not company.book.vouchers[place].is_due_soon(company.week))
 }
 
-pub fn buy_back_quote(company: Game, ahead: Outlook) -> Quote {
-  spec chosen = places_to_buy_back(company, ahead)
+pub fn buy_back_quote(company: Game, estimate: Estimate) -> Quote {
+  spec chosen = places_to_buy_back(company, estimate)
   claim result.count == chosen.size
   claim result.cost
     == chosen.sum(place => company.book.vouchers[place].due_if_bought_back(company.week))
 
-  places = places_to_buy_back(company, ahead)
+  places = places_to_buy_back(company, estimate)
   cost = places.sum(place => company.book.vouchers[place].buy_back_cost(company.week))
   Quote { count: places.size, cost }
 }
 
 // Everyone whom the estimate can't seat in full is due soon.
-pub spec fn seats_all_who_can_wait(company: Game, ahead: Outlook) -> Bool {
-  every place in ahead.unseated { company.book.vouchers[place].expires_on <= company.week + 3 }
+pub spec fn seats_all_who_can_wait(company: Game, estimate: Estimate) -> Bool {
+  every place in estimate.unseated { company.book.vouchers[place].expires_on <= company.week + 3 }
 }
 
-pub proof fn buying_back_is_enough(before: Game, ahead: Outlook, after: Game) {
+pub proof fn buying_back_is_enough(before: Game, estimate: Estimate, after: Game) {
   require identical(
     (after.herd, after.pilots, after.week),
     (before.herd, before.pilots, before.week),
   )
-  require look_ahead(before) returns _
-    and identical(look_ahead(before), ahead)
-    and ahead.at_risk > 0
+  require estimate_for(before) returns _
+    and identical(estimate_for(before), estimate)
+    and estimate.at_risk > 0
   require seat_parts_by_month(before) returns _
   require bought_back_just(
     before.book.vouchers,
     after.book.vouchers,
-    places_to_buy_back(before, ahead),
+    places_to_buy_back(before, estimate),
     before.week,
   )
-  claim if look_ahead(after) returns now { seats_all_who_can_wait(after, now) }
+  claim if estimate_for(after) returns now { seats_all_who_can_wait(after, now) }
 
   spec supply = Supply { first_week: before.week, seats: seat_parts_by_month(before) }
   prove every place in 0..after.book.vouchers.size {

@@ -1,8 +1,8 @@
 import ./advice { is_short_of_cash }
 import ./dates { closing_week }
+import ./estimates { estimate_for }
 import ./game { Move, with_book, with_cash }
 import ./moves { Stretches, idle, moves_of, played, terms, weekends }
-import ./outlook { look_ahead }
 import ./samples { ledger_of, voucher }
 import ./shop { Validity }
 import ./vouchers { Voucher }
@@ -56,7 +56,7 @@ test "an extended voucher keeps its place ahead of later sales" {
   expect company.history[0].logs[0].outings[0].passengers[0] == 0
 }
 
-fn quote_now(company: Game) -> Quote { buy_back_quote(company, look_ahead(company)) }
+fn quote_now(company: Game) -> Quote { buy_back_quote(company, estimate_for(company)) }
 
 test "a buy-back leaves those who are due soon, and its holders neither fly nor write a review" {
   book = ledger_of([15, 16].map(week => voucher(80, sold_on: 2, expires_on: week, price: 250)))
@@ -76,9 +76,9 @@ test "a buy-back leaves those who are due soon, and its holders neither fly nor 
 test "nobody is bought back unless the gauge is red, even one who's short of a whole seat" {
   // There are 47.7 seats for these 48.
   company = played(terms(price: 220, validity: :season) + weekends(23))
-  ahead = look_ahead(company)
-  expect ahead.at_risk == 0
-  expect ahead.unseated.any(it => not company.book.vouchers[it].is_due_soon(company.week))
+  estimate = estimate_for(company)
+  expect estimate.at_risk == 0
+  expect estimate.unseated.any(it => not company.book.vouchers[it].is_due_soon(company.week))
   expect not company.allows(:buy_back)
 }
 
@@ -94,7 +94,7 @@ test "the last pound can go on a buy-back, but it's all of them or none" {
 // A slow model of README.md's rules for Extend and Buy back, which takes a voucher at a time. It
 // returns the book after the remedy, and the cost.
 fn slow_remedy(company: Game, move: Move) -> (List<Voucher>, Int) {
-  (week, ahead) = (company.week, look_ahead(company))
+  (week, estimate) = (company.week, estimate_for(company))
   var book = copy company.book.vouchers, cost = 0
   for place, was in company.book.vouchers {
     if was.status is not :waiting { continue }
@@ -106,7 +106,10 @@ fn slow_remedy(company: Game, move: Move) -> (List<Voucher>, Int) {
       cost += 20
     }
 
-    if move is :buy_back and ahead.at_risk > 0 and not is_due_soon and ahead.unseated.has(place) {
+    if move is :buy_back
+        and estimate.at_risk > 0
+        and not is_due_soon
+        and estimate.unseated.has(place) {
       book[place].status = :bought_back(week)
       cost += was.price + 3 * (week - was.sold_on) + 100
     }
@@ -131,7 +134,7 @@ fn expect_slow_remedy(before: Game, move: Move) {
   expect (after.book.vouchers, after.cash, after.rating)
     == (book, before.cash - cost, before.rating)
   if move is :buy_back {
-    expect look_ahead(after).unseated.all(place => book[place].expires_on < after.week + 4)
+    expect estimate_for(after).unseated.all(place => book[place].expires_on < after.week + 4)
   }
 }
 

@@ -1,7 +1,7 @@
 // How much of each waiting voucher the estimate seats. None of this is run. It's the words of the
-// outlook's claims, and the lemmas about them.
+// estimate's claims, and the lemmas about them.
 import ./dates { Week, closing_week, month_of, weekend_of }
-import ./outlook { parts_per_seat }
+import ./estimates { parts_per_seat }
 import ./vouchers { Voucher }
 
 // The estimate begins in `first_week`, and `seats` has a weekend's likely seats for each month.
@@ -70,16 +70,18 @@ pub proof fn only_the_waiting_count(book: [Voucher], supply: Supply, week: Week,
   require place < book.size
 
   spec queue = book.filter(it => it.is_waiting())
-  spec ahead = book[..place].count(it => it.is_waiting())
-  claim wanted_ahead(book, supply, week, place) == wanted_ahead(queue, supply, week, ahead)
+  spec in_queue = book[..place].count(it => it.is_waiting())
+  claim wanted_ahead(book, supply, week, place) == wanted_ahead(queue, supply, week, in_queue)
   claim if book[place].is_waiting() {
-    ahead < queue.size
-      and unseated_parts(book, supply, week, place) == unseated_parts(queue, supply, week, ahead)
+    in_queue < queue.size
+      and unseated_parts(book, supply, week, place) == unseated_parts(queue, supply, week, in_queue)
   }
 
   decreases week + place
 
-  prove if book[place].is_waiting() { ahead < queue.size and queue[ahead] == book[place] } by {
+  prove if book[place].is_waiting() {
+    in_queue < queue.size and queue[in_queue] == book[place]
+  } by {
     place_in_queue(book, place)
   }
 
@@ -92,8 +94,10 @@ proof fn place_in_queue(book: [Voucher], place: Size) {
   require place < book.size
 
   spec queue = book.filter(it => it.is_waiting())
-  spec ahead = book[..place].count(it => it.is_waiting())
+  spec in_queue = book[..place].count(it => it.is_waiting())
   claim book[..place + 1].count(it => it.is_waiting())
-    == ahead + if book[place].is_waiting() { 1 } else { 0 }
-  claim if book[place].is_waiting() { ahead < queue.size and identical(queue[ahead], book[place]) }
+    == in_queue + if book[place].is_waiting() { 1 } else { 0 }
+  claim if book[place].is_waiting() {
+    in_queue < queue.size and identical(queue[in_queue], book[place])
+  }
 }

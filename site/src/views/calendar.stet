@@ -12,7 +12,9 @@ import ../session
 const least_scale = 60
 
 // Looking further ahead would dwarf the bars of what has really happened.
-live coming_year = copy session.ahead.backlog[..min(weeks_per_year, session.ahead.backlog.size)]
+live coming_year =
+  copy session.estimate.backlog[..min(weeks_per_year, session.estimate.backlog.size)]
+
 live counts = session.company.history.map(it => it.waiting + it.refunded) + @coming_year
 live scale = max(least_scale, @counts.max() else 0)
 

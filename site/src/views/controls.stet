@@ -7,7 +7,7 @@ import ../rules/weather { Spell, forecast }
 import ../session
 
 pub view Controls() {
-  live hint = advise(session.company, session.ahead)
+  live hint = advise(session.company, session.estimate)
 
   <section class="panel" aria-label="The coming weekends">
     <ol class="forecast" aria-label="Forecast">
@@ -32,7 +32,7 @@ pub view Controls() {
       </button>
     </div>
     <p class="advice" class.danger={@hint.is_warning} role="status">
-      {@hint.in_full(session.company, session.ahead)}
+      {@hint.in_full(session.company, session.estimate)}
     </p>
     <Invitation/>
   </section>

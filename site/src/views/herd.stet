@@ -2,8 +2,8 @@
 import ../art/craft { Portrait }
 import ../rules/balloons { Balloon }
 import ../rules/dates { Month }
+import ../rules/estimates { chance_of_flying, rounded }
 import ../rules/game { hiring_fee, weekly_wage }
-import ../rules/outlook { chance_of_flying, rounded }
 import ../session
 import ../words { money }
 

@@ -1,7 +1,7 @@
 // The flights that are owed, against the seats that the weather is likely to allow.
 import ../rules/dates { month_and_year }
+import ../rules/estimates { rounded }
 import ../rules/gauge { Promise, color_of, tightest_promise }
-import ../rules/outlook { rounded }
 import ../rules/ranks { broken_promises }
 import ../session
 import ../words
@@ -9,7 +9,7 @@ import ./remedies { Remedies }
 
 pub view Promises() {
   live tightest = tightest_promise(session.company)
-  live color = color_of(@tightest, session.ahead)
+  live color = color_of(@tightest, session.estimate)
 
   // A remedy's button goes once it's pressed, and leaves the focus here.
   <section class="panel promises" tabindex="-1">
@@ -24,16 +24,16 @@ pub view Promises() {
     }
     if @color is :red {
       <p class="danger">
-        "In average weather, {words.passengers(session.ahead.at_risk)} would run out of time."
-        if session.ahead.stranded > 0 {
-          " {session.ahead.stranded.with_noun("has", "have")} no free weekend left."
+        "In average weather, {words.passengers(session.estimate.at_risk)} would run out of time."
+        if session.estimate.stranded > 0 {
+          " {session.estimate.stranded.with_noun("has", "have")} no free weekend left."
         }
       </p>
-    } else if session.ahead.at_risk_later > 0 {
+    } else if session.estimate.at_risk_later > 0 {
       <p class="muted">
         if @tightest is not none { "Average weather has room for them. " }
         "But keep selling like this to the end, and you'd refund "
-        "about {session.ahead.at_risk_later.with_commas()}."
+        "about {session.estimate.at_risk_later.with_commas()}."
       </p>
     } else if @tightest is not none {
       <p class="muted">"Average weather has room for them all."</p>

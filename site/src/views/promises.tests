@@ -1,12 +1,12 @@
 import test_tabs { BrowserTab, css, open_tab }
 import ../pages { open_game }
 import ../rules/dates { Month, month_and_year, month_of }
+import ../rules/estimates { estimate_for, rounded, seats_a_weekend }
 import ../rules/game { Game }
 import ../rules/gauge { Color, tightest_promise }
 import ../rules/moves {
   Stretches, bunched_queue, idle, moves_of, played, shut_shop, terms, weekends,
 }
-import ../rules/outlook { look_ahead, rounded, seats_a_weekend }
 import ../rules/shop { Validity }
 
 with test_tabs
@@ -44,8 +44,8 @@ fn slow_reading(company: Game, is_anyone_out_of_time: Bool) -> Reading {
   queue = company.book.vouchers.filter(it => it.status is :waiting)
   usual = Month.all.map(month => seats_a_weekend(company.herd, company.pilots, month))
   var highest = 0.0, sentence = "Nobody is waiting."
-  for ahead, voucher in queue {
-    count = ahead + 1
+  for place, voucher in queue {
+    count = place + 1
     var seats = 0.0
     for week in company.week..=voucher.expires_on { seats += usual[Int(month_of(week))] }
 
@@ -265,7 +265,7 @@ test "in any game the gauge shows the tightest promise, and is red just when the
   moves = moves_of(stretches)
   tab = open_game(moves)
   company = played(moves)
-  is_anyone_out_of_time = look_ahead(company).at_risk > 0
+  is_anyone_out_of_time = estimate_for(company).at_risk > 0
   expect warns_of_running_out(tab) == is_anyone_out_of_time
   expected = slow_reading(company, is_anyone_out_of_time)
   expect (read_sentence(tab), read_color(tab)) == (expected.sentence, expected.color)

@@ -55,7 +55,7 @@ pub fn seat_parts_by_month(company: Game) -> List<Size> {
   Month.all.map(month => to_parts(seats_a_weekend(company.herd, company.pilots, month)))
 }
 
-pub data Outlook {
+pub data Estimate {
   // The passengers who'd be waiting after each week that's still to come.
   backlog: List<Int>,
   // The seats that there would be before a voucher that's sold this week expires.
@@ -75,7 +75,7 @@ type Batch { parts: Size, free: List<Weekend>, expires_on: Week }
 
 fn Batch.can_come(self, week: Week) -> Bool { week <= @expires_on and @free.has(weekend_of(week)) }
 
-pub fn look_ahead(company: Game) -> Outlook {
+pub fn estimate_for(company: Game) -> Estimate {
   // No seat is counted on for someone who has no free weekend left.
   claim result.stranded == company.book.waiting().count(it => not it.is_good_from(company.week))
   claim result.at_risk >= result.stranded
@@ -138,7 +138,7 @@ pub fn look_ahead(company: Game) -> Outlook {
   }
 
   // Every voucher has expired by now, so all that hasn't flown is refunded.
-  Outlook {
+  Estimate {
     backlog,
     seats: to_whole(seats),
     at_risk: to_whole(queue[..waiting.size].sum(it => it.parts)),
@@ -201,21 +201,21 @@ proof fn queue_wants_as_the_book_does(
 // `queue` has a batch for each of the book's waiting vouchers.
 fn places_left_over(book: [Voucher], queue: [Batch]) -> List<Size> {
   claim every place in 0..book.size {
-    ahead_of_it = book[..place].count(it => it.is_waiting())
+    in_queue = book[..place].count(it => it.is_waiting())
     result.has(place)
-      == (book[place].is_waiting() and ahead_of_it < queue.size and queue[ahead_of_it].parts > 0)
+      == (book[place].is_waiting() and in_queue < queue.size and queue[in_queue].parts > 0)
   }
 
   claim every place in result { place < book.size }
   claim is_in_order(result)
 
-  var places = List<Size>(), ahead = 0
+  var places = List<Size>(), in_queue = 0
   for place, voucher in book {
-    invariant ahead == book[..place].count(it => it.is_waiting())
+    invariant in_queue == book[..place].count(it => it.is_waiting())
 
     if not voucher.is_waiting() { continue }
-    if queue[ahead].parts > 0 { places.push(place) }
-    ahead += 1
+    if queue[in_queue].parts > 0 { places.push(place) }
+    in_queue += 1
   }
 
   places

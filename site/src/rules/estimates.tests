@@ -33,22 +33,22 @@ test "a balloon's flyable mornings are within two points of what the years reall
   }
 }
 
-test "the opening outlook gives away nothing about the weather to come" (seed: Int) {
+test "the opening estimate gives away nothing about the weather to come" (seed: Int) {
   // The seed also draws the first passengers' free weekends, which are no secret.
-  expect look_ahead(with_book(Game(seed), Game(1).book)) == look_ahead(Game(1))
+  expect estimate_for(with_book(Game(seed), Game(1).book)) == estimate_for(Game(1))
 }
 
 test "with no pilot there are no seats, and everyone who's waiting is at risk" {
   var company = Game(1)
-  expect look_ahead(company).at_risk == 0
+  expect estimate_for(company).at_risk == 0
   company.play(:dismiss)
   company.play(:set_offer(Offer { is_on_sale: false }))
-  ahead = look_ahead(company)
-  expect (ahead.seats, ahead.at_risk, ahead.backlog.size) == (0, 16, 124)
-  expect ahead.backlog[43..49] == [16, 12, 8, 4, 0, 0]
+  estimate = estimate_for(company)
+  expect (estimate.seats, estimate.at_risk, estimate.backlog.size) == (0, 16, 124)
+  expect estimate.backlog[43..49] == [16, 12, 8, 4, 0, 0]
 }
 
-test "over many years, a busy cow flies about as many as the outlook said" {
+test "over many years, a busy cow flies about as many as the estimate said" {
   var flown = 0
   for seed in 0..20 {
     var company = Game(seed)
@@ -57,14 +57,14 @@ test "over many years, a busy cow flies about as many as the outlook said" {
     flown += company.book.tally().flown
   }
 
-  expect 0.9 < F64(flown) / F64(20 * look_ahead(Game(0)).seats) < 1.1
+  expect 0.9 < F64(flown) / F64(20 * estimate_for(Game(0)).seats) < 1.1
 }
 
 test "one cow can't keep up with sales at £200, but can at £340" {
   var company = Game(1)
-  expect look_ahead(company).at_risk_later > 500
+  expect estimate_for(company).at_risk_later > 500
   company.play(:set_offer(Offer { price: 340 }))
-  expect look_ahead(company).at_risk_later == 0
+  expect estimate_for(company).at_risk_later == 0
 }
 
 // A voucher, or a week's future sales. They can come in `weeks`, and count until `expires_on`.
@@ -91,7 +91,7 @@ fn parties(company: Game) -> List<Party> {
 fn is_nearest(count: Int, exact: F64) -> Bool { (F64(count) - exact).abs() < 0.50001 }
 
 // Goes by party and not by week. Each in turn books the earliest seats that suit it and are left.
-fn expect_slow_outlook(company: Game) {
+fn expect_slow_estimate(company: Game) {
   usual = Month.all.map(month => seats_a_weekend(company.herd, company.pilots, month))
   var seats = List.filled_by(136, week => usual[week / 4 % 12]), backlog = List.filled(136, 0.0)
   var refunds = 0.0, later_refunds = 0.0, unseated = List<Size>()
@@ -112,24 +112,24 @@ fn expect_slow_outlook(company: Game) {
     if turn < places.size and unflown > 1e-9 { unseated.push(places[turn]) }
   }
 
-  ahead = look_ahead(company)
-  expect is_nearest(ahead.at_risk, refunds) and is_nearest(ahead.at_risk_later, later_refunds)
-  expect ahead.unseated == unseated
-  expect ahead.backlog.size == 136 - company.week
-  for i, count in ahead.backlog { expect is_nearest(count, backlog[company.week + i]) }
+  estimate = estimate_for(company)
+  expect is_nearest(estimate.at_risk, refunds) and is_nearest(estimate.at_risk_later, later_refunds)
+  expect estimate.unseated == unseated
+  expect estimate.backlog.size == 136 - company.week
+  for i, count in estimate.backlog { expect is_nearest(count, backlog[company.week + i]) }
 }
 
-test "in any game, the outlook gives each weekend's seats to those who can come, in order" (
+test "in any game, the estimate gives each weekend's seats to those who can come, in order" (
   stretches: Stretches,
 ) {
-  expect_slow_outlook(played(moves_of(stretches)))
+  expect_slow_estimate(played(moves_of(stretches)))
 }
 
-test "the outlook minds who can come in every week up to closing, on any terms" {
+test "the estimate minds who can come in every week up to closing, on any terms" {
   var company = Game(1)
   company.play(:set_offer(Offer { price: 300, validity: each(Validity.all) }))
   while company.stage is :trading {
-    expect_slow_outlook(company)
+    expect_slow_estimate(company)
     company.play(:fly)
   }
 
