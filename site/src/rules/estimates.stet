@@ -1,59 +1,12 @@
-// What average weather would bring if the player changed nothing. It never reads the almanac.
-import ./balloons { Balloon }
-import ./dates { Month, Week, Weekend, closing_week, month_of, weekend_of }
+// What average weather would do to the queue if the player changed nothing. It never reads the
+// almanac.
+import ./dates { Week, Weekend, closing_week, month_of, weekend_of }
 import ./game { Game }
 import ./ledger { is_in_order }
-import ./shortfall { Supply, falls_short, unseated_parts, wanted_ahead }
+import ./odds { parts_per_seat, seat_parts_by_month, to_parts, to_whole }
 import ./vouchers { Voucher }
-import ./weather { Celsius, Spell, climate }
 
-const average_weight = 80.0
-
-// A full basket usually has about this much lift that nobody is light enough to use.
-const wasted_lift = 25.0
-
-// A weekend's likely seats are always a whole number of these parts. So they add up without a
-// float's error, and equal shares really tie.
-pub const parts_per_seat = 56_000_000
-
-pub fn seats_in(balloon: Balloon, temperature: Celsius) -> F64 {
-  (F64(balloon.lift(temperature)) - wasted_lift) / average_weight
-}
-
-// The chance that a morning in this month is dry, and has just this wind.
-fn chance_of(wind: Int, month: Month) -> F64 {
-  usual = climate(month)
-  var chance = 0.0
-  for spell in Spell.all {
-    if not (spell.least_wind <= wind - usual.extra_wind <= spell.most_wind) { continue }
-    dry_chance = F64(usual.percent_of(spell) * (100 - spell.rain_percent)) / 10_000.0
-    chance += dry_chance / F64(spell.most_wind - spell.least_wind + 1)
-  }
-
-  chance
-}
-
-pub fn chance_of_flying(balloon: Balloon, month: Month) -> F64 {
-  var chance = 0.0
-  for wind in 0..=balloon.wind_limit { chance += chance_of(wind, month) }
-  chance
-}
-
-pub fn seats_a_weekend(herd: [Balloon], pilots: Size, month: Month) -> F64 {
-  var seats = 0.0
-  for wind in 0..=weather.strongest_wind {
-    var flying = herd.filter(it => wind <= it.wind_limit)
-    flying.truncate(pilots)
-    seats += chance_of(wind, month) * flying.sum(it => seats_in(it, climate(month).temperature))
-  }
-
-  2.0 * seats
-}
-
-// The seats on a weekend of each month, with today's herd and pilots.
-pub fn seat_parts_by_month(company: Game) -> List<Size> {
-  Month.all.map(month => to_parts(seats_a_weekend(company.herd, company.pilots, month)))
-}
+part shortfall
 
 pub data Estimate {
   // The passengers who'd be waiting after each week that's still to come.
@@ -134,7 +87,7 @@ pub fn estimate_for(company: Game) -> Estimate {
         == (queue[book[..place].count(it => it.is_waiting())].parts > 0)
     }
   } by {
-    shortfall.only_the_waiting_count(book, supply, closing_week + 1, place)
+    only_the_waiting_count(book, supply, closing_week + 1, place)
   }
 
   // Every voucher has expired by now, so all that hasn't flown is refunded.
@@ -173,31 +126,6 @@ fn serve(edit queue: [Batch], week: Week, seat_parts: Size) {
   }
 }
 
-spec fn parts_wanted(queue: [Batch], week: Week) -> Int {
-  queue.sum(it => if it.can_come(week) { it.parts } else { 0 })
-}
-
-proof fn queue_wants_as_the_book_does(
-  waiting: [Voucher],
-  queue: [Batch],
-  supply: Supply,
-  week: Week,
-  place: Size,
-) {
-  require place <= waiting.size <= queue.size
-  require every i, voucher in waiting {
-    voucher.is_waiting()
-      and (queue[i].free, queue[i].expires_on) == (voucher.free, voucher.expires_on)
-      and queue[i].parts == unseated_parts(waiting, supply, week, i)
-  }
-
-  claim parts_wanted(queue[..place], week) == wanted_ahead(waiting, supply, week, place)
-
-  if place > 0 {
-    queue_wants_as_the_book_does(waiting, queue, supply, week, place - 1)
-  }
-}
-
 // `queue` has a batch for each of the book's waiting vouchers.
 fn places_left_over(book: [Voucher], queue: [Batch]) -> List<Size> {
   claim every place in 0..book.size {
@@ -219,24 +147,4 @@ fn places_left_over(book: [Voucher], queue: [Batch]) -> List<Size> {
   }
 
   places
-}
-
-// Each passenger who could never be served still counts for one in what's left of the queue.
-proof fn stranded_stay_whole(waiting: [Voucher], queue: [Batch], week: Week) {
-  require queue.size == waiting.size
-  require every i, voucher in waiting {
-    voucher.is_good_from(week) or queue[i].parts == parts_per_seat
-  }
-
-  claim queue.sum(it => it.parts) >= parts_per_seat * waiting.count(it => not it.is_good_from(week))
-
-  if waiting.size > 0 { stranded_stay_whole(waiting[1..], queue[1..], week) }
-}
-
-fn to_parts(count: F64) -> Size { rounded(count * F64(parts_per_seat)) }
-
-fn to_whole(parts: Int) -> Int { (parts + parts_per_seat / 2) / parts_per_seat }
-
-pub fn rounded(count: F64) -> Int {
-  count.round().to_int() else panic("a count is a small number")
 }

@@ -1,7 +1,8 @@
 // How hard it will be to keep the promises that have already been made.
 import ./dates { Week, closing_week, month_of }
-import ./estimates { Estimate, parts_per_seat, seat_parts_by_month }
+import ./estimates { Estimate }
 import ./game { Game }
+import ./odds { parts_per_seat, seat_parts_by_month }
 import ./shop { Offer }
 import ./vouchers { Voucher }
 

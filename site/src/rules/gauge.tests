@@ -1,13 +1,3 @@
-import ./balloons { Balloon }
-import ./dates { Month }
-import ./estimates { seats_a_weekend }
-
-test "a weekend's likely seats are a whole number of parts" {
-  seats = seats_a_weekend([each(Balloon.all)], 1, each(Month.all))
-  parts = seats * F64(parts_per_seat)
-  expect (parts - parts.round()).abs() < 0.00001
-}
-
 test "the gauge is amber above 60%, however slightly, and not at it" {
   all_fly = Estimate {
     backlog: [],

@@ -1,10 +1,10 @@
 // What can be done about a promise before it's broken, and what that would cost.
 import ./dates { closing_week }
-import ./estimates { Estimate, estimate_for, seat_parts_by_month }
+import ./estimates { Estimate, Supply, estimate_for, falls_short }
 import ./game { Game }
 import ./gauge
 import ./ledger { bought_back_just, is_in_order }
-import ./shortfall { Supply, falls_short }
+import ./odds { seat_parts_by_month }
 
 pub const extension_fee = 20
 
@@ -74,7 +74,7 @@ pub proof fn buying_back_is_enough(before: Game, estimate: Estimate, after: Game
       falls_short(before.book.vouchers, supply, place)
     }
   } by {
-    shortfall.leaving_harms_nobody(
+    estimates.leaving_harms_nobody(
       before.book.vouchers,
       after.book.vouchers,
       supply,

@@ -1,8 +1,6 @@
 // How much of each waiting voucher the estimate seats. None of this is run. It's the words of the
-// estimate's claims, and the lemmas about them.
-import ./dates { Week, closing_week, month_of, weekend_of }
-import ./estimates { parts_per_seat }
-import ./vouchers { Voucher }
+// estimate's claims, and all the lemmas about them.
+part of estimates
 
 // The estimate begins in `first_week`, and `seats` has a weekend's likely seats for each month.
 pub spec data Supply { first_week: Week, seats: List<Size> } where seats.size == 12
@@ -90,6 +88,7 @@ pub proof fn only_the_waiting_count(book: [Voucher], supply: Supply, week: Week,
   if place > 0 { only_the_waiting_count(book, supply, week, place - 1) }
 }
 
+// A waiting voucher's place in the queue is the count of those who wait ahead of it in the book.
 proof fn place_in_queue(book: [Voucher], place: Size) {
   require place < book.size
 
@@ -100,4 +99,43 @@ proof fn place_in_queue(book: [Voucher], place: Size) {
   claim if book[place].is_waiting() {
     in_queue < queue.size and identical(queue[in_queue], book[place])
   }
+}
+
+// The parts of a seat that these batches would like in this week.
+spec fn parts_wanted(queue: [Batch], week: Week) -> Int {
+  queue.sum(it => if it.can_come(week) { it.parts } else { 0 })
+}
+
+// The batches want just what their vouchers do, which ties the running queue to `wanted_ahead`.
+proof fn queue_wants_as_the_book_does(
+  waiting: [Voucher],
+  queue: [Batch],
+  supply: Supply,
+  week: Week,
+  place: Size,
+) {
+  require place <= waiting.size <= queue.size
+  require every i, voucher in waiting {
+    voucher.is_waiting()
+      and (queue[i].free, queue[i].expires_on) == (voucher.free, voucher.expires_on)
+      and queue[i].parts == unseated_parts(waiting, supply, week, i)
+  }
+
+  claim parts_wanted(queue[..place], week) == wanted_ahead(waiting, supply, week, place)
+
+  if place > 0 {
+    queue_wants_as_the_book_does(waiting, queue, supply, week, place - 1)
+  }
+}
+
+// Each passenger who could never be served still counts for one in what's left of the queue.
+proof fn stranded_stay_whole(waiting: [Voucher], queue: [Batch], week: Week) {
+  require queue.size == waiting.size
+  require every i, voucher in waiting {
+    voucher.is_good_from(week) or queue[i].parts == parts_per_seat
+  }
+
+  claim queue.sum(it => it.parts) >= parts_per_seat * waiting.count(it => not it.is_good_from(week))
+
+  if waiting.size > 0 { stranded_stay_whole(waiting[1..], queue[1..], week) }
 }

@@ -2,8 +2,9 @@
 import ../art/craft { Portrait }
 import ../rules/balloons { Balloon }
 import ../rules/dates { Month }
-import ../rules/estimates { chance_of_flying, rounded }
 import ../rules/game { hiring_fee, weekly_wage }
+import ../rules/odds { chance_of_flying }
+import ../rules/rounding { rounded }
 import ../session
 import ../words { money }
 

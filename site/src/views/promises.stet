@@ -1,8 +1,8 @@
 // The flights that are owed, against the seats that the weather is likely to allow.
 import ../rules/dates { month_and_year }
-import ../rules/estimates { rounded }
 import ../rules/gauge { Promise, color_of, tightest_promise }
 import ../rules/ranks { broken_promises }
+import ../rules/rounding { rounded }
 import ../session
 import ../words
 import ./remedies { Remedies }

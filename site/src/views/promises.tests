@@ -1,12 +1,13 @@
 import test_tabs { BrowserTab, css, open_tab }
 import ../pages { open_game }
 import ../rules/dates { Month, month_and_year, month_of }
-import ../rules/estimates { estimate_for, rounded, seats_a_weekend }
+import ../rules/estimates { estimate_for }
 import ../rules/game { Game }
 import ../rules/gauge { Color, tightest_promise }
 import ../rules/moves {
   Stretches, bunched_queue, idle, moves_of, played, shut_shop, terms, weekends,
 }
+import ../rules/odds { seats_a_weekend }
 import ../rules/shop { Validity }
 
 with test_tabs
