@@ -45,46 +45,51 @@ pub fn estimate_for(company: Game) -> Estimate {
   claim seat_parts_by_month(company) returns _
 
   (monthly_seats, waiting) = (seat_parts_by_month(company), company.book.waiting())
-  var queue =
+
+  // `holders` has a batch for each waiting voucher, and `future_buyers` one for each week's sales.
+  var holders =
     waiting.map(it => Batch { parts: parts_per_seat, free: it.free, expires_on: it.expires_on })
-  var backlog = List<Int>(), seats = 0
+  var future_buyers = List<Batch>(), backlog = List<Int>(), seats = 0
   for week in company.week..closing_week + 1 {
-    invariant queue.size >= waiting.size
+    invariant holders.size == waiting.size
     invariant every i, voucher in waiting {
-      queue[i].free == voucher.free
-        and queue[i].expires_on == voucher.expires_on
-        and (voucher.is_good_from(company.week) or queue[i].parts == parts_per_seat)
+      holders[i].free == voucher.free
+        and holders[i].expires_on == voucher.expires_on
+        and (voucher.is_good_from(company.week) or holders[i].parts == parts_per_seat)
     }
 
     invariant every i in 0..waiting.size {
-      queue[i].parts == unseated_parts(waiting, supply, week, i)
+      holders[i].parts == unseated_parts(waiting, supply, week, i)
     }
 
     prove every i in 0..waiting.size {
-      parts_wanted(queue[..i], week) == wanted_ahead(waiting, supply, week, i)
+      parts_wanted(holders[..i], week) == wanted_ahead(waiting, supply, week, i)
     } by {
-      queue_wants_as_the_book_does(waiting, queue, supply, week, i)
+      queue_wants_as_the_book_does(waiting, holders, supply, week, i)
     }
 
     weekend_seats = monthly_seats[Int(month_of(week))]
     if week <= company.offer.expiry(company.week) { seats += weekend_seats }
-    serve(edit queue, week, weekend_seats)
+    spare_seats = serve(edit holders, week, weekend_seats)
+    _ = serve(edit future_buyers, week, spare_seats)
 
     // Those who are yet to buy are taken to be free on any weekend.
-    queue.push(Batch {
+    future_buyers.push(Batch {
       parts: to_parts(company.expected_sales(week)),
       free: Weekend.all,
       expires_on: company.offer.expiry(week),
     })
 
-    backlog.push(to_whole(queue.sum(it => if it.expires_on > week { it.parts } else { 0 })))
+    backlog.push(to_whole(waiting_after(holders, week) + waiting_after(future_buyers, week)))
   }
 
-  proof stranded_stay_whole(waiting, queue[..waiting.size], company.week)
+  proof stranded_stay_whole(waiting, holders, company.week)
+
+  // The claims are about the whole book, and `holders` only has those who are waiting.
   prove every place in 0..book.size {
     if book[place].is_waiting() {
       falls_short(book, supply, place)
-        == (queue[book[..place].count(it => it.is_waiting())].parts > 0)
+        == (holders[book[..place].count(it => it.is_waiting())].parts > 0)
     }
   } by {
     only_the_waiting_count(book, supply, closing_week + 1, place)
@@ -94,14 +99,20 @@ pub fn estimate_for(company: Game) -> Estimate {
   Estimate {
     backlog,
     seats: to_whole(seats),
-    at_risk: to_whole(queue[..waiting.size].sum(it => it.parts)),
-    unseated: places_left_over(company.book.vouchers, queue[..waiting.size]),
+    at_risk: to_whole(holders.sum(it => it.parts)),
+    unseated: places_left_over(company.book.vouchers, holders),
     stranded: waiting.count(it => not it.has_weekend_left(company.week)),
-    at_risk_later: to_whole(queue[waiting.size..].sum(it => it.parts)),
+    at_risk_later: to_whole(future_buyers.sum(it => it.parts)),
   }
 }
 
-fn serve(edit queue: [Batch], week: Week, seat_parts: Size) {
+// The parts that have neither flown nor expired once this week is over.
+fn waiting_after(queue: [Batch], week: Week) -> Int {
+  queue.sum(it => if it.expires_on > week { it.parts } else { 0 })
+}
+
+// Gives a weekend's seats to those who can come, from the front, and returns the parts left over.
+fn serve(edit queue: [Batch], week: Week, seat_parts: Size) -> Size {
   claim every i, before in old queue {
     queue[i] == Batch { ..before, parts: queue[i].parts }
       and (before.can_come(week) or queue[i].parts == before.parts)
@@ -124,14 +135,16 @@ fn serve(edit queue: [Batch], week: Week, seat_parts: Size) {
     batch.parts -= taken
     left -= taken
   }
+
+  left
 }
 
-// `queue` has a batch for each of the book's waiting vouchers.
-fn places_left_over(book: [Voucher], queue: [Batch]) -> List<Size> {
+// `holders` has a batch for each of the book's waiting vouchers.
+fn places_left_over(book: [Voucher], holders: [Batch]) -> List<Size> {
   claim every place in 0..book.size {
     in_queue = book[..place].count(it => it.is_waiting())
     result.has(place)
-      == (book[place].is_waiting() and in_queue < queue.size and queue[in_queue].parts > 0)
+      == (book[place].is_waiting() and in_queue < holders.size and holders[in_queue].parts > 0)
   }
 
   claim every place in result { place < book.size }
@@ -142,7 +155,7 @@ fn places_left_over(book: [Voucher], queue: [Batch]) -> List<Size> {
     invariant in_queue == book[..place].count(it => it.is_waiting())
 
     if not voucher.is_waiting() { continue }
-    if queue[in_queue].parts > 0 { places.push(place) }
+    if holders[in_queue].parts > 0 { places.push(place) }
     in_queue += 1
   }
 
