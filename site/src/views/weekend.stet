@@ -5,19 +5,25 @@ import ../rules/flights { FlightLog, Outing }
 import ../rules/reports { Report }
 import ../session
 import ../words
-import ./scene { Scene }
+import ./scene { Pose, Scene }
+
+const ready_to_board = "Ready to board"
 
 pub view Weekend() {
   <section class="weekend" aria-label="The launch field">
     if session.company.report(session.shown_week) is some(report) {
       <Heading report={report}/>
       for log in report.logs key log.morning.day {
-        <Scene morning={log.morning} outings={log.outings} caption={summary(log)}/>
+        <Scene
+          morning={log.morning}
+          poses={log.outings.map(it => pose_of(it))}
+          caption={summary(log)}
+        />
       }
     } else {
       <header><h2>"Opening weekend: the forecast is perfect"</h2></header>
       for morning in session.company.almanac[opening_week].mornings key morning.day {
-        <Scene morning={morning} outings={tethered()} caption="Ready to board"/>
+        <Scene morning={morning} poses={opening_poses()} caption={ready_to_board}/>
       }
     }
   </section>
@@ -51,8 +57,19 @@ view Heading(report: Report) {
 }
 
 // Before the first flight, the herd is on show with its baskets empty.
-fn tethered() -> List<Outing> {
-  session.company.herd.map(balloon => Outing { balloon, outcome: :flew })
+fn opening_poses() -> List<Pose> {
+  session.company.herd.map(balloon => {
+    Pose { balloon, is_aloft: true, passengers: 0, news: ready_to_board }
+  })
+}
+
+fn pose_of(outing: Outing) -> Pose {
+  Pose {
+    balloon: outing.balloon,
+    is_aloft: outing.outcome is :flew,
+    passengers: outing.passengers.size,
+    news: outing.outcome.title,
+  }
 }
 
 // If nothing flew, the hardiest balloon's reason is the one that counts.
