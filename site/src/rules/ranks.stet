@@ -11,6 +11,16 @@ pub table Rank | title: Str              | least_worth: Int {
   moon         | "Over the moon"         | 700_000
 }
 
+pub fn earned_rank(worth: Int) -> Rank {
+  // It's the highest rank that the worth reaches.
+  claim every rank: Rank { (Int(rank) <= Int(result)) == (rank.least_worth <= worth) }
+
+  Rank.all.last_where(it => it.least_worth <= worth)
+    else panic("a company that retires isn't in debt")
+}
+
+pub fn Rank.next(self) -> Rank? { Rank.all.get(Int(self) + 1) }
+
 // A promise is broken when its voucher expires unflown.
 pub data BrokenPromises { count: Size, sold: Size, percent: Size }
 

@@ -8,6 +8,14 @@ fn book_with(expired: Size, sold: Size) -> Ledger {
   book
 }
 
+test "a rank is earned from its least worth on, to the pound" {
+  worths = [0, 74_999, 75_000, 199_999, 200_000, 399_999, 400_000, 699_999, 700_000]
+  expect worths.map(it => earned_rank(it))
+    == [:tethered, :tethered, :village, :village, :county, :county, :herd, :herd, :moon]
+}
+
+expect Rank.all.filter_map(it => it.next()) == [:village, :county, :herd, :moon]
+
 test "each full 5% costs a rank, down to the lowest" {
   ranks = [0, 9, 10, 19, 20, 30, 40, 200].map(it => final_rank(:moon, book_with(it, 200)))
   expect ranks == [:moon, :moon, :herd, :herd, :county, :village, :tethered, :tethered]

@@ -1,6 +1,6 @@
 import ../art/craft { Emblem }
 import ../rules/dates { month_and_year }
-import ../rules/ranks { Rank, final_rank }
+import ../rules/ranks { earned_rank, final_rank }
 import ../session { Decision }
 import ../words { money }
 import ./promises { Broken }
@@ -39,8 +39,7 @@ fn start_again(decision: Decision, title: Text) {
 }
 
 view Award(worth: Int) {
-  earned = Rank.all.last_where(it => it.least_worth <= worth)
-    else panic("a company that retires isn't in debt")
+  earned = earned_rank(worth)
   rank = final_rank(earned, session.company.book)
 
   <h2>{rank.title}</h2>
@@ -48,7 +47,7 @@ view Award(worth: Int) {
     "You retire worth "<b>{money(worth)}</b>"."
     if rank != earned {
       " Broken promises cost you “{earned.title}”."
-    } else if Rank.all.first_where(it => it.least_worth > worth) is some(next) {
+    } else if earned.next() is some(next) {
       " It takes {money(next.least_worth)} to be “{next.title}”."
     }
   </p>
