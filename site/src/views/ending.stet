@@ -3,8 +3,8 @@ import ../rules/dates { month_and_year }
 import ../rules/ranks { earned_rank, final_rank }
 import ../session { Decision }
 import ../words { money }
-import ./promises { Broken }
-import ./voucher_book { Shares }
+import ./broken_promises { BrokenPromiseCount }
+import ./tally { VoucherTally }
 
 pub view Ending() {
   <section class="panel ending" aria-label="How it ended" tabindex="-1" autofocus>
@@ -19,8 +19,8 @@ pub view Ending() {
     } else {
       <Award worth={session.company.worth()}/>
     }
-    <Broken/>
-    <Shares/>
+    <BrokenPromiseCount/>
+    <VoucherTally/>
     <button
       class="primary"
       on.click={start_again(:start_in_new_weather, "Play again in new weather?")}

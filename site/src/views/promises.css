@@ -4,7 +4,6 @@
 .green div { background: var(--flown); }
 .amber div { background: var(--waiting); }
 .red div { background: var(--refunded); }
-.broken { font-weight: 600; }
 
 @media (forced-colors: active) {
   .gauge { border: 1px solid CanvasText; forced-color-adjust: none; }

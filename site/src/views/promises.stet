@@ -1,10 +1,10 @@
 // The flights that are owed, against the seats that the weather is likely to allow.
 import ../rules/dates { month_and_year }
 import ../rules/gauge { Promise, color_of, tightest_promise }
-import ../rules/ranks { broken_promises }
 import ../rules/rounding { rounded }
 import ../session
 import ../words
+import ./broken_promises { BrokenPromiseCount }
 import ./remedies { Remedies }
 
 pub view Promises() {
@@ -39,17 +39,8 @@ pub view Promises() {
       <p class="muted">"Average weather has room for them all."</p>
     }
     <Remedies/>
-    <Broken/>
+    <BrokenPromiseCount/>
   </section>
-}
-
-pub view Broken() {
-  if broken_promises(session.company.book) is some(broken) {
-    <div class="broken">
-      "Broken promises: {broken.count.with_commas()} of {broken.sold.with_commas()} "
-      "({broken.percent}%)."
-    </div>
-  }
 }
 
 view Sentence(promise: Promise, waiting: Int) {

@@ -6,6 +6,7 @@ import ../rules/dates { Week, short_date }
 import ../rules/vouchers { Voucher }
 import ../session
 import ../words { money }
+import ./tally { VoucherTally }
 
 // A column sorts by its number, and the search needs the text that's shown as well. It skips the
 // dates' columns, so it finds `extension` through the status.
@@ -42,7 +43,7 @@ pub view VoucherBook() {
   live table =
     data_table.table(rows(session.company.book.vouchers), row => "{row.number}", @columns)
 
-  <Shares/>
+  <VoucherTally/>
   <DataTable table={@table} label="Vouchers">
     view cell(row, field) {
       match field {
@@ -55,20 +56,6 @@ pub view VoucherBook() {
       }
     }
   </DataTable>
-}
-
-pub view Shares() {
-  tally = session.company.book.tally()
-
-  <p class="tally">
-    "{session.company.book.vouchers.size.with_commas()} sold: {tally.flown.with_commas()} flown, "
-    "{tally.waiting.with_commas()} waiting, {tally.refunded.with_commas()} refunded"
-  </p>
-  <div class="shares" aria-hidden="true">
-    <i class="flown" style.flex-grow={tally.flown}></i>
-    <i class="waiting" style.flex-grow={tally.waiting}></i>
-    <i class="refunded" style.flex-grow={tally.refunded}></i>
-  </div>
 }
 
 fn rows(vouchers: [Voucher]) -> List<Row> {

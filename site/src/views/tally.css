@@ -1,9 +1,9 @@
 .tally { font-weight: 600; }
-.shares { display: flex; height: 0.75rem; margin-block: 0.25rem 0.75rem; overflow: hidden; border-radius: 1rem; }
+.tally-bar { display: flex; height: 0.75rem; margin-block: 0.25rem 0.75rem; overflow: hidden; border-radius: 1rem; }
 .flown { background: var(--flown); }
 .waiting { background: var(--waiting); }
 .refunded { background: var(--refunded); }
 
 @media (forced-colors: active) {
-  .shares { forced-color-adjust: none; }
+  .tally-bar { forced-color-adjust: none; }
 }

@@ -1,0 +1,1 @@
+.broken { font-weight: 600; }
