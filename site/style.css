@@ -7,12 +7,26 @@
   --font-sans: "Avenir Next", "Segoe UI", Roboto, "Liberation Sans", sans-serif;
   --font-heading: "Iowan Old Style", "Palatino Linotype", Georgia, "Liberation Serif", serif;
 
-  /* A voucher's three states have the same colors everywhere. */
-  --waiting: #e9a23b;
-  --flown: #3f8f5b;
-  --refunded: #c2412f;
-  --rain: #cbdcee;
   --paper: #faf4e6;
+  --gold: #c9922f;
+  --cream: #fdebbd;
+
+  /* public/icon.svg can't read these, so it has its own copy of the sky. */
+  --sky: #8fcbec;
+  --sunrise: #ffe2bd;
+  --morning-sky: linear-gradient(var(--sky) 30%, var(--sunrise));
+  --rain: #4670a8;
+
+  /* The gauge's colors, and the empty part of any bar. */
+  --green: #3f8f5b;
+  --amber: #e9a23b;
+  --red: #c2412f;
+  --track: #cbdcee;
+
+  /* A voucher's three states have the same colors everywhere. */
+  --waiting: var(--amber);
+  --flown: var(--green);
+  --refunded: var(--red);
 }
 
 html, body, .page { background: var(--paper); }
@@ -22,10 +36,10 @@ h2, h3 { font: 700 1.2rem / 1.25 var(--font-heading); }
 
 .page { max-width: 1360px; margin-inline: auto; padding: 0.75rem 1.25rem 2rem; }
 .masthead { display: flex; flex-wrap: wrap; align-items: center; gap: 0.75rem; }
-.masthead > .emblem { width: 4rem; padding: 0.4rem; border-radius: 14px; background: #8fcbec; }
+.masthead > .emblem { width: 4rem; padding: 0.4rem; border-radius: 14px; background: var(--sky); }
 
 .tools { display: grid; margin-inline-start: auto; }
-.page > .alert { margin-top: 0.75rem; border: 1px solid var(--waiting); }
+.page > .alert { margin-top: 0.75rem; border: 1px solid var(--amber); }
 
 main {
   display: grid;
@@ -66,5 +80,5 @@ main {
 /* A contrast theme wipes out backgrounds, so whatever is drawn as one opts out with
    forced-color-adjust. These colors stand out on black and on white alike. */
 @media (forced-colors: active) {
-  :root { --waiting: CanvasText; --refunded: #e0402a; --rain: Canvas; }
+  :root { --amber: #b87407; --red: #e0402a; --track: Canvas; --waiting: CanvasText; }
 }

@@ -8,6 +8,9 @@ import ../rules/flights { FlightLog }
 import ../rules/reports { Report }
 import ../session
 
+// In pixels. calendar.css gets this as --tallest-bar, and makes each week tall enough for it.
+const tallest_bar = 56
+
 // A short queue shouldn't fill the height, and look like a long one.
 const least_scale = 60
 
@@ -19,7 +22,7 @@ live counts = session.company.history.map(it => it.waiting + it.refunded) + @com
 live scale = max(least_scale, @counts.max() else 0)
 
 pub view Calendar() {
-  <div class="calendar">
+  <div class="calendar" style.--tallest-bar="{tallest_bar}px">
     for year in 0..year_of(closing_week) {
       <section class="year">
         <h3>"Year {year + 1}"</h3>
@@ -92,7 +95,7 @@ view OtherWeek(week: Week) {
   </div>
 }
 
-fn bar_height(count: Int) -> Int { (56 * count).ceil_div(@scale) }
+fn bar_height(count: Int) -> Int { (tallest_bar * count).ceil_div(@scale) }
 
 fn dot_class(log: FlightLog) -> Literal {
   if log.passenger_count() > 0 { "flew" } else if log.morning.is_wet { "rain" } else { "grounded" }

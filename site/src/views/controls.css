@@ -5,7 +5,7 @@ li { display: grid; justify-items: center; gap: 0.15rem; margin: 0; padding: 0.3
 .spell { width: 1.6rem; height: 1.6rem; }
 .settled { color: #d98a0b; }
 .breezy { color: #4d8b87; }
-.wet { color: #4670a8; }
+.wet { color: var(--rain); }
 
 .buttons { display: grid; grid-template-columns: 1fr 6rem; gap: 0.5rem; }
 button { min-height: 2.6rem; font-size: 1rem; }

@@ -1,12 +1,8 @@
 .desk { display: grid; grid-template-columns: minmax(0, 1fr); align-content: start; gap: 0.6rem; }
 .desk :global([role="tab"]) { padding-inline: 0.25rem; }
 
-.books {
-  padding: 0.85rem 1.1rem;
-  border: 1px solid var(--border);
-  border-radius: 14px;
-  background: var(--card);
-}
+/* A table and its toolbar bring their own spacing, so they do without the panel's grid. */
+.books { display: block; }
 
 /* The books' columns only fit if they're closer than usual, and the longest text wraps. */
 @media (width >= 760px) {

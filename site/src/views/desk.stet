@@ -31,8 +31,8 @@ pub view Desk() {
         :calendar => <Calendar/>
         :herd => <Herd/>
         :flights => <Manifest/>
-        :vouchers => <div class="books"><VoucherBook/></div>
-        :accounts => <div class="books accounts"><Accounts/></div>
+        :vouchers => <div class="panel books"><VoucherBook/></div>
+        :accounts => <div class="panel books accounts"><Accounts/></div>
       }
     </tabs.Panel>
   </div>

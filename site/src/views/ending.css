@@ -1,4 +1,4 @@
-.ending { gap: 0.75rem; border: 2px solid #c9922f; outline: none; text-align: center; }
+.ending { gap: 0.75rem; border: 2px solid var(--gold); outline: none; text-align: center; }
 h2 { font-size: 1.8rem; }
 
 .parade {
@@ -8,7 +8,7 @@ h2 { font-size: 1.8rem; }
   gap: 0.5rem 0;
   padding: 1rem 0.5rem;
   border-radius: 10px;
-  background: linear-gradient(#8fcbec 30%, #ffe2bd);
+  background: var(--morning-sky);
 }
 
 .parade :global(.emblem) { flex: 1 1 25%; max-width: 5.5rem; min-width: 0; }

@@ -3,9 +3,9 @@
   gap: 0.5rem;
   padding: 0.9rem 1.1rem;
   border-radius: 14px;
-  outline: 1.5px dashed #c9922f;
+  outline: 1.5px dashed var(--gold);
   outline-offset: -6px;
-  background: #fdebbd;
+  background: var(--cream);
 }
 
 header, .price, .validity { display: flex; align-items: center; justify-content: space-between; gap: 0.75rem; }

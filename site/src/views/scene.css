@@ -9,7 +9,7 @@
 svg {
   display: block;
   width: 100%;
-  background: #8fcbec linear-gradient(transparent 15%, #ffe2bd 72%);
+  background: var(--sky) linear-gradient(transparent 15%, var(--sunrise) 72%);
   transition: background-color 0.8s;
 }
 
