@@ -1,5 +1,5 @@
 import test_tabs { css, open_tab, wait }
-import ./pages { has_cash_warning, open_game }
+import ./pages { TopFigures, has_cash_warning, open_game, shown_weekend, top_figures }
 import ./rules/moves { shut_shop, weekends }
 
 with test_tabs
@@ -10,6 +10,15 @@ test "the cow flies on opening weekend, with a head in the basket for each passe
   expect tab.is_visible("1st weekend of April, year 1")
   expect tab.texts(css(".result")) == ["8 passengers flown", "1 passenger flown"]
   expect tab.count(css(".passenger")) == 9
+}
+
+test "the first weekend goes as README.md shows it" {
+  tab = open_tab("/")
+  tab.click("Fly the weekend")
+  expect top_figures(tab)
+    == TopFigures { cash: "£12,530", owed: "14", rating: "4.2 ★", worth: "£20,530" }
+  expect shown_weekend(tab) == "1st weekend of April, year 1"
+  expect tab.is_visible("7 sold · 9 flown · 0 refunded · 14 waiting · +£530")
 }
 
 test "the keys fly and run, and the help stops the clock" {
