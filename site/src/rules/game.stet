@@ -1,8 +1,8 @@
 // The company, and the moves that the player can make with it.
 //
-// Claims, here and in the other rules, spell out their numbers where the code has names: 48 weeks
-// to a year, 70 kg for the reporter, 40 reviews for the story. That's on purpose. A claim that
-// shared a constant or a helper with the code would share any slip in it, and still be proved.
+// Many claims, here and in the other rules, spell out a number where the code has a name: 48 weeks
+// to a year, 70 kg for the reporter, 40 reviews for the story. That's on purpose, so leave them. If
+// a claim used the code's constant, or `year_of`, it would share any slip there, and hold.
 import random
 import ./balloons { Balloon, is_in_launch_order }
 import ./dates { Week, closing_week, opening_week, year_of }

@@ -1,5 +1,6 @@
 // What each move has to do, in the words of Game.play's claims. None of this is run. Each function
-// compares the company with how it was `before` the move.
+// compares the company with how it was `before` the move. The top of game.stet says why they spell
+// out their numbers.
 part of game
 
 // The new report has the whole herd, and shows that every balloon and pilot was put to work.
