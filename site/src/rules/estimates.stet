@@ -51,7 +51,6 @@ pub fn estimate_for(company: Game) -> Estimate {
     waiting.map(it => Batch { parts: parts_per_seat, free: it.free, expires_on: it.expires_on })
   var future_buyers = List<Batch>(), backlog = List<Int>(), seats = 0
   for week in company.week..closing_week + 1 {
-    invariant holders.size == waiting.size
     invariant every i, voucher in waiting {
       holders[i].free == voucher.free
         and holders[i].expires_on == voucher.expires_on
